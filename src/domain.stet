@@ -1,0 +1,66 @@
+// Domain names, and which names a block covers.
+
+// These limits come from the DNS.
+const max_name_bytes = 253
+const max_label_bytes = 63
+
+const label_bytes = ascii_set("abcdefghijklmnopqrstuvwxyz0123456789-_")
+
+// A server's name or a domain ending, in its one spelling: lower-case ASCII, with no final dot.
+pub type Domain { pub readonly name: Text }
+
+// Accepts capitals and a final dot. Returns none for anything that isn't a domain name, such as a
+// URL or an IP address.
+pub fn Domain.parse(text: Str) -> Domain? {
+  name = text.trim_suffix(".").lower_ascii()
+  if name.size > max_name_bytes or not name.split('.').all(is_label) { return none }
+  if name.split('.').last() is some(ending) and ending.bytes.all(b => b.is_digit()) { return none }
+  Domain { name }
+}
+
+fn is_label(label: Str) -> Bool {
+  1 <= label.size <= max_label_bytes and label.bytes.all(b => label_bytes.has(b))
+}
+
+// The rule for what a block covers: the same name, or one that ends in a dot and then that name.
+pub spec fn covers(block: Domain, server: Domain) -> Bool {
+  start = server.name.size - block.name.size
+  start >= 0
+    and server.name.bytes[start..] == block.name.bytes
+    and (start == 0 or server.name.bytes[start - 1] == '.')
+}
+
+// Returns every block that covers this domain, from the domain itself out to its last ending.
+pub fn Domain.covering_blocks(self) -> List<Domain> {
+  claim every block: Domain { result.has(block) == covers(block, self) }
+  claim every i in 0..result.size {
+    every j in 0..i { result[j].name.size > result[i].name.size }
+  }
+
+  var blocks: List<Domain> = [self]
+  for at, byte in @name.bytes {
+    invariant every block: Domain {
+      blocks.has(block) == (covers(block, self) and @name.size - block.name.size <= at)
+    }
+
+    invariant every i in 0..blocks.size {
+      every j in 0..i { blocks[j].name.size > blocks[i].name.size }
+    }
+
+    if byte == '.' { blocks.push(Domain { name: @name[at + 1..] }) }
+  }
+
+  blocks
+}
+
+// The harm that must never happen: blocking bad.example reaches notbad.example.
+pub proof fn same_letters_are_not_enough(block: Domain, server: Domain, front: Str) {
+  require server.name == front + block.name, front.size > 0, not front.bytes.has('.')
+  claim not server.covering_blocks().has(block)
+}
+
+// Nor can a server escape a block by moving to a subdomain, however deep.
+pub proof fn subdomains_never_escape(block: Domain, server: Domain, front: Str) {
+  require server.name == front + "." + block.name
+  claim server.covering_blocks().has(block)
+}

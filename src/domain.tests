@@ -1,0 +1,29 @@
+fn spelling(text: Str) -> Text? { Domain.parse(text)?.name }
+
+test spelling {
+  "bad.example"          => "bad.example"
+  "Bad.EXAMPLE."         => "bad.example"
+  "example"              => "example"
+  "my_host.4-x.example"  => "my_host.4-x.example"
+  ""                     => none
+  "."                    => none
+  "bad..example"         => none
+  "bad.example.."        => none
+  "b*d.example"          => none
+  "bad example"          => none
+  "https://bad.example/" => none
+  "bad.example:443"      => none
+  "192.0.2.1"            => none
+}
+
+test "a label has at most 63 bytes, and a name 253" {
+  expect spelling("a".repeat(63)) is not none and spelling("a".repeat(64)) is none
+  expect spelling("a.".repeat(126) + "a") is not none
+  expect spelling("a.".repeat(126) + "aa") is none
+}
+
+test "a server is covered by its own name and by each of its endings" {
+  server = Domain.parse("eu.notbad.example") else panic("that's a domain")
+  names = server.covering_blocks().map(block => block.name)
+  expect names == ["eu.notbad.example", "notbad.example", "example"]
+}
