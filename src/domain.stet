@@ -1,4 +1,6 @@
 // Domain names, and which names a block covers.
+import unicode
+import ./punycode
 
 // These limits come from the DNS.
 const max_name_bytes = 253
@@ -9,13 +11,34 @@ const label_bytes = ascii_set("abcdefghijklmnopqrstuvwxyz0123456789-_")
 // A server's name or a domain ending, in its one spelling: lower-case ASCII, with no final dot.
 pub type Domain { pub readonly name: Text }
 
-// Accepts capitals and a final dot. Returns none for anything that isn't a domain name, such as a
-// URL or an IP address.
+// Accepts capitals, a final dot and international names. Returns none for anything that isn't a
+// domain name, such as a URL or an IP address.
 pub fn Domain.parse(text: Str) -> Domain? {
-  name = text.trim_suffix(".").lower_ascii()
-  if name.size > max_name_bytes or not name.split('.').all(is_label) { return none }
-  if name.split('.').last() is some(ending) and ending.bytes.all(b => b.is_digit()) { return none }
-  Domain { name }
+  name = if text.is_ascii() { text.lower_ascii() } else { try ascii_spelling(text) }
+  bare = name.trim_suffix(".")
+  if bare.size > max_name_bytes or not bare.split('.').all(is_label) { return none }
+  if bare.split('.').last() is some(ending) and ending.bytes.all(b => b.is_digit()) { return none }
+  Domain { name: bare }
+}
+
+// A server stores international names in Punycode, so a list's müller.de has to match
+// xn--mller-kva.de among the follows. Invisible characters are dropped, as a browser drops them.
+fn ascii_spelling(text: Str) -> Text? {
+  var visible = ""
+  for char in text.chars {
+    if not unicode.is_default_ignorable(char) { visible.push_char(char) }
+  }
+
+  name = unicode.lower_simple(unicode.nfkc(visible)).replace("。", ".")
+  if name.char_count() > max_name_bytes + 1 { return none }
+  if not name.char_list().all(is_name_character) { return none }
+  name.split('.').map(punycode.to_ascii).join(".")
+}
+
+// Rules out punctuation such as the • in a name that's partly hidden. `is_label` checks ASCII.
+fn is_name_character(char: Char) -> Bool {
+  Int(char) < 128
+    or (unicode.is_printable(char) and not unicode.category(char).label.starts_with("P"))
 }
 
 fn is_label(label: Str) -> Bool {
