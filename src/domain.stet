@@ -87,3 +87,8 @@ pub proof fn subdomains_never_escape(block: Domain, server: Domain, front: Str) 
   require server.name == front + "." + block.name
   claim server.covering_blocks().has(block)
 }
+
+pub proof fn covering_is_transitive(outer: Domain, inner: Domain, server: Domain) {
+  require covers(outer, inner), covers(inner, server)
+  claim covers(outer, server)
+}

@@ -1,0 +1,123 @@
+// Local follows by remote server, and how many of them a block would cut.
+import csv
+import ./domain { Domain, covers }
+
+pub data Row { server: Domain, count: Size }
+
+pub type Follows {
+  pub readonly rows: List<Row> = [],
+  pub readonly total: Int = 0,
+  // The cost of every block that would cut anything, so that a whole screen can be sorted by it.
+  lost_by_block: Map<Domain, Int> = Map(),
+}
+  claim @total == @rows.sum(row => row.count)
+  claim every block: Domain { (@lost_by_block.get(block) else 0) == cut_by(@rows, block) }
+
+pub spec fn cut_by(rows: [Row], block: Domain) -> Int {
+  rows.sum(row => if covers(block, row.server) { row.count } else { 0 })
+}
+
+// Each row is counted once or not at all, however many of the blocks cover it.
+pub spec fn cut_by_any(rows: [Row], blocks: Set<Domain>) -> Int {
+  rows.sum(row => if is_cut(row, blocks) { row.count } else { 0 })
+}
+
+spec fn is_cut(row: Row, blocks: Set<Domain>) -> Bool {
+  any block in blocks { covers(block, row.server) }
+}
+
+pub fn Follows.new() -> Follows { Follows {} }
+
+// Returns false, and changes nothing, if the total would be too large for an Int.
+pub fn Follows.add(edit self, row: Row) -> Bool {
+  claim result == (old @total + row.count <= Int.max_value())
+  claim @rows == if result { old @rows + [row] } else { old @rows }
+
+  @total = @total.checked_add(row.count) else return false
+  blocks = row.server.covering_blocks()
+  for at, block in blocks {
+    invariant every other: Domain {
+      (@lost_by_block.get(other) else 0)
+        == cut_by(@rows, other) + if blocks[..at].has(other) { row.count } else { 0 }
+    }
+
+    @lost_by_block.get_or_insert(block, 0) += row.count
+  }
+
+  @rows.push(row)
+  true
+}
+
+pub fn Follows.lost_to(self, block: Domain) -> Int {
+  claim result == cut_by(@rows, block)
+
+  @lost_by_block.get(block) else 0
+}
+
+pub fn Follows.lost_to_all(self, blocks: Set<Domain>) -> Int {
+  claim result == cut_by_any(@rows, blocks)
+  claim 0 <= result <= @total
+
+  @rows.sum(row => if row.server.covering_blocks().any(block => blocks.has(block)) {
+    row.count
+  } else {
+    0
+  })
+}
+
+// The harm that must never happen: a second block inside the first makes the loss look larger.
+pub proof fn overlap_costs_nothing(
+  follows: Follows,
+  without: Set<Domain>,
+  both: Set<Domain>,
+  outer: Domain,
+  inner: Domain,
+) {
+  require without.has(outer), covers(outer, inner)
+  require every block: Domain { both.has(block) == (without.has(block) or block == inner) }
+  claim follows.lost_to_all(both) == follows.lost_to_all(without)
+
+  prove every row in follows.rows {
+    if covers(inner, row.server) { covers(outer, row.server) }
+  } by {
+    domain.covering_is_transitive(outer, inner, row.server)
+  }
+
+  prove every row in follows.rows { is_cut(row, both) == is_cut(row, without) }
+  prove cut_by_any(follows.rows, both) == cut_by_any(follows.rows, without)
+}
+
+pub table Fault | message: LogLine {
+  wrong_cells   | "expected a domain and a count, with a comma between them"
+  bad_domain    | "that isn't a domain name"
+  bad_count     | "the count has to be a whole number from 0 up"
+  too_many      | "there are too many follows to add up"
+}
+
+pub data BadRow { line: Size, fault: Fault }
+
+pub BadRow is Shown {
+  fn text(self) -> LogLine { "line {@line}: {@fault.message}" }
+}
+
+// Reads rows of `domain,count`, with or without a header. One bad row fails the whole file, since
+// leaving it out would make a block look cheaper than it is.
+pub fn Follows.parse(text: Str) -> Follows {
+  var follows = Follows.new(), reader = csv.reader(text, ','), is_first = true
+  while reader.next() {
+    line = reader.line
+    [name, number] = reader.row else fail BadRow { line, fault: :wrong_cells }
+    if replace(edit is_first, false) and is_header(name, number) { continue }
+    server = Domain.parse(name.trim()) else fail BadRow { line, fault: :bad_domain }
+    count = parse_count(number.trim()) else fail BadRow { line, fault: :bad_count }
+    if not follows.add(Row { server, count }) { fail BadRow { line, fault: :too_many } }
+  }
+
+  follows
+}
+
+fn is_header(first: Str, second: Str) -> Bool {
+  not first.has('.') and not second.bytes.any(byte => byte.is_digit())
+}
+
+fn parse_count(text: Str) -> Size? { Size.of(try text.parse_digits(10)) }

@@ -1,0 +1,45 @@
+import ./samples { Labels, is_under, named, spelled }
+
+const sample =
+  "domain,follows\r\nbad.example,5\r\neu.bad.example, 2\r\nnotbad.example,40\r\nBAD.example.,1\r\n"
+
+test "a block cuts its subdomains' follows, and not a look-alike's" {
+  follows = Follows.parse(sample)
+  expect follows.total == 48
+  expect follows.lost_to(named("bad.example")) == 8
+  expect follows.lost_to(named("eu.bad.example")) == 2
+  expect follows.lost_to(named("example")) == 48
+  expect follows.lost_to(named("ad.example")) == 0
+}
+
+test "overlapping blocks count each follow once" {
+  blocks = Set.of([named("bad.example"), named("eu.bad.example")])
+  expect Follows.parse(sample).lost_to_all(blocks) == 8
+}
+
+test "the header is optional, and so are the rows" {
+  expect Follows.parse("\u{feff}bad.example,5").total == 5
+  expect Follows.parse("localhost,5").total == 5
+  expect Follows.parse(each("", "instance,count\n")).rows.is_empty()
+}
+
+test "a bad row fails the file, and says where it is" {
+  expect Follows.parse("a.example,1\n\nb.example") fails BadRow { line: 3, fault: :wrong_cells }
+  expect Follows.parse("a.example,1,200") fails BadRow { line: 1, fault: :wrong_cells }
+  expect Follows.parse("a example,1") fails BadRow { line: 1, fault: :bad_domain }
+  expect Follows.parse("a.example,1\ndomain,count") fails BadRow { line: 2, fault: :bad_count }
+  count = each("", "many", "-1", "1.5", "99999999999999999999")
+  expect Follows.parse("a.example,{count}") fails BadRow { line: 1, fault: :bad_count }
+}
+
+test "a total that's too large is refused" {
+  text = "a.example,{1 << 56}\n".repeat(128)
+  expect Follows.parse(text) fails BadRow { line: 128, fault: :too_many }
+}
+
+test "losses agree with a count by whole labels" (rows: List<(Labels, u8)>, blocks: List<Labels>) {
+  follows = Follows.parse(rows.map(((server, count)) => "{spelled(server)},{count}\n").join(""))
+  lost = rows.filter(((server, _)) => blocks.any(block => is_under(server, block)))
+  expect follows.lost_to_all(Set.of(blocks.map(block => named(spelled(block)))))
+    == lost.sum(((_, count)) => Int(count))
+}
