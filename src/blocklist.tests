@@ -1,0 +1,73 @@
+import ./samples { named }
+
+fn names(list: Blocklist) -> List<Text> { list.blocks.map((blocked, _) => blocked.name) }
+
+fn skips(list: Blocklist) -> List<(Size, SkipCause)> {
+  list.skipped.map(row => (row.line, row.cause))
+}
+
+const mastodon_export = """
+  #domain,#severity,#reject_media,#reject_reports,#public_comment,#obfuscate
+  Bad.Example,suspend,false,false,"spam, and
+  more spam",false
+  loud.example,silence,true,false,,false
+  fine.example,noop,true,false,large files,false
+  hi**en.example,suspend,false,false,threats,true
+  odd.example,frown,false,false,,false
+  tk,suspend,false,false,,false
+  """
+
+test "Mastodon's export is read, and each row that isn't a block is reported" {
+  list = Blocklist.parse("a.csv", mastodon_export)
+  expect names(list) == ["bad.example", "loud.example", "tk"]
+  expect list.blocks[named("bad.example")] == [Listing { reason: "spam, and more spam" }]
+  expect list.blocks[named("loud.example")] == [Listing { reason: "", is_silence: true }]
+  expect skips(list) == [(5, :no_action), (6, :partly_hidden), (7, :unknown_severity)]
+}
+
+test "other CSV needs only a domain column, wherever it is" {
+  list =
+    Blocklist.parse("a.csv", "\u{feff}\r\nReason,\"Domain\",comment\r\nspam, bad.example,bots\r\n")
+  expect list.blocks[named("bad.example")] == [Listing { reason: "bots; spam" }]
+}
+
+const plain_text = """
+  # Columns: reason, domain
+  Social
+
+  bad.example  # spam, #bots
+  *.wild.example
+  .tk
+  https://odd.example/about
+  BAD.example. # threats
+  bad.example # threats
+  """
+
+test "plain text has a domain on each line, and perhaps a reason" {
+  list = Blocklist.parse("a.txt", plain_text)
+  expect names(list) == ["bad.example", "wild.example", "tk"]
+  expect list.blocks[named("bad.example")].map(each => each.reason) == ["spam, #bots", "threats"]
+  expect skips(list) == [(2, :bare_word), (7, :not_a_domain)]
+}
+
+test "a file with no blocks is refused" {
+  text = each("", "# nothing yet\n", "domain,reason\n", "<html>Not found</html>", `[{"a":1}]`)
+  expect Blocklist.parse("a", text) fails NoBlocks {}
+}
+
+test "broken CSV is refused, with its line" {
+  text = "domain,reason\na.example,spam\nb.example,spam,bots\n"
+  expect Blocklist.parse("a.csv", text) fails csv.ParseError { line: 3, .. }
+}
+
+test "a stranger's text keeps no control characters or line breaks" (noise: Text) {
+  hostile = "\x1b[2J\n\r\u{9b}\u{202e}{noise}"
+  var writer = csv.Writer.for_programs(',')
+  writer.write_row(["domain", "reason"])
+  writer.write_row(["bad.example", hostile])
+  writer.write_row([hostile, ""])
+  list = Blocklist.parse(hostile, writer.take_text())
+  for text in [list.name, list.blocks[named("bad.example")][0].reason, list.skipped[0].text] {
+    expect not text.char_list().any(char => char.is_unsafe_to_print() or char == '\n')
+  }
+}
