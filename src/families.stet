@@ -1,0 +1,116 @@
+// Groups near-identical lists into families, and counts each family as one voice.
+import ./blocklist { Blocklist }
+import ./domain { Domain, covers }
+
+// How alike two lists have to be, in percent, to be near-identical.
+pub type Threshold = Int where 1 <= it <= 100
+
+// Lists are known by their positions, and a family by the position of one of its lists.
+pub type Families {
+  pub readonly lists: List<Blocklist>,
+  pub readonly threshold: Threshold,
+  pub readonly family_of: List<Size>,
+  // Row i compares list i with each list before it.
+  similarities: List<List<Int>>,
+}
+  claim @family_of.size == @lists.size and is_triangle(@similarities, @lists.size)
+  claim every i in 0..@lists.size {
+    every j in 0..i { @similarities[i][j] == percent_shared(@lists[i], @lists[j]) }
+  }
+  // Near-identical lists are in one family.
+  claim keeps_copies_together(@family_of, @similarities, @threshold)
+  // No family is larger than that requires: any other such grouping joins the same lists, or more.
+  claim every other: List<Size> {
+    if keeps_copies_together(other, @similarities, @threshold) { never_splits(other, @family_of) }
+  }
+
+spec fn is_triangle(rows: [List<Int>], size: Int) -> Bool {
+  rows.size == size and every i, row in rows { row.size == i }
+}
+
+spec fn keeps_copies_together(grouping: [Size], similarities: [List<Int>], threshold: Int) -> Bool {
+  joins_first_rows(grouping, similarities, threshold, similarities.size)
+}
+
+spec fn joins_first_rows(
+  grouping: [Size],
+  similarities: [List<Int>],
+  threshold: Int,
+  count: Int,
+) -> Bool {
+  grouping.size == similarities.size and every i, row in similarities {
+    every j, percent in row {
+      if j < i < count and percent >= threshold { grouping[i] == grouping[j] }
+    }
+  }
+}
+
+spec fn never_splits(grouping: [Size], family_of: [Size]) -> Bool {
+  grouping.size == family_of.size and every i, first in family_of {
+    every j, second in family_of {
+      if first == second { grouping[i] == grouping[j] }
+    }
+  }
+}
+
+// Of the domains that either list names, the percentage that both name, rounded down.
+fn percent_shared(first: Blocklist, second: Blocklist) -> Int {
+  both = first.blocks.count((blocked, _) => second.blocks.has(blocked))
+  either = first.blocks.size + second.blocks.size - both
+  if either == 0 { 100 } else { 100 * both / either }
+}
+
+pub fn Families.of(take lists: List<Blocklist>, threshold: Threshold) -> Families {
+  claim identical(result.lists, old lists) and result.threshold == threshold
+
+  similarities =
+    List.filled_by(lists.size, i => List.filled_by(i, j => percent_shared(lists[i], lists[j])))
+  family_of = group(similarities, threshold)
+  Families { lists, threshold, family_of, similarities }
+}
+
+fn group(similarities: [List<Int>], threshold: Threshold) -> List<Size> {
+  proved require is_triangle(similarities, similarities.size)
+  claim keeps_copies_together(result, similarities, threshold)
+  claim every other: List<Size> {
+    if keeps_copies_together(other, similarities, threshold) { never_splits(other, result) }
+  }
+
+  var family_of: List<Size> = List.filled_by(similarities.size, i => i)
+  for i, row in similarities {
+    invariant joins_first_rows(family_of, similarities, threshold, i)
+
+    for j, percent in row {
+      invariant joins_first_rows(family_of, similarities, threshold, i)
+      invariant every k in 0..j {
+        if row[k] >= threshold { family_of[i] == family_of[k] }
+      }
+
+      if percent >= threshold { family_of = merged(family_of, family_of[i], family_of[j]) }
+    }
+  }
+
+  family_of
+}
+
+fn merged(family_of: [Size], from: Size, into: Size) -> List<Size> {
+  claim result.size == family_of.size
+  claim every i, family in family_of {
+    result[i] == if family == from { into } else { family }
+  }
+
+  family_of.map(family => if family == from { into } else { family })
+}
+
+pub fn Families.similarity(self, first: Size, second: Size) -> Int {
+  require first != second, first < @lists.size, second < @lists.size
+
+  @similarities[max(first, second)][min(first, second)]
+}
+
+// Returns the positions of each family's lists, all in the order that the lists were given.
+pub fn Families.members(self) -> List<List<Size>> {
+  var members = Map<Size, List<Size>>()
+  for list, family in @family_of { members.get_or_insert(family, []).push(list) }
+  members.values()
+}

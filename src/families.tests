@@ -1,0 +1,52 @@
+import ./blocklist { Listing }
+import ./samples { named }
+
+// A list of the servers that have these numbers.
+fn list_of(numbers: [Int]) -> Blocklist {
+  blocks = Map.of(numbers, n => (named("s{n}.example"), List.filled(1, Listing { reason: "" })))
+  Blocklist { name: "list", blocks }
+}
+
+fn span(from: Int, to: Int) -> Blocklist { list_of(List.filled_by(to - from, i => from + i)) }
+
+test "lists are near-identical from exactly the threshold up" {
+  expect Families.of([span(0, 100), span(0, 80)], 80).members() == [[0, 1]]
+  expect Families.of([span(0, 1000), span(0, 799)], 80).members() == [[0], [1]]
+  expect Families.of([span(0, 1000), span(0, 999)], 100).members() == [[0], [1]]
+}
+
+test "a short list inside a long one is a voice of its own" {
+  families = Families.of([span(0, 100), span(0, 10)], 80)
+  expect families.members() == [[0], [1]]
+  expect families.similarity(0, 1) == 10 and families.similarity(1, 0) == 10
+}
+
+test "a later list joins two families that it's near" {
+  families = Families.of([span(0, 100), span(500, 600), span(20, 120), span(10, 110)], 80)
+  expect families.similarity(0, 2) == 66
+  expect families.members() == [[0, 2, 3], [1]]
+}
+
+type Server = Int where 0 <= it < 5
+type Lists = List<List<Server>> where it.size <= 7
+
+fn are_near(first: [Server], second: [Server], threshold: Int) -> Bool {
+  servers = [0, 1, 2, 3, 4]
+  both = servers.count(n => first.has(n) and second.has(n))
+  100 * both >= threshold * servers.count(n => first.has(n) or second.has(n))
+}
+
+test "a family is all that a chain of copies reaches" (lists: Lists, threshold: Threshold) {
+  families = Families.of(lists.map(list => list_of(list.map(n => Int(n)))), threshold)
+  for start in 0..lists.size {
+    var reached = Set.of([start])
+    for _ in lists {
+      for i, list in lists {
+        if reached.any(j => are_near(lists[j], list, threshold)) { reached.add(i) }
+      }
+    }
+
+    family = families.members().first_where(members => members.has(start)) else panic("it's lost")
+    expect Set.of(family.map(i => Int(i))) == reached
+  }
+}
