@@ -1,5 +1,5 @@
 // Groups near-identical lists into families, and counts each family as one voice.
-import ./blocklist { Blocklist }
+import ./blocklist { Blocklist, Listing }
 import ./domain { Domain, covers }
 
 // How alike two lists have to be, in percent, to be near-identical.
@@ -113,4 +113,60 @@ pub fn Families.members(self) -> List<List<Size>> {
   var members = Map<Size, List<Size>>()
   for list, family in @family_of { members.get_or_insert(family, []).push(list) }
   members.values()
+}
+
+spec fn blocks(list: Blocklist, server: Domain) -> Bool {
+  any block, _ in list.blocks { covers(block, server) }
+}
+
+// Returns the families that block `server`, by its own name or by one of its endings. Its size is
+// the block's independent support.
+pub fn Families.voices_against(self, server: Domain) -> Set<Size> {
+  claim every family: Size {
+    result.has(family) == any i, list in @lists { @family_of[i] == family and blocks(list, server) }
+  }
+
+  covering = server.covering_blocks()
+  var voices = Set<Size>()
+  for at, list in @lists {
+    invariant every family: Size {
+      voices.has(family) == any i in 0..at { @family_of[i] == family and blocks(@lists[i], server) }
+    }
+
+    if covering.any(block => list.blocks.has(block)) { voices.add(@family_of[at]) }
+  }
+
+  voices
+}
+
+// The harm that must never happen: one list, however often it's copied, looks like a consensus.
+pub proof fn copies_are_one_voice(families: Families, server: Domain, first: Size, second: Size) {
+  require every i, list in families.lists {
+    i == 0 or percent_shared(list, families.lists[0]) >= families.threshold
+  }
+
+  claim if families.voices_against(server).has(first)
+      and families.voices_against(server).has(second) {
+    first == second
+  }
+}
+
+// One row of a list, which blocks a server by naming `block`.
+pub data Mention { list: Size, block: Domain, listing: Listing }
+
+// Returns every row that blocks `server`, with the rows of each family together.
+pub fn Families.mentions_of(self, server: Domain) -> List<List<Mention>> {
+  covering = server.covering_blocks()
+  by_family = @members().map(members => members.flat_map(list => @mentions_in(list, covering)))
+  by_family.filter(mentions => not mentions.is_empty())
+}
+
+fn Families.mentions_in(self, list: Size, covering: [Domain]) -> List<Mention> {
+  var mentions = List<Mention>()
+  for block in covering {
+    listings = @lists[list].blocks.get(block) else continue
+    for listing in listings { mentions.push(Mention { list, block, listing }) }
+  }
+
+  mentions
 }

@@ -1,4 +1,3 @@
-import ./blocklist { Listing }
 import ./samples { named }
 
 // A list of the servers that have these numbers.
@@ -49,4 +48,33 @@ test "a family is all that a chain of copies reaches" (lists: Lists, threshold: 
     family = families.members().first_where(members => members.has(start)) else panic("it's lost")
     expect Set.of(family.map(i => Int(i))) == reached
   }
+}
+
+test "copies are one voice, even for a block that only one of them has" {
+  families = Families.of([span(0, 10), span(0, 10), span(0, 11), span(9, 10)], 80)
+  expect families.voices_against(named("s0.example")).size == 1
+  expect families.voices_against(named("s9.example")).size == 2
+  expect families.voices_against(named("s10.example")).size == 1
+  expect families.voices_against(named("s11.example")).is_empty()
+}
+
+test "a block supports its subdomains, and not its endings or a look-alike" {
+  families = Families.of([span(0, 1)], 80)
+  expect families.voices_against(named("eu.s0.example")).size == 1
+  expect families.voices_against(named(each("example", "nots0.example"))).is_empty()
+}
+
+test "every row that covers a server is mentioned, by family" {
+  texts = [
+    "bad.example # spam\neu.bad.example # bots",
+    "*.example",
+    "ok.example",
+    "*.example # all",
+  ]
+  families = Families.of(texts.map(text => Blocklist.parse("list", text)), 80)
+  rows = families.mentions_of(named("eu.bad.example")).map(family => {
+    family.map(each => "{each.list} {each.block.name} {each.listing.reason}")
+  })
+
+  expect rows == [["0 eu.bad.example bots", "0 bad.example spam"], ["1 example ", "3 example all"]]
 }
