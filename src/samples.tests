@@ -1,5 +1,9 @@
 // Helpers for the tests of several modules.
+import ./blocklist { Blocklist }
+import ./catalog { Catalog }
 import ./domain { Domain }
+import ./families { Families }
+import ./follows { Follows }
 
 pub fn named(name: Str) -> Domain { Domain.parse(name) else panic("{name} isn't a domain") }
 
@@ -11,3 +15,20 @@ pub fn spelled(labels: [Label]) -> Text { labels.map(label => Text(label.name)).
 
 // The rule for covering, in terms of whole labels, as a check on the program's own.
 pub fn is_under(server: [Label], block: [Label]) -> Bool { server.last_items(block.size) == block }
+
+// The first two lists are one family, so there are three voices.
+const small_lists = [
+  ("alder.txt", "bad.example # spam\nspam.test # spam\nads.test\nbots.test\nrude.test"),
+  ("birch.txt", "bad.example # spam\nspam.test # spam\nads.test\nbots.test\nrude.test\nloud.test"),
+  ("cedar.csv", "domain,severity,comment\nbad.example,,threats\nloud.test,silence,\nh**d.test,,"),
+  ("dogwood.txt", "eu.bad.example # bots"),
+]
+
+const small_follows = "bad.example,5\neu.bad.example,2\nnotbad.example,40\nloud.test,1\nok.org,1000"
+
+pub fn catalog_of(lists: [(Str, Str)], follow_counts: Str) -> Catalog {
+  parsed = lists.map(((name, text)) => Blocklist.parse(name, text))
+  Catalog.new(Families.of(parsed, 80), Follows.parse(follow_counts))
+}
+
+pub fn small_catalog() -> Catalog { catalog_of(small_lists, small_follows) }

@@ -1,0 +1,55 @@
+import ./samples { Label, Labels, catalog_of, is_under, named, small_catalog, spelled }
+
+fn Catalog.entry(self, name: Str) -> Entry { @entries[@ids[named(name)]] }
+
+fn Catalog.names(self, parent: Str?, order: Order) -> List<Text> {
+  @level(parent.map(name => @ids[named(name)]), order).map(id => @entries[id].domain.name)
+}
+
+test "endings lead down to single servers, listed or followed" {
+  catalog = small_catalog()
+  expect catalog.names(none, :name) == ["example", "org", "test"]
+  expect catalog.names("example", :name) == ["bad.example", "notbad.example"]
+  expect catalog.names("bad.example", :name) == ["eu.bad.example"]
+  expect catalog.names("eu.bad.example", :name).is_empty()
+}
+
+test "a level sorts by the best support inside, or by cost, and then by name" {
+  catalog = small_catalog()
+  expect catalog.names(none, :support) == ["example", "test", "org"]
+  expect catalog.names(none, :lost) == ["org", "example", "test"]
+  expect catalog.names("test", :support)[..3] == ["loud.test", "ads.test", "bots.test"]
+}
+
+type Lists = List<List<Labels>> where it.size <= 4
+
+fn plain_support(lists: Lists, families: [List<Size>], name: [Label]) -> Int {
+  families.count(family => family.any(list => lists[list].any(block => is_under(name, block))))
+}
+
+test "each entry agrees with a count by whole labels" (lists: Lists, rows: List<(Labels, u8)>) {
+  // Every list ends with the same server, since one with no blocks is refused.
+  texts = lists.map(list => "domain\n" + list.map(name => "{spelled(name)}\n").join("") + "z")
+  counts = rows.map(((server, count)) => "{spelled(server)},{count}\n").join("")
+  catalog = catalog_of(texts.map(text => ("list", text[..])), counts)
+  listed = Set.of(lists.flat_map(list => list))
+  servers = listed.keys() + rows.map(((server, _)) => server)
+  families = catalog.families.members()
+  for server in servers {
+    for length in 1..=server.size {
+      name = server.last_items(length)
+      entry = catalog.entry(spelled(name))
+      expect entry.support == plain_support(lists, families, name)
+      expect entry.lost == rows.sum(((other, n)) => if is_under(other, name) { Int(n) } else { 0 })
+      expect entry.listed_inside
+        == listed.count(other => other.size > length and is_under(other, name))
+
+      inside = servers.filter(other => other.size > length and is_under(other, name))
+      expect entry.best_support_inside
+        == (inside.map(other => plain_support(lists, families, other)).max() else 0)
+
+      parent: Text? = if length > 1 { spelled(name[1..]) } else { none }
+      expect catalog.names(parent, :support).count(each => each == spelled(name)) == 1
+    }
+  }
+}
