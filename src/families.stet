@@ -170,3 +170,15 @@ fn Families.mentions_in(self, list: Size, covering: [Domain]) -> List<Mention> {
 
   mentions
 }
+
+// Returns each different reason for blocking `server` once.
+pub fn Families.reasons_for(self, server: Domain) -> List<Text> {
+  var reasons = Set<Text>()
+  for family in @mentions_of(server) {
+    for mention in family {
+      if not mention.listing.reason.is_empty() { reasons.add(mention.listing.reason) }
+    }
+  }
+
+  reasons.keys()
+}

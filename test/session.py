@@ -1,0 +1,44 @@
+"""Runs the built program, $PROGRAM, on a pseudo-terminal. The other scripts here share this."""
+import fcntl
+import os
+import pty
+import select
+import struct
+import subprocess
+import termios
+
+
+class Session:
+    def __init__(self, arguments):
+        self.keyboard, terminal = pty.openpty()
+        fcntl.ioctl(terminal, termios.TIOCSWINSZ, struct.pack("4H", 24, 80, 0, 0))
+        self.program = subprocess.Popen(
+            [os.environ["PROGRAM"], *arguments],
+            stdin=terminal,
+            stdout=terminal,
+            start_new_session=True,
+            preexec_fn=lambda: fcntl.ioctl(0, termios.TIOCSCTTY, 0),
+        )
+        os.close(terminal)
+
+    def read(self):
+        assert select.select([self.keyboard], [], [], 60)[0], "the program stopped drawing"
+        try:
+            return os.read(self.keyboard, 65536)
+        except OSError:
+            return b""  # On Linux, this is how a read says that the program has ended.
+
+    def press(self, keys, expected):
+        """Types the keys, and waits until the program draws the expected text."""
+        os.write(self.keyboard, keys.encode())
+        drawn = b""
+        while expected.encode() not in drawn:
+            output = self.read()
+            assert output, f"it ended without showing {expected!r}, after {drawn!r}"
+            drawn += output
+
+    def quit(self):
+        os.write(self.keyboard, b"q")
+        while self.read():
+            pass
+        assert self.program.wait() == 0
