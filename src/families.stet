@@ -154,11 +154,10 @@ pub proof fn copies_are_one_voice(families: Families, server: Domain, first: Siz
 // One row of a list, which blocks a server by naming `block`.
 pub data Mention { list: Size, block: Domain, listing: Listing }
 
-// Returns every row that blocks `server`, with the rows of each family together.
+// Returns the rows that block `server` in each family, in the same order as `members`.
 pub fn Families.mentions_of(self, server: Domain) -> List<List<Mention>> {
   covering = server.covering_blocks()
-  by_family = @members().map(members => members.flat_map(list => @mentions_in(list, covering)))
-  by_family.filter(mentions => not mentions.is_empty())
+  @members().map(members => members.flat_map(list => @mentions_in(list, covering)))
 }
 
 fn Families.mentions_in(self, list: Size, covering: [Domain]) -> List<Mention> {

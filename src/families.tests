@@ -76,5 +76,6 @@ test "every row that covers a server is mentioned, by family" {
     family.map(each => "{each.list} {each.block.name} {each.listing.reason}")
   })
 
-  expect rows == [["0 eu.bad.example bots", "0 bad.example spam"], ["1 example ", "3 example all"]]
+  expect rows
+    == [["0 eu.bad.example bots", "0 bad.example spam"], ["1 example ", "3 example all"], []]
 }

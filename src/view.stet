@@ -3,6 +3,7 @@ import extra/term_ui as ui
 import extra/tui { Style }
 import ./app { App }
 import ./catalog { Catalog, Entry }
+import ./details
 
 const muted = Style { dim: true }
 
@@ -40,6 +41,7 @@ fn domains_screen(edit app: App, catalog: Catalog) {
     )
   })
 
+  if app.current() is some(id) { details.show(catalog, catalog.entries[id]) }
   if ui.is_pressed(:right, help: "open") or ui.is_pressed(:enter) { app.descend(catalog) }
   if ui.is_pressed(:left, help: "back") or ui.is_pressed(:backspace) { app.ascend(catalog) }
   if ui.is_pressed(:char('s'), help: "sort") { app.next_order(catalog) }

@@ -1,5 +1,5 @@
 // A Session runs the view with no terminal.
-import ./samples { small_catalog }
+import ./samples { catalog_of, small_catalog }
 
 const down = "\x1b[B"
 const right = "\x1b[C"
@@ -45,4 +45,27 @@ test "s goes through the orders, and the order lasts between levels" {
   expect selection_after("s").starts_with("org ›")
   expect selection_after("s" + down + right).starts_with("notbad.example")
   expect screen_after("ss").contains("by name") and screen_after("sss").contains("by support")
+}
+
+test "the details give each family's reasons, with copies on one line" {
+  screen = screen_after(right)
+  expect screen.contains("Blocked by 2 of 3 families. A block would cut 7 of 1,048 follows.")
+  expect screen.contains("Family 1 alder.txt, birch.txt: spam Family 2 cedar.csv: threats")
+  expect not screen.contains("Family 3")
+}
+
+test "the details mark a block of an ending, a silence and a missing reason" {
+  expect screen_after("\r\r").contains("Family 2 cedar.csv (via bad.example): threats")
+  expect screen_after(down + right).contains("cedar.csv (silence only): no reason given")
+}
+
+test "long reasons scroll after Tab, and start at the top for the next entry" {
+  reason = "first " + "word ".repeat(400) + "last"
+  catalog = catalog_of([("a.txt", "*.a # {reason}\n*.b # {reason}")], "")
+  var app = App.new(catalog), session = ui.Session.new((80, 24))
+  expect not render(edit session, edit app, catalog).text().contains("last")
+  session.send_keys("\t\x1b[F")
+  expect render(edit session, edit app, catalog).text().contains("last")
+  session.send_keys("\t" + down)
+  expect render(edit session, edit app, catalog).text().contains("a.txt: first")
 }

@@ -1,0 +1,53 @@
+// The panel about the selected domain: its support, its cost and the reasons given.
+import extra/term_ui as ui
+import extra/tui { Run, Style }
+import ./catalog { Catalog, Entry }
+import ./domain { Domain }
+import ./families { Mention }
+
+pub fn show(catalog: Catalog, entry: Entry) {
+  name = entry.domain.name
+  ui.panel(name, height: :percent(40), () => {
+    ui.text(summary(catalog, entry), style: Style { bold: true })
+
+    // It's named after the domain, so that each one starts at the top.
+    ui.scroll("reasons for {name}", () => {
+      for family, mentions in catalog.families.mentions_of(entry.domain) {
+        if not mentions.is_empty() { family_reasons(catalog, family, mentions, entry.domain) }
+      }
+    })
+  })
+}
+
+fn summary(catalog: Catalog, entry: Entry) -> Text {
+  families = catalog.families.members().size.with_noun("family", "families")
+  follows = catalog.follows.total.with_noun("follow", "follows")
+  "Blocked by {entry.support} of {families}. A block would cut {entry.lost.with_commas()} of {follows}."
+}
+
+// Lists that say the same thing share a line.
+fn family_reasons(catalog: Catalog, family: Int, mentions: [Mention], server: Domain) {
+  ui.row(gap: 2, () => {
+    ui.label("Family {family + 1}", style: Style { color: :cyan })
+    ui.column(width: :fill, () => {
+      for _, alike in mentions.group_by(mention => (mention.block, mention.listing)) {
+        names = alike.map(mention => catalog.families.lists[mention.list].name).join(", ")
+        reason = alike[0].listing.reason
+        ui.styled_text([
+          Run { text: "{names}{qualifiers(alike[0], server)}: ", style: Style { dim: true } },
+          Run {
+            text: if reason.is_empty() { "no reason given" } else { reason },
+            style: Style { italic: reason.is_empty() },
+          },
+        ])
+      }
+    })
+  })
+}
+
+fn qualifiers(mention: Mention, server: Domain) -> Text {
+  var text = ""
+  if mention.block != server { text.add(" (via {mention.block.name})") }
+  if mention.listing.is_silence { text.add(" (silence only)") }
+  text
+}
