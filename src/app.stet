@@ -1,5 +1,7 @@
-// Where the moderator is in the catalog. This module knows nothing about the screen.
+// Where the moderator is in the catalog, and what she has bookmarked. This module knows nothing
+// about the screen.
 import ./catalog { Catalog, EntryId, Order }
+import ./shortlist { Shortlist }
 
 // This is copied for each key, so the catalog is passed in and not kept here.
 pub type App {
@@ -8,11 +10,17 @@ pub type App {
   pub readonly order: Order = :support,
   pub readonly rows: Frozen<List<EntryId>>,
   pub selected: Size = 0,
+  pub readonly shortlist: Shortlist = Shortlist.new(),
 }
 
 pub fn App.new(catalog: Catalog) -> App { App { rows: Frozen.of(catalog.level(none, :support)) } }
 
 pub fn App.current(self) -> EntryId? { @rows.value.get(@selected) }
+
+pub fn App.toggle_bookmark(edit self, catalog: Catalog) {
+  id = @current() else return
+  @shortlist.toggle(catalog.entries[id].domain, catalog.follows)
+}
 
 pub fn App.descend(edit self, catalog: Catalog) {
   id = @current() else return

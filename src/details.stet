@@ -4,11 +4,15 @@ import extra/tui { Run, Style }
 import ./catalog { Catalog, Entry }
 import ./domain { Domain }
 import ./families { Mention }
+import ./shortlist { Shortlist }
 
-pub fn show(catalog: Catalog, entry: Entry) {
+pub fn show(catalog: Catalog, shortlist: Shortlist, entry: Entry) {
   name = entry.domain.name
   ui.panel(name, height: :percent(40), () => {
     ui.text(summary(catalog, entry), style: Style { bold: true })
+    if shortlist.wider_bookmark(entry.domain) is some(wider) {
+      ui.text("Already covered by your bookmark of {wider.name}.", style: Style { color: :green })
+    }
 
     // It's named after the domain, so that each one starts at the top.
     ui.scroll("reasons for {name}", () => {

@@ -1,6 +1,7 @@
 // blocklists --follows FILE LIST...
 //
-// Loads the blocklists and the follow counts, and shows them until the moderator quits.
+// Loads the blocklists and the follow counts, shows them until the moderator quits, and then prints
+// her shortlist.
 import cli
 import io
 import screen_io { ScreenIo }
@@ -78,12 +79,18 @@ fn main() -> u8 {
   options = cli.read<Options>("blocklists") catch e { return cli.report(e) }
   catalog = load(options) catch failure { return io.report(1, "blocklists: {failure.message}") }
   var app = App.new(catalog)
-  ending = run_on_screen(edit app, catalog) catch e {
+
+  // The screen goes to the terminal even if the shortlist is sent to a file.
+  ending = terminal.take_over_output(() => run_on_screen(edit app, catalog)) catch e {
     return io.report(1, "blocklists: can't use the terminal: {e}")
   }
 
-  match ending {
-    :quit => 0
-    :interrupted => 130  // as a shell reports Ctrl-C
+  // A shortlist that was abandoned mustn't reach a script that would act on it.
+  if ending is :interrupted { return 130 }  // as a shell reports Ctrl-C
+
+  io.write_stdout(app.shortlist.report(catalog)) catch e {
+    return io.report(1, "blocklists: can't print the shortlist: {e}")
   }
+
+  0
 }

@@ -28,10 +28,28 @@ test "q quits, and the terminal is put back" {
   expect Stdout.out.contains("spam; threats")
 }
 
-test "Ctrl-C isn't a success" {
+test "the bookmarks are printed after the screen has closed" {
   run_as_written()
-  Stdin.after(1s, "\x03")
-  expect main() == 130
+  Stdin.after(1s, "\r q")
+  expect main() == 0
+  expect Stdout.out.ends_with("""
+    # Shortlist: 1 domain, which would cut 7 of 47 follows.
+    bad.example  # 2 of 2 families, 7 follows lost: spam; threats
+
+    """)
+}
+
+test "--similarity decides which lists are copies" {
+  run_as_written()
+  Env.arguments.extend(["--similarity", "50"])
+  Stdin.after(1s, "\r q")
+  expect main() == 0 and Stdout.out.contains("bad.example  # 1 of 1 family")
+}
+
+test "Ctrl-C isn't a success, and prints no shortlist" {
+  run_as_written()
+  Stdin.after(1s, "\r \x03")
+  expect main() == 130 and not Stdout.out.contains("# Shortlist")
 }
 
 test "the terminal is put back after SIGTERM" {

@@ -69,3 +69,16 @@ test "long reasons scroll after Tab, and start at the top for the next entry" {
   session.send_keys("\t" + down)
   expect render(edit session, edit app, catalog).text().contains("a.txt: first")
 }
+
+test "Space bookmarks a domain, and its subdomains show that they're covered" {
+  expect selection_after("\r ").starts_with("★ bad.example")
+  expect selection_after("\r  ").starts_with("bad.example")
+  expect selection_after("\r " + down).starts_with("notbad.example")
+  expect selection_after("\r \r").starts_with("☆ eu.bad.example")
+  expect screen_after("\r \r").contains("Already covered by your bookmark of bad.example.")
+}
+
+test "the running total counts a follow once, under two bookmarks" {
+  expect screen_after("\r \r ")
+    .contains("Shortlist: 2 domains, which would cut 7 of 1,048 follows.")
+}

@@ -1,5 +1,5 @@
 #!/usr/bin/env python3
-"""Starts the built program on real files, presses a few keys and quits."""
+"""Starts the built program on real files, bookmarks a domain, and checks what it prints."""
 from pathlib import Path
 
 from session import Session
@@ -10,4 +10,9 @@ Path("follows.csv").write_text("eu.bad.example,7\nnotbad.example,40\n")
 session = Session(["--follows", "follows.csv", "list.txt"])
 session.press("", "endings")
 session.press("\r", "spam")
-session.quit()
+session.press(" ", "★")
+printed = session.quit()
+assert printed == (
+    "# Shortlist: 1 domain, which would cut 7 of 47 follows.\n"
+    "bad.example  # 1 of 1 family, 7 follows lost: spam\n"
+), printed

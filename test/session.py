@@ -5,17 +5,19 @@ import pty
 import select
 import struct
 import subprocess
+import tempfile
 import termios
 
 
 class Session:
     def __init__(self, arguments):
+        self.output = tempfile.TemporaryFile()
         self.keyboard, terminal = pty.openpty()
         fcntl.ioctl(terminal, termios.TIOCSWINSZ, struct.pack("4H", 24, 80, 0, 0))
         self.program = subprocess.Popen(
             [os.environ["PROGRAM"], *arguments],
             stdin=terminal,
-            stdout=terminal,
+            stdout=self.output,
             start_new_session=True,
             preexec_fn=lambda: fcntl.ioctl(0, termios.TIOCSCTTY, 0),
         )
@@ -38,7 +40,10 @@ class Session:
             drawn += output
 
     def quit(self):
+        """Returns what the program printed."""
         os.write(self.keyboard, b"q")
         while self.read():
             pass
         assert self.program.wait() == 0
+        self.output.seek(0)
+        return self.output.read().decode()
