@@ -3,22 +3,28 @@
 import ./catalog { Catalog, EntryId, Order }
 import ./shortlist { Shortlist }
 
+pub table Screen | key: Char | title: Str {
+  domains        | '1'       | "Domains"
+  shortlist      | '2'       | "Shortlist"
+}
+
 // This is copied for each key, so the catalog is passed in and not kept here.
 pub type App {
+  pub screen: Screen = :domains,
   // The ending that's open, or none at the top.
   pub readonly inside: EntryId? = none,
   pub readonly order: Order = :support,
   pub readonly rows: Frozen<List<EntryId>>,
   pub selected: Size = 0,
   pub readonly shortlist: Shortlist = Shortlist.new(),
+  pub selected_bookmark: Size = 0,
 }
 
 pub fn App.new(catalog: Catalog) -> App { App { rows: Frozen.of(catalog.level(none, :support)) } }
 
 pub fn App.current(self) -> EntryId? { @rows.value.get(@selected) }
 
-pub fn App.toggle_bookmark(edit self, catalog: Catalog) {
-  id = @current() else return
+pub fn App.toggle_bookmark(edit self, catalog: Catalog, id: EntryId) {
   @shortlist.toggle(catalog.entries[id].domain, catalog.follows)
 }
 
@@ -29,7 +35,11 @@ pub fn App.descend(edit self, catalog: Catalog) {
 
 // Goes up a level, and selects the ending that was open.
 pub fn App.ascend(edit self, catalog: Catalog) {
-  id = @inside else return
+  if @inside is some(id) { @go_to(catalog, id) }
+}
+
+pub fn App.go_to(edit self, catalog: Catalog, id: EntryId) {
+  @screen = :domains
   @open(catalog, catalog.entries[id].parent, id)
 }
 

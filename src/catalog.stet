@@ -84,6 +84,10 @@ fn Catalog.sum_up_subdomains(edit self) {
   }
 }
 
+pub fn Catalog.id_of(self, name: Domain) -> EntryId {
+  @ids.get(name) else panic("the domain came from this catalog")
+}
+
 // Returns the entries directly inside `parent`, or the last endings if that's none.
 pub fn Catalog.level(self, parent: EntryId?, order: Order) -> List<EntryId> {
   ids = if parent is some(id) { @entries[id].children[..] } else { @top_level[..] }

@@ -82,3 +82,21 @@ test "the running total counts a follow once, under two bookmarks" {
   expect screen_after("\r \r ")
     .contains("Shortlist: 2 domains, which would cut 7 of 1,048 follows.")
 }
+
+test "the shortlist screen has the bookmarks, and Space removes one" {
+  expect screen_after("2 \r").contains("Nothing is bookmarked")
+  expect selection_after("\r \r 2").starts_with("★ bad.example")
+  expect selection_after("\r \r 2 ").starts_with("★ eu.bad.example")
+  expect screen_after("\r \r 2 ").contains("1 domain, which would cut 2 of")
+  expect screen_after("\r \r 2" + down + "  ").contains("Nothing is bookmarked")
+}
+
+test "Enter goes from a bookmark to its place in the tree" {
+  keys = "\r\r " + left + left + "2\r"
+  expect screen_after(keys).contains("Inside bad.example")
+  expect selection_after(keys).starts_with("★ eu.bad.example")
+}
+
+test "a screen keeps its place while another is shown" {
+  expect selection_after(right + down + "21").starts_with("notbad.example")
+}

@@ -1,0 +1,91 @@
+// The two screens that have a table of domains: a level of the tree, and the shortlist.
+import extra/term_ui as ui
+import extra/tui { Style }
+import ./app { App }
+import ./catalog { Catalog, Entry, EntryId }
+import ./details
+import ./shortlist { Shortlist }
+
+const muted = Style { dim: true }
+
+const domain_columns = [
+  ui.TableColumn { title: "", width: :fixed(1) },
+  ui.TableColumn { title: "Domain", width: :weighted(4) },
+  ui.TableColumn { title: "Support", width: :fit, align: :right },
+  ui.TableColumn { title: "Follows lost", width: :fit, align: :right },
+  ui.TableColumn { title: "Reasons", width: :weighted(5) },
+]
+
+pub fn show_level(edit app: App, catalog: Catalog) {
+  place: Text = if app.inside is some(id) {
+    "Inside {catalog.entries[id].domain.name}"
+  } else {
+    "Domain endings"
+  }
+
+  ui.panel("{place}, by {app.order.title}", () => {
+    app.selected = domain_table("domains", catalog, app.shortlist, app.rows.value, app.selected)
+  })
+
+  if app.current() is some(id) { details.show(catalog, app.shortlist, catalog.entries[id]) }
+  if ui.is_pressed(:right, help: "open") or ui.is_pressed(:enter) { app.descend(catalog) }
+  if ui.is_pressed(:left, help: "back") or ui.is_pressed(:backspace) { app.ascend(catalog) }
+  if ui.is_pressed(:char(' '), help: "bookmark") and app.current() is some(id) {
+    app.toggle_bookmark(catalog, id)
+  }
+
+  if ui.is_pressed(:char('s'), help: "sort") { app.next_order(catalog) }
+}
+
+pub fn show_shortlist(edit app: App, catalog: Catalog) {
+  rows = app.shortlist.sorted().map(name => catalog.id_of(name))
+  ui.panel("Shortlist", height: :fill, () => if rows.is_empty() {
+    ui.text("Nothing is bookmarked. Press 1, and then Space on a domain.")
+  } else {
+    app.selected_bookmark =
+      domain_table("shortlist", catalog, app.shortlist, rows, app.selected_bookmark)
+  })
+
+  id = rows.get(app.selected_bookmark) else return
+  details.show(catalog, app.shortlist, catalog.entries[id])
+  if ui.is_pressed(:right, help: "go to") or ui.is_pressed(:enter) { app.go_to(catalog, id) }
+  if ui.is_pressed(:char(' '), help: "remove") { app.toggle_bookmark(catalog, id) }
+}
+
+// Returns the row that's now selected.
+fn domain_table(
+  name: Str,
+  catalog: Catalog,
+  shortlist: Shortlist,
+  rows: [EntryId],
+  selected: Size,
+) -> Size {
+  ui.table_list(name, domain_columns, rows.size, selected, (row, column) => {
+    domain_cell(catalog, shortlist, catalog.entries[rows[row]], column)
+  })
+}
+
+fn domain_cell(catalog: Catalog, shortlist: Shortlist, entry: Entry, column: Size) {
+  match column {
+    0 => ui.label(bookmark_sign(shortlist, entry), style: Style { color: :green })
+    1 => ui.label(entry.domain.name + if entry.children.is_empty() { "" } else { " ›" })
+    2 => number_cell(entry.support, Style { bold: true })
+    3 => number_cell(entry.lost, Style { color: :yellow })
+    _ if entry.support > 0 => ui.label(catalog.families.reasons_for(entry.domain).join("; "))
+    else => ui.label(unblocked_note(entry), style: muted)
+  }
+}
+
+fn bookmark_sign(shortlist: Shortlist, entry: Entry) -> Str {
+  if shortlist.bookmarks.has(entry.domain) { return "★" }
+  if shortlist.wider_bookmark(entry.domain) is none { "" } else { "☆" }
+}
+
+fn number_cell(number: Int, style: Style) {
+  ui.label(number.with_commas(), style: if number == 0 { muted } else { style }, align: :right)
+}
+
+fn unblocked_note(entry: Entry) -> Text {
+  if entry.listed_inside == 0 { return "on no list" }
+  "{entry.listed_inside.with_commas()} listed inside, support ≤ {entry.best_support_inside}"
+}
