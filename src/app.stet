@@ -6,6 +6,8 @@ import ./shortlist { Shortlist }
 pub table Screen | key: Char | title: Str {
   domains        | '1'       | "Domains"
   shortlist      | '2'       | "Shortlist"
+  families       | '3'       | "Families"
+  skipped        | '4'       | "Skipped rows"
 }
 
 // This is copied for each key, so the catalog is passed in and not kept here.
@@ -18,6 +20,8 @@ pub type App {
   pub selected: Size = 0,
   pub readonly shortlist: Shortlist = Shortlist.new(),
   pub selected_bookmark: Size = 0,
+  pub selected_list: Size = 0,
+  pub selected_skipped: Size = 0,
 }
 
 pub fn App.new(catalog: Catalog) -> App { App { rows: Frozen.of(catalog.level(none, :support)) } }

@@ -10,7 +10,7 @@ pub data Listing { reason: Text, is_silence: Bool = false }
 pub table SkipCause | message: Str {
   partly_hidden     | "the name is partly hidden"
   not_a_domain      | "not a domain name"
-  bare_word         | "a bare word; for a whole ending write *.word"
+  bare_word         | "a bare word (an ending needs *.)"
   no_action         | "its severity is noop"
   unknown_severity  | "its severity is unknown"
 }

@@ -108,6 +108,18 @@ pub fn Families.similarity(self, first: Size, second: Size) -> Int {
   @similarities[max(first, second)][min(first, second)]
 }
 
+// Returns the list that's most like this one, or none if it shares less than 1% with every other.
+pub fn Families.closest_to(self, list: Size) -> Size? {
+  var closest: Size? = none, best = 0
+  for other in 0..@lists.size {
+    if other != list and @similarity(list, other) > best {
+      (closest, best) = (other, @similarity(list, other))
+    }
+  }
+
+  closest
+}
+
 // Returns the positions of each family's lists, all in the order that the lists were given.
 pub fn Families.members(self) -> List<List<Size>> {
   var members = Map<Size, List<Size>>()

@@ -4,13 +4,18 @@ import extra/tui { Style }
 import ./app { App, Screen }
 import ./catalog { Catalog }
 import ./domain_screens
+import ./list_screens
+
+const current_tab = Style { color: :cyan, bold: true, underline: true }
 
 // This runs again after every key, so change the state only inside a handler.
 pub fn show(edit app: App, catalog: Catalog) {
-  screen_tabs(edit app)
+  screen_tabs(edit app, list_screens.skipped_count(catalog.families.lists))
   match app.screen {
     :domains => domain_screens.show_level(edit app, catalog)
     :shortlist => domain_screens.show_shortlist(edit app, catalog)
+    :families => list_screens.show_families(edit app, catalog.families)
+    :skipped => list_screens.show_skipped(edit app, catalog.families.lists)
   }
 
   ui.label(app.shortlist.summary(catalog.follows))
@@ -18,18 +23,19 @@ pub fn show(edit app: App, catalog: Catalog) {
   ui.key_help()
 }
 
-fn screen_tabs(edit app: App) {
-  ui.row(
-    gap: 1,
-    () => for screen in Screen.all {
-      style = if screen == app.screen {
-        Style { color: :cyan, bold: true, underline: true }
-      } else {
-        Style {}
-      }
-
-      ui.label(" {screen.key} {screen.title}", style: style)
+fn screen_tabs(edit app: App, skipped_count: Int) {
+  ui.row(gap: 3, padding: (1, 0), () => {
+    for screen in Screen.all {
+      ui.label(
+        "{screen.key} {screen.title}",
+        style: if screen == app.screen { current_tab } else { Style {} },
+      )
       if ui.is_pressed(:char(screen.key)) { app.screen = screen }
-    },
-  )
+    }
+
+    if skipped_count > 0 {
+      ui.spacer()
+      ui.label("{skipped_count.with_commas()} skipped", style: Style { color: :yellow })
+    }
+  })
 }

@@ -100,3 +100,47 @@ test "Enter goes from a bookmark to its place in the tree" {
 test "a screen keeps its place while another is shown" {
   expect selection_after(right + down + "21").starts_with("notbad.example")
 }
+
+test "the families screen shows each list's family and its closest other list" {
+  screen = screen_after("3")
+  expect screen.contains("4 lists in 3 families")
+  expect screen.contains("1 alder.txt 5 birch.txt 83% 1 birch.txt 6 alder.txt 83%")
+  expect screen.contains("2 cedar.csv 2 birch.txt 33% 3 dogwood.txt 1 ╰")
+}
+
+test "skipped rows are counted on every screen, and listed on their own" {
+  expect screen_after(each("1", "2", "3", "4")).contains("1 skipped")
+  expect selection_after("4") == "cedar.csv 4 h**d.test the name is partly hidden"
+}
+
+test "the skipped rows of several lists come one after another" {
+  catalog = catalog_of([("a", "a.test\n?\n!"), ("b", "b.test"), ("c", "Title\nc.test")], "")
+  var app = App.new(catalog), session = ui.Session.new((80, 24))
+  session.send_keys("4")
+  screen = squeezed(render(edit session, edit app, catalog).text())
+  expect screen.contains("a 2 ? not a domain name a 3 ! not a domain name c 1 Title a bare word")
+}
+
+type Choices = List<u8> where it.size <= 40
+
+test "any keys at any size keep the selection and the total right" (
+  choices: Choices,
+  width: u8,
+  height: u8,
+) {
+  catalog = small_catalog()
+  var app = App.new(catalog), session = ui.Session.new((width % 100, height % 30))
+  keys = [down, "\x1b[A", right, left, " ", " ", "s", "\t", "\x1b[F", "1", "2", "3", "4"]
+  for choice in choices {
+    session.send_keys(keys[choice % keys.size])
+    _ = render(edit session, edit app, catalog)
+    id = app.current() else panic("nothing is selected")
+    expect catalog.entries[id].parent == app.inside
+
+    marked = app.shortlist.bookmarks
+    cut = catalog.follows.rows.filter(
+      row => marked.any(block => ".{row.server.name}".ends_with(".{block.name}"))
+    )
+    expect app.shortlist.lost == cut.sum(row => row.count)
+  }
+}

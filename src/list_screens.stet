@@ -1,0 +1,95 @@
+// The screens about the lists themselves: their families, and the rows that were skipped.
+import extra/term_ui as ui
+import extra/tui { Style }
+import ./app { App }
+import ./blocklist { Blocklist }
+import ./families { Families }
+
+const family_columns = [
+  ui.TableColumn { title: "Family", width: :fit, align: :right },
+  ui.TableColumn { title: "List" },
+  ui.TableColumn { title: "Domains", width: :fit, align: :right },
+  ui.TableColumn { title: "Closest other list" },
+  ui.TableColumn { title: "Shared", width: :fit, align: :right },
+]
+
+const skipped_columns = [
+  ui.TableColumn { title: "List", width: :at_most(20) },
+  ui.TableColumn { title: "Line", width: :fit, align: :right },
+  ui.TableColumn { title: "Text" },
+  ui.TableColumn { title: "Why", width: :fit },
+]
+
+pub fn show_families(edit app: App, grouped: Families) {
+  members = grouped.members()
+  var rows = List<(Int, Size)>()
+  for family, lists in members {
+    for list in lists { rows.push((family, list)) }
+  }
+
+  title = "{rows.size.with_noun("list", "lists")} in {members.size.with_noun("family", "families")}"
+  ui.panel(title, gap: 1, () => {
+    ui.text(
+      "Lists that share {grouped.threshold}% of their domains or more are in one family, and a family counts as one voice."
+    )
+    app.selected_list = ui.table_list(
+      "families",
+      family_columns,
+      rows.size,
+      app.selected_list,
+      (row, column) => {
+        (family, list) = rows[row]
+        family_cell(grouped, family, list, column)
+      },
+    )
+  })
+}
+
+fn family_cell(grouped: Families, family: Int, list: Size, column: Size) {
+  match column {
+    0 => ui.label("{family + 1}", style: Style { color: :cyan }, align: :right)
+    1 => ui.label(grouped.lists[list].name)
+    2 => ui.label(grouped.lists[list].blocks.size.with_commas(), align: :right)
+    3 => if grouped.closest_to(list) is some(other) { ui.label(grouped.lists[other].name) }
+    else => if grouped.closest_to(list) is some(other) {
+      percent = grouped.similarity(list, other)
+      ui.label("{percent}%", style: Style { bold: percent >= grouped.threshold }, align: :right)
+    }
+  }
+}
+
+pub fn skipped_count(lists: [Blocklist]) -> Int { lists.sum(list => list.skipped.size) }
+
+pub fn show_skipped(edit app: App, lists: [Blocklist]) {
+  count = skipped_count(lists)
+  ui.panel("Rows that count for nothing", height: :fill, () => if count == 0 {
+    ui.text("Every row of every list was read as a block.")
+  } else {
+    app.selected_skipped = ui.table_list(
+      "skipped",
+      skipped_columns,
+      count,
+      app.selected_skipped,
+      (row, column) => { skipped_cell(lists, row, column) },
+    )
+  })
+}
+
+// `row` counts through the skipped rows of all the lists.
+fn skipped_cell(lists: [Blocklist], row: Size, column: Size) {
+  var rest: Int = row
+  for list in lists {
+    if list.skipped.get(rest) is some(skipped) {
+      return match column {
+        0 => ui.label(list.name)
+        1 => ui.label("{skipped.line}", align: :right)
+        2 => ui.label(skipped.text)
+        else => ui.label(skipped.cause.message)
+      }
+    }
+
+    rest -= list.skipped.size
+  }
+
+  panic("the row is in one of the lists")
+}
