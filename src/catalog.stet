@@ -95,10 +95,11 @@ pub fn Catalog.level(self, parent: EntryId?, order: Order) -> List<EntryId> {
 }
 
 // The lowest comes first. An ending ranks with the best-supported block inside it.
-fn rank(entry: Entry, order: Order) -> (Int, Int) {
+fn rank(entry: Entry, order: Order) -> (Int, Int, Int) {
   match order {
-    :support => (-max(entry.support, entry.best_support_inside), -entry.listed_inside)
-    :lost => (-entry.lost, 0)
-    :name => (0, 0)
+    :support =>
+      (-max(entry.support, entry.best_support_inside), -entry.support, -entry.listed_inside)
+    :lost => (-entry.lost, 0, 0)
+    :name => (0, 0, 0)
   }
 }

@@ -21,6 +21,11 @@ test "a level sorts by the best support inside, or by cost, and then by name" {
   expect catalog.names("test", :support)[..3] == ["loud.test", "ads.test", "bots.test"]
 }
 
+test "a block comes before a name that only has as much support inside it" {
+  catalog = catalog_of([("list", "x.a.test\ny.a.test\nb.test")], "")
+  expect catalog.names("test", :support) == ["b.test", "a.test"]
+}
+
 type Lists = List<List<Labels>> where it.size <= 4
 
 fn plain_support(lists: Lists, families: [List<Size>], name: [Label]) -> Int {

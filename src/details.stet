@@ -8,7 +8,7 @@ import ./shortlist { Shortlist }
 
 pub fn show(catalog: Catalog, shortlist: Shortlist, entry: Entry) {
   name = entry.domain.name
-  ui.panel(name, height: :percent(40), () => {
+  ui.panel("{name} (Tab to scroll)", height: :percent(40), () => {
     ui.text(summary(catalog, entry), style: Style { bold: true })
     if shortlist.wider_bookmark(entry.domain) is some(wider) {
       ui.text("Already covered by your bookmark of {wider.name}.", style: Style { color: :green })

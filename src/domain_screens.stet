@@ -10,10 +10,11 @@ const muted = Style { dim: true }
 
 const domain_columns = [
   ui.TableColumn { title: "", width: :fixed(1) },
-  ui.TableColumn { title: "Domain", width: :weighted(4) },
+  ui.TableColumn { title: "Domain", width: :fill },
   ui.TableColumn { title: "Support", width: :fit, align: :right },
+  ui.TableColumn { title: "Best inside", width: :fit, align: :right },
   ui.TableColumn { title: "Follows lost", width: :fit, align: :right },
-  ui.TableColumn { title: "Reasons", width: :weighted(5) },
+  ui.TableColumn { title: "Reasons", width: :fill },
 ]
 
 pub fn show_level(edit app: App, catalog: Catalog) {
@@ -70,7 +71,8 @@ fn domain_cell(catalog: Catalog, shortlist: Shortlist, entry: Entry, column: Siz
     0 => ui.label(bookmark_sign(shortlist, entry), style: Style { color: :green })
     1 => ui.label(entry.domain.name + if entry.children.is_empty() { "" } else { " ›" })
     2 => number_cell(entry.support, Style { bold: true })
-    3 => number_cell(entry.lost, Style { color: :yellow })
+    3 => if entry.listed_inside > 0 { number_cell(entry.best_support_inside, Style {}) }
+    4 => number_cell(entry.lost, Style { color: :yellow })
     _ if entry.support > 0 => ui.label(catalog.families.reasons_for(entry.domain).join("; "))
     else => ui.label(unblocked_note(entry), style: muted)
   }
@@ -87,5 +89,5 @@ fn number_cell(number: Int, style: Style) {
 
 fn unblocked_note(entry: Entry) -> Text {
   if entry.listed_inside == 0 { return "on no list" }
-  "{entry.listed_inside.with_commas()} listed inside, support ≤ {entry.best_support_inside}"
+  "{entry.listed_inside.with_commas()} listed inside"
 }

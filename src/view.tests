@@ -25,12 +25,12 @@ fn selection_after(keys: Str) -> Text { squeezed(ui.highlighted_text(frame_after
 
 test "it opens on the endings, with the best-supported block first" {
   expect screen_after("").contains("Domain endings, by support")
-  expect selection_after("") == "example › 0 47 2 listed inside, support ≤ 3"
+  expect selection_after("") == "example › 0 3 47 2 listed inside"
   expect screen_after("").contains("org › 0 1,000 on no list")
 }
 
 test "each entry shows its support, its cost and its reasons" {
-  expect selection_after(right) == "bad.example › 2 7 spam; threats"
+  expect selection_after(right) == "bad.example › 2 3 7 spam; threats"
   expect selection_after(right + down) == "notbad.example 0 40 on no list"
   expect selection_after("\r\r") == "eu.bad.example 3 2 spam; threats; bots"
 }
