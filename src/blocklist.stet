@@ -45,7 +45,8 @@ pub fn Blocklist.parse(name: Str, contents: Str) -> Blocklist {
 
 fn has_csv_header(text: Str) -> Bool {
   first = text.trim_start().cut('\n').0
-  not first.starts_with("# ") and first.split(',').any(cell => column_name(cell) == "domain")
+  is_comment_or_block = first.starts_with("# ") or first.has('.')
+  not is_comment_or_block and first.split(',').any(cell => column_name(cell) == "domain")
 }
 
 // Mastodon's export puts # before each name.

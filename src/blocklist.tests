@@ -50,6 +50,11 @@ test "plain text has a domain on each line, and perhaps a reason" {
   expect skips(list) == [(2, :bare_word), (7, :not_a_domain)]
 }
 
+test "a first reason that ends in the word domain isn't a CSV header" {
+  list = Blocklist.parse("a.txt", "bad.example # spam, domain\nodd.example")
+  expect names(list) == ["bad.example", "odd.example"]
+}
+
 test "a file with no blocks is refused" {
   text = each("", "# nothing yet\n", "domain,reason\n", "<html>Not found</html>", `[{"a":1}]`)
   expect Blocklist.parse("a", text) fails NoBlocks {}
