@@ -5,6 +5,7 @@
 import cli
 import io
 import screen_io { ScreenIo }
+import system
 import terminal
 import extra/term_ui as ui
 import ./app { App }
@@ -33,6 +34,10 @@ const time_to_stop = 5s
 
 type Failure { message: LogLine }
 
+fn bad_file(file: cli.File, problem: Str) -> Failure {
+  Failure { message: "{file}: {system.unquoted_line(problem)}" }
+}
+
 fn read(file: cli.File) -> Text {
   io.read_text(file.path()) catch e { fail Failure { message: "{e}" } }
 }
@@ -50,15 +55,12 @@ fn load(options: Options) -> Catalog {
   for file in options.lists {
     text = read(file)
     lists.push(Blocklist.parse(list_name(file, options.lists), text) catch e {
-      fail Failure { message: "{file}: {e}" }
+      fail bad_file(file, "{e}")
     })
   }
 
   counts = read(options.follows)
-  local_follows = Follows.parse(counts) catch e {
-    fail Failure { message: "{options.follows}: {e}" }
-  }
-
+  local_follows = Follows.parse(counts) catch e { fail bad_file(options.follows, "{e}") }
   Catalog.new(Families.of(lists, options.similarity), local_follows)
 }
 

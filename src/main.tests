@@ -90,3 +90,21 @@ test "it needs the follows, a list, and a similarity that's a percentage" {
   Env.arguments = words.words().map(word => Text(word))
   expect main() == 2
 }
+
+test "broken CSV is named, with its line" {
+  Fs.files["b.csv"] = copy "domain,reason\nbad.example,spam,bots".bytes
+  expect error_message()
+    == "blocklists: b.csv: a row has a different number of cells than the header, on line 2"
+}
+
+test "lists with the same file name go by their paths" {
+  run_as_written()
+  for path in ["x/a.txt", "x/c.txt"] { Fs.files[path] = copy "ok.org".bytes }
+  Env.arguments.extend(["x/a.txt", "x/c.txt"])
+  Stdin.after(1s, "3")
+  Stdin.after(2s, "q")
+  expect main() == 0
+  expect Stdout.out.contains("x/a.txt")
+    and Stdout.out.contains("c.txt")
+    and not Stdout.out.contains("x/c.txt")
+}
