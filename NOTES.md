@@ -9,7 +9,7 @@
   could count twice.
 - **What if a family's lists disagree?** The family supports a block if any of its lists does.
 - **Is a silence a block?** Mastodon's lists can silence a server without cutting its follows. Such
-  a row counts as support, and is marked. "Follows lost" is always the cost of a full block.
+  a row counts as support, and is marked in the details. "Follows lost" is always the cost of a full block.
 
 ## Rules that must always hold
 1. Lists in one family count as a single voice.
@@ -19,5 +19,24 @@
    same letters.
 4. Overlapping blocks count each lost follow once, and no lost follow goes uncounted.
 5. The shortlist that's printed has exactly the domains that I bookmarked.
-6. Nothing in my files is dropped without my being told.
+6. No row of my files is dropped without my being told.
 7. A stranger's list can't send commands to my terminal, or add a line to my shortlist.
+
+## Other rules
+- Capitals and a final dot don't matter in a name, and an international name is shown in Punycode.
+- A URL, an IP address or a name with a port isn't a domain name.
+- `*.bad.example` and `.bad.example` are read as a block of bad.example itself.
+- In plain text, a whole ending has to be written as `*.tk` or `.tk`, so that a heading isn't taken
+  for a block. In CSV, `tk` will do.
+- Reasons come from the columns `public_comment`, `comment`, `reason` and `reasons`.
+- A row whose `severity` is `noop`, or is unknown, is skipped.
+- Lists are compared by the names that they block, and not by their reasons or severities.
+- Follow counts for the same domain add up.
+- Servers that are followed and on no list are in the tree too, to show where a block's cost is.
+- Any entry can be bookmarked, even a whole ending. A bookmark that a wider one covers is still
+  printed, with a note.
+- Bookmarks aren't kept between runs, and an empty shortlist prints nothing.
+- A list goes by its file's name, or by its path if two have the same name.
+- The program doesn't start, and exits with 1, if a file can't be read or isn't UTF-8, CSV is
+  malformed, a list has no blocks, or a row of the follows is bad. A wrong option exits with 2, and
+  Ctrl-C with 130.
