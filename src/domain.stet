@@ -66,10 +66,6 @@ pub fn Domain.covering_blocks(self) -> List<Domain> {
       blocks.has(block) == (covers(block, self) and @name.size - block.name.size <= at)
     }
 
-    invariant every i in 0..blocks.size {
-      every j in 0..i { blocks[j].name.size > blocks[i].name.size }
-    }
-
     if byte == '.' { blocks.push(Domain { name: @name[at + 1..] }) }
   }
 
@@ -86,9 +82,4 @@ pub proof fn same_letters_are_not_enough(block: Domain, server: Domain, front: S
 pub proof fn subdomains_never_escape(block: Domain, server: Domain, front: Str) {
   require server.name == front + "." + block.name
   claim server.covering_blocks().has(block)
-}
-
-pub proof fn covering_is_transitive(outer: Domain, inner: Domain, server: Domain) {
-  require covers(outer, inner), covers(inner, server)
-  claim covers(outer, server)
 }

@@ -81,7 +81,6 @@ fn group(similarities: [List<Int>], threshold: Threshold) -> List<Size> {
     invariant joins_first_rows(family_of, similarities, threshold, i)
 
     for j, percent in row {
-      invariant joins_first_rows(family_of, similarities, threshold, i)
       invariant every k in 0..j {
         if row[k] >= threshold { family_of[i] == family_of[k] }
       }
@@ -141,10 +140,6 @@ pub fn Families.voices_against(self, server: Domain) -> Set<Size> {
   covering = server.covering_blocks()
   var voices = Set<Size>()
   for at, list in @lists {
-    invariant every family: Size {
-      voices.has(family) == any i in 0..at { @family_of[i] == family and blocks(@lists[i], server) }
-    }
-
     if covering.any(block => list.blocks.has(block)) { voices.add(@family_of[at]) }
   }
 

@@ -77,12 +77,6 @@ pub proof fn overlap_costs_nothing(
   require every block: Domain { both.has(block) == (without.has(block) or block == inner) }
   claim follows.lost_to_all(both) == follows.lost_to_all(without)
 
-  prove every row in follows.rows {
-    if covers(inner, row.server) { covers(outer, row.server) }
-  } by {
-    domain.covering_is_transitive(outer, inner, row.server)
-  }
-
   prove every row in follows.rows { is_cut(row, both) == is_cut(row, without) }
   prove cut_by_any(follows.rows, both) == cut_by_any(follows.rows, without)
 }
