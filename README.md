@@ -10,7 +10,7 @@ Build it, and try it on the made-up lists in demo/:
     stet build
     tmp/main --follows demo/follows.csv demo/lists/* > shortlist.txt
 
-Press Right, Space and q, and shortlist.txt holds this:
+Press Down, Right, Space and q, and shortlist.txt holds this:
 
     # Shortlist: 1 domain, which would cut 4 of 773 follows.
     trollpit.example  # 3 of 3 families, 4 follows lost: harassment; brigaded our users in March; admin joins in the harassment
