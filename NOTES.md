@@ -28,6 +28,8 @@
 - `*.bad.example` and `.bad.example` are read as a block of bad.example itself.
 - In plain text, a whole ending has to be written as `*.tk` or `.tk`, so that a heading isn't taken
   for a block. In CSV, `tk` will do.
+- A line of plain text ends at any of Unicode's line breaks, such as a bare carriage return. In CSV,
+  a bare carriage return outside quotes is malformed.
 - Reasons come from the columns `public_comment`, `comment`, `reason` and `reasons`.
 - A row whose `severity` is `noop`, or is unknown, is skipped.
 - Lists are compared by the names that they block, and not by their reasons or severities.

@@ -44,7 +44,7 @@ pub fn Blocklist.parse(name: Str, contents: Str) -> Blocklist {
 }
 
 fn has_csv_header(text: Str) -> Bool {
-  first = text.trim_start().cut('\n').0
+  first = text.trim_start().cut('\n').0.cut('\r').0
   is_comment_or_block = first.starts_with("# ") or first.has('.')
   not is_comment_or_block and first.split(',').any(cell => column_name(cell) == "domain")
 }
@@ -72,7 +72,7 @@ fn Blocklist.read_csv(edit self, text: Str) {
 
 // Each line is a domain, which may be followed by # and a reason.
 fn Blocklist.read_lines(edit self, text: Str) {
-  for index, line in text.lines() {
+  for index, line in with_line_feeds(text).lines() {
     (before, comment) = line.cut('#')
     name = unicode.trim(before)
     if name.is_empty() { continue }
@@ -84,6 +84,16 @@ fn Blocklist.read_lines(edit self, text: Str) {
       @skip(index + 1, name, :bare_word)
     }
   }
+}
+
+// A reason runs to the end of its line, so a line break that was missed would hide the next row.
+// These are all of Unicode's besides LF. CR LF is one break, so it has to come before CR.
+const line_breaks = ["\r\n", "\r", "\x0b", "\x0c", "\u{85}", "\u{2028}", "\u{2029}"]
+
+fn with_line_feeds(text: Str) -> Text {
+  var plain = Text(text)
+  for line_break in line_breaks { plain = plain.replace(line_break, "\n") }
+  plain
 }
 
 fn Blocklist.add(edit self, line: Size, name: Str, take listing: Listing) {

@@ -50,6 +50,19 @@ test "plain text has a domain on each line, and perhaps a reason" {
   expect skips(list) == [(2, :bare_word), (7, :not_a_domain)]
 }
 
+test "no kind of line break hides the next row in a reason or a comment" {
+  end = each("\n", "\r\n", "\r", "\x0b", "\x0c", "\u{85}", "\u{2028}", "\u{2029}")
+  list = Blocklist.parse("a.txt", "bad.example # spam{end}# note{end}odd.example # x{end}?{end}")
+  expect names(list) == ["bad.example", "odd.example"]
+  expect list.blocks[named("bad.example")] == [Listing { reason: "spam" }]
+  expect skips(list) == [(4, :not_a_domain)]
+}
+
+test "CSV with a bare carriage return is refused for that" {
+  text = each("domain,reason\ra.example,spam\r", "domain,reason\na.example,spam\rb.example,x\n")
+  expect Blocklist.parse("a.csv", text) fails csv.ParseError { kind: :bare_cr, .. }
+}
+
 test "a first reason that ends in the word domain isn't a CSV header" {
   list = Blocklist.parse("a.txt", "bad.example # spam, domain\nodd.example")
   expect names(list) == ["bad.example", "odd.example"]
