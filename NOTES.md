@@ -33,6 +33,8 @@
 - Reasons come from the columns `public_comment`, `comment`, `reason` and `reasons`.
 - A row whose `severity` is `noop`, or is unknown, is skipped.
 - Lists are compared by the names that they block, and not by their reasons or severities.
+- The first row of the follows is a header only if it's made of known words, as `domain,count` and
+  `Remote server,local_follows` are (src/follows.stet lists them). Any other is read as a row.
 - Follow counts for the same domain add up.
 - Servers that are followed and on no list are in the tree too, to show where a block's cost is.
 - Any entry can be bookmarked, even a whole ending. A bookmark that a wider one covers is still

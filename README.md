@@ -33,7 +33,7 @@ one family, if they share 80% of the domains that either names. `--similarity 90
 - **A list** is CSV with a `domain` column, as Mastodon exports it, or plain text with lines such as
   `bad.example # reason`. A printed shortlist is such a list too. Rows that can't be used, such as
   the partly hidden `b*d.example`, are counted on every screen and shown on screen 4.
-- **The follows** are rows of `domain,count`, with or without a header.
+- **The follows** are rows of `domain,count`, with or without that header.
 
 ## What's proved
 - A block covers its own name and its subdomains at any depth, and nothing else. Blocking

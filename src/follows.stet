@@ -91,7 +91,10 @@ pub table Fault | message: LogLine {
 pub data BadRow { line: Size, fault: Fault }
 
 pub BadRow is Shown {
-  fn text(self) -> LogLine { "line {@line}: {@fault.message}" }
+  fn text(self) -> LogLine {
+    hint: LogLine = if @line == 1 { " (if this is a header, write it as domain,count)" } else { "" }
+    "line {@line}: {@fault.message}{hint}"
+  }
 }
 
 // Reads rows of `domain,count`, with or without a header. One bad row fails the whole file, since
@@ -110,8 +113,20 @@ pub fn Follows.parse(text: Str) -> Follows {
   follows
 }
 
+// A header is known by its words, since a bad row such as `localhost,many` has the same shape.
+const server_words = ["domain", "host", "hostname", "instance", "name", "remote", "server"]
+
+const count_words = [
+  "count", "follow", "followers", "following", "follows", "local", "number", "of", "total",
+]
+
 fn is_header(first: Str, second: Str) -> Bool {
-  not first.has('.') and not second.bytes.any(byte => byte.is_digit())
+  is_made_of(first, server_words) and is_made_of(second, count_words)
+}
+
+fn is_made_of(heading: Str, known: [Str]) -> Bool {
+  spaced = heading.trim().trim_prefix("#").replace("_", " ").lower_ascii()
+  not spaced.is_blank() and spaced.words().all(word => known.has(word))
 }
 
 fn parse_count(text: Str) -> Size? { Size.of(try text.parse_digits(10)) }

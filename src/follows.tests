@@ -23,6 +23,19 @@ test "the header is optional, and so are the rows" {
   expect Follows.parse(each("", "instance,count\n")).rows.is_empty()
 }
 
+test "a header is known by its words" {
+  first = each("domain", "#Domain", "instance", "Remote server", " host_name")
+  second = each("count", "follows", "Followers", " local follows", "follow_count")
+  expect Follows.parse("{first},{second}\nbad.example,5").total == 5
+}
+
+test "a bad first row isn't taken for a header" {
+  row = each("localhost,many", "localhost,", "localhost,count", "server,many", "server,")
+  expect Follows.parse("{row}\na.example,1") fails BadRow { line: 1, fault: :bad_count }
+  unnamed = each("bad example,", "bad server,follows", ",count", ",", "müller。de x,count")
+  expect Follows.parse("{unnamed}\na.example,1") fails BadRow { line: 1, fault: :bad_domain }
+}
+
 test "a bad row fails the file, and says where it is" {
   expect Follows.parse("a.example,1\n\nb.example") fails BadRow { line: 3, fault: :wrong_cells }
   expect Follows.parse("a.example,1,200") fails BadRow { line: 1, fault: :wrong_cells }

@@ -85,6 +85,12 @@ test "a bad follow count is named, with its line" {
     == "blocklists: follows.csv: line 2: the count has to be a whole number from 0 up"
 }
 
+test "a header that isn't known is refused, with one that would do" {
+  Fs.files["follows.csv"] = copy "site,fans\na.example,1".bytes
+  expect error_message().starts_with("blocklists: follows.csv: line 1: ")
+  expect Log.lines[0].ends_with("(if this is a header, write it as domain,count)")
+}
+
 test "it needs the follows, a list, and a similarity that's a percentage" {
   words = each("a.txt", "-f follows.csv", "-f follows.csv --similarity 101 a.txt")
   Env.arguments = words.words().map(word => Text(word))
