@@ -36,11 +36,31 @@ pub NoBlocks is Shown {
 const reason_columns = ["public_comment", "comment", "reason", "reasons"]
 
 pub fn Blocklist.parse(name: Str, contents: Str) -> Blocklist {
-  text = contents.trim_prefix("\u{feff}")
-  var list = Blocklist { name: printable(name) }
-  if has_csv_header(text) { list.read_csv(text) } else { list.read_lines(text) }
+  list = Blocklist.of(name, rows_of(contents))
   if list.blocks.is_empty() { fail NoBlocks {} }
   list
+}
+
+// A row of either format. Its verdict is the domain that it blocks, or the cause for skipping it.
+data Row { line: Size, name: Text, listing: Listing, verdict: Verdict }
+type Verdict = block(Domain) | skip(SkipCause)
+
+fn Blocklist.of(name: Str, rows: [Row]) -> Blocklist {
+  var list = Blocklist { name: printable(name) }
+  for row in rows {
+    match row.verdict {
+      :block(blocked) => list.blocks.get_or_insert(blocked, []).push_unique(row.listing)
+      :skip(cause) =>
+        list.skipped.push(SkippedRow { line: row.line, text: printable(row.name), cause })
+    }
+  }
+
+  list
+}
+
+fn rows_of(contents: Str) -> List<Row> {
+  text = contents.trim_prefix("\u{feff}")
+  if has_csv_header(text) { csv_rows(text) } else { plain_rows(with_line_feeds(text).lines()) }
 }
 
 fn has_csv_header(text: Str) -> Bool {
@@ -54,36 +74,40 @@ fn column_name(heading: Str) -> Text {
   heading.trim().trim_chars("\"").trim_prefix("#").lower_ascii()
 }
 
-fn Blocklist.read_csv(edit self, text: Str) {
-  var reader = csv.named_reader(text, ',')
+fn csv_rows(text: Str) -> List<Row> {
+  var reader = csv.named_reader(text, ','), rows = List<Row>()
   reader.rename_columns(column_name)
-  while reader.next() {
-    name = unicode.trim(reader.get("domain") else fail NoBlocks {})
-    reasons = reason_columns.filter_map(column => reader.get(column).map(printable))
-    reason = reasons.filter(each => not each.is_empty()).join("; ")
-    match (reader.get("severity") else "").trim().lower_ascii() {
-      "" | "suspend" => @add(reader.line, name, Listing { reason })
-      "silence" | "limit" => @add(reader.line, name, Listing { reason, is_silence: true })
-      "noop" => @skip(reader.line, name, :no_action)
-      else => @skip(reader.line, name, :unknown_severity)
-    }
+  while reader.next() { rows.push(csv_row(reader)) }
+  rows
+}
+
+fn csv_row(reader: csv.Reader) -> Row {
+  name = unicode.trim(reader.get("domain") else fail NoBlocks {})
+  reasons = reason_columns.filter_map(column => reader.get(column).map(printable))
+  reason = reasons.filter(each => not each.is_empty()).join("; ")
+  severity = (reader.get("severity") else "").trim().lower_ascii()
+  verdict: Verdict = match severity {
+    "" | "suspend" | "silence" | "limit" => verdict_on(name)
+    "noop" => :skip(:no_action)
+    else => :skip(:unknown_severity)
   }
+
+  listing = Listing { reason, is_silence: severity is "silence" | "limit" }
+  Row { line: reader.line, name, listing, verdict }
 }
 
 // Each line is a domain, which may be followed by # and a reason.
-fn Blocklist.read_lines(edit self, text: Str) {
-  for index, line in with_line_feeds(text).lines() {
+fn plain_rows(lines: [Str]) -> List<Row> {
+  var rows = List<Row>()
+  for index, line in lines {
     (before, comment) = line.cut('#')
     name = unicode.trim(before)
     if name.is_empty() { continue }
-
-    // A heading such as "Social" mustn't become a block of every server under .social.
-    if name.trim_suffix(".").has('.') or Domain.parse(name) is none {
-      @add(index + 1, name, Listing { reason: printable(comment else "") })
-    } else {
-      @skip(index + 1, name, :bare_word)
-    }
+    listing = Listing { reason: printable(comment else "") }
+    rows.push(Row { line: index + 1, name, listing, verdict: plain_verdict_on(name) })
   }
+
+  rows
 }
 
 // A reason runs to the end of its line, so a line break that was missed would hide the next row.
@@ -96,18 +120,22 @@ fn with_line_feeds(text: Str) -> Text {
   plain
 }
 
-fn Blocklist.add(edit self, line: Size, name: Str, take listing: Listing) {
+fn verdict_on(name: Str) -> Verdict {
   // Every block covers subdomains, so *.bad.example and .bad.example are read as bad.example.
   bare = name.strip_prefix("*.") else name.trim_prefix(".")
-  if Domain.parse(bare) is some(blocked) {
-    @blocks.get_or_insert(blocked, []).push_unique(listing)
-  } else {
-    @skip(line, name, if bare.has('*') { :partly_hidden } else { :not_a_domain })
-  }
+  if Domain.parse(bare) is some(blocked) { return :block(blocked) }
+  :skip(if bare.has('*') { :partly_hidden } else { :not_a_domain })
 }
 
-fn Blocklist.skip(edit self, line: Size, text: Str, cause: SkipCause) {
-  @skipped.push(SkippedRow { line, text: printable(text), cause })
+// A heading such as "Social" mustn't become a block of every server under .social.
+fn plain_verdict_on(name: Str) -> Verdict {
+  verdict = verdict_on(name)
+  is_marked = name.starts_with("*.") or name.starts_with(".")
+  if verdict is :block(blocked) and not blocked.name.has('.') and not is_marked {
+    return :skip(:bare_word)
+  }
+
+  verdict
 }
 
 // Makes a stranger's text safe for one line of a terminal or of the printed shortlist.

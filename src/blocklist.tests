@@ -50,6 +50,12 @@ test "plain text has a domain on each line, and perhaps a reason" {
   expect skips(list) == [(2, :bare_word), (7, :not_a_domain)]
 }
 
+test "a heading isn't a block of a whole ending, however its dots are written" {
+  heading = each("Social.", "Social.\u{200b}", "Ｓocial。")
+  list = Blocklist.parse("a.txt", "{heading}\nmüller。de")
+  expect names(list) == ["xn--mller-kva.de"] and skips(list) == [(1, :bare_word)]
+}
+
 test "no kind of line break hides the next row in a reason or a comment" {
   end = each("\n", "\r\n", "\r", "\x0b", "\x0c", "\u{85}", "\u{2028}", "\u{2029}")
   list = Blocklist.parse("a.txt", "bad.example # spam{end}# note{end}odd.example # x{end}?{end}")
