@@ -1,11 +1,11 @@
 // One published blocklist, read from CSV or from plain text.
 import csv
-import printf
 import unicode
 import ./domain { Domain }
+import ./printable { Printable }
 
 // What a list says about a domain. A silence hides a server's posts without suspending it.
-pub data Listing { reason: Text, is_silence: Bool = false }
+pub data Listing { reason: Printable, is_silence: Bool = false }
 
 pub table SkipCause | message: Str {
   partly_hidden     | "the name is partly hidden"
@@ -15,11 +15,11 @@ pub table SkipCause | message: Str {
   unknown_severity  | "its severity is unknown"
 }
 
-pub data SkippedRow { line: Size, text: Text, cause: SkipCause }
+pub data SkippedRow { line: Size, text: Printable, cause: SkipCause }
 
-// All of the text in here is safe to print, and has no line breaks.
+// The text in here is a stranger's, so all of it has to be a Printable or a Domain.
 pub data Blocklist {
-  name: Text,
+  name: Printable,
   blocks: Map<Domain, List<Listing>> = Map(),
   skipped: List<SkippedRow> = [],
 }
@@ -46,12 +46,12 @@ data Row { line: Size, name: Text, listing: Listing, verdict: Verdict }
 type Verdict = block(Domain) | skip(SkipCause)
 
 fn Blocklist.of(name: Str, rows: [Row]) -> Blocklist {
-  var list = Blocklist { name: printable(name) }
+  var list = Blocklist { name: Printable.of(name) }
   for row in rows {
     match row.verdict {
       :block(blocked) => list.blocks.get_or_insert(blocked, []).push_unique(row.listing)
       :skip(cause) =>
-        list.skipped.push(SkippedRow { line: row.line, text: printable(row.name), cause })
+        list.skipped.push(SkippedRow { line: row.line, text: Printable.of(row.name), cause })
     }
   }
 
@@ -83,8 +83,8 @@ fn csv_rows(text: Str) -> List<Row> {
 
 fn csv_row(reader: csv.Reader) -> Row {
   name = unicode.trim(reader.get("domain") else fail NoBlocks {})
-  reasons = reason_columns.filter_map(column => reader.get(column).map(printable))
-  reason = reasons.filter(each => not each.is_empty()).join("; ")
+  reasons = reason_columns.filter_map(column => reader.get(column).map(unicode.trim))
+  reason = Printable.of(reasons.filter(each => not each.is_empty()).join("; "))
   severity = (reader.get("severity") else "").trim().lower_ascii()
   verdict: Verdict = match severity {
     "" | "suspend" | "silence" | "limit" => verdict_on(name)
@@ -103,7 +103,7 @@ fn plain_rows(lines: [Str]) -> List<Row> {
     (before, comment) = line.cut('#')
     name = unicode.trim(before)
     if name.is_empty() { continue }
-    listing = Listing { reason: printable(comment else "") }
+    listing = Listing { reason: Printable.of(comment else "") }
     rows.push(Row { line: index + 1, name, listing, verdict: plain_verdict_on(name) })
   }
 
@@ -137,6 +137,3 @@ fn plain_verdict_on(name: Str) -> Verdict {
 
   verdict
 }
-
-// Makes a stranger's text safe for one line of a terminal or of the printed shortlist.
-fn printable(text: Str) -> Text { printf.replace_control_chars(unicode.words(text).join(" ")) }

@@ -35,8 +35,8 @@ fn family_reasons(catalog: Catalog, family: Int, mentions: [Mention], server: Do
     ui.label("Family {family + 1}", style: Style { color: :cyan })
     ui.column(width: :fill, () => {
       for _, alike in mentions.group_by(mention => (mention.block, mention.listing)) {
-        names = alike.map(mention => catalog.families.lists[mention.list].name).join(", ")
-        reason = alike[0].listing.reason
+        names = alike.map(mention => catalog.families.lists[mention.list].name.text).join(", ")
+        reason = alike[0].listing.reason.text
         ui.styled_text([
           Run { text: "{names}{qualifiers(alike[0], server)}: ", style: Style { dim: true } },
           Run {

@@ -1,6 +1,7 @@
 // Groups near-identical lists into families, and counts each family as one voice.
 import ./blocklist { Blocklist, Listing }
 import ./domain { Domain, covers }
+import ./printable { Printable }
 
 // How alike two lists have to be, in percent, to be near-identical.
 pub type Threshold = Int where 1 <= it <= 100
@@ -178,11 +179,11 @@ fn Families.mentions_in(self, list: Size, covering: [Domain]) -> List<Mention> {
 }
 
 // Returns each different reason for blocking `server` once.
-pub fn Families.reasons_for(self, server: Domain) -> List<Text> {
-  var reasons = Set<Text>()
+pub fn Families.reasons_for(self, server: Domain) -> List<Printable> {
+  var reasons = Set<Printable>()
   for family in @mentions_of(server) {
     for mention in family {
-      if not mention.listing.reason.is_empty() { reasons.add(mention.listing.reason) }
+      if not mention.listing.reason.text.is_empty() { reasons.add(mention.listing.reason) }
     }
   }
 

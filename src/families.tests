@@ -2,8 +2,11 @@ import ./samples { named }
 
 // A list of the servers that have these numbers.
 fn list_of(numbers: [Int]) -> Blocklist {
-  blocks = Map.of(numbers, n => (named("s{n}.example"), List.filled(1, Listing { reason: "" })))
-  Blocklist { name: "list", blocks }
+  blocks = Map.of(
+    numbers,
+    n => (named("s{n}.example"), List.filled(1, Listing { reason: Printable.of("") })),
+  )
+  Blocklist { name: Printable.of("list"), blocks }
 }
 
 fn span(from: Int, to: Int) -> Blocklist { list_of(List.filled_by(to - from, i => from + i)) }
@@ -73,7 +76,7 @@ test "every row that covers a server is mentioned, by family" {
   ]
   families = Families.of(texts.map(text => Blocklist.parse("list", text)), 80)
   rows = families.mentions_of(named("eu.bad.example")).map(family => {
-    family.map(each => "{each.list} {each.block.name} {each.listing.reason}")
+    family.map(each => "{each.list} {each.block.name} {each.listing.reason.text}")
   })
 
   expect rows

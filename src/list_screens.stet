@@ -48,9 +48,9 @@ pub fn show_families(edit app: App, grouped: Families) {
 fn family_cell(grouped: Families, family: Int, list: Size, column: Size) {
   match column {
     0 => ui.label("{family + 1}", style: Style { color: :cyan }, align: :right)
-    1 => ui.label(grouped.lists[list].name)
+    1 => ui.label(grouped.lists[list].name.text)
     2 => ui.label(grouped.lists[list].blocks.size.with_commas(), align: :right)
-    3 => if grouped.closest_to(list) is some(other) { ui.label(grouped.lists[other].name) }
+    3 => if grouped.closest_to(list) is some(other) { ui.label(grouped.lists[other].name.text) }
     else => if grouped.closest_to(list) is some(other) {
       percent = grouped.similarity(list, other)
       ui.label("{percent}%", style: Style { bold: percent >= grouped.threshold }, align: :right)
@@ -81,9 +81,9 @@ fn skipped_cell(lists: [Blocklist], row: Size, column: Size) {
   for list in lists {
     if list.skipped.get(rest) is some(skipped) {
       return match column {
-        0 => ui.label(list.name)
+        0 => ui.label(list.name.text)
         1 => ui.label("{skipped.line}", align: :right)
-        2 => ui.label(skipped.text)
+        2 => ui.label(skipped.text.text)
         else => ui.label(skipped.cause.message)
       }
     }

@@ -59,7 +59,7 @@ fn Shortlist.evidence(self, known: Catalog, name: Domain) -> Text {
   lost = known.follows.lost_to(name).with_noun("follow", "follows")
   var text = "{support} of {families}, {lost} lost"
   if @wider_bookmark(name) is some(wider) { text.add(" (already covered by {wider.name})") }
-  reasons = known.families.reasons_for(name)
+  reasons = known.families.reasons_for(name).map(reason => reason.text)
   if not reasons.is_empty() { text.add(": {reasons.join("; ")}") }
   text
 }
