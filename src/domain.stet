@@ -6,17 +6,27 @@ import ./punycode
 const max_name_bytes = 253
 const max_label_bytes = 63
 
-const label_bytes = ascii_set("abcdefghijklmnopqrstuvwxyz0123456789-_")
+const name_bytes = ascii_set("abcdefghijklmnopqrstuvwxyz0123456789-_.")
 
 // A server's name or a domain ending, in its one spelling: lower-case ASCII, with no final dot.
 pub type Domain { pub readonly name: Text }
+  // So a name is safe to print, and is one word that can't start a comment.
+  claim every byte in @name.bytes { is_name_byte(byte) }
+
+pub spec fn is_name_byte(byte: u8) -> Bool { byte is 'a'..='z' | '0'..='9' | '-' | '_' | '.' }
 
 // Accepts capitals, a final dot and international names. Returns none for anything that isn't a
 // domain name, such as a URL or an IP address.
 pub fn Domain.parse(text: Str) -> Domain? {
+  // A row blocks the name that it gives, and no other. International names are only tested.
+  claim if text.is_ascii() and result is some(parsed) {
+    text.lower_ascii() == parsed.name or text.lower_ascii() == parsed.name + "."
+  }
+
   name = if text.is_ascii() { text.lower_ascii() } else { try ascii_spelling(text) }
   bare = name.trim_suffix(".")
-  if bare.size > max_name_bytes or not bare.split('.').all(is_label) { return none }
+  if bare.size > max_name_bytes or not bare.bytes.all(b => name_bytes.has(b)) { return none }
+  if not bare.split('.').all(label => 1 <= label.size <= max_label_bytes) { return none }
   if bare.split('.').last() is some(ending) and ending.bytes.all(b => b.is_digit()) { return none }
   Domain { name: bare }
 }
@@ -35,14 +45,10 @@ fn ascii_spelling(text: Str) -> Text? {
   name.split('.').map(punycode.to_ascii).join(".")
 }
 
-// Rules out punctuation such as the • in a name that's partly hidden. `is_label` checks ASCII.
+// Rules out punctuation such as the • in a name that's partly hidden. `parse` checks ASCII.
 fn is_name_character(char: Char) -> Bool {
   Int(char) < 128
     or (unicode.is_printable(char) and not unicode.category(char).label.starts_with("P"))
-}
-
-fn is_label(label: Str) -> Bool {
-  1 <= label.size <= max_label_bytes and label.bytes.all(b => label_bytes.has(b))
 }
 
 // The rule for what a block covers: the same name, or one that ends in a dot and then that name.
@@ -72,9 +78,10 @@ pub fn Domain.covering_blocks(self) -> List<Domain> {
   blocks
 }
 
-// The harm that must never happen: blocking bad.example reaches notbad.example.
+// The harm that must never happen: blocking bad.example reaches notbad.example, or one of its
+// subdomains.
 pub proof fn same_letters_are_not_enough(block: Domain, server: Domain, front: Str) {
-  require server.name == front + block.name, front.size > 0, not front.bytes.has('.')
+  require server.name == front + block.name, front.size > 0, front[front.size - 1] != '.'
   claim not server.covering_blocks().has(block)
 }
 
