@@ -36,6 +36,11 @@ pub NoBlocks is Shown {
 const reason_columns = ["public_comment", "comment", "reason", "reasons"]
 
 pub fn Blocklist.parse(name: Str, contents: Str) -> Blocklist {
+  // No row is dropped in silence.
+  claim if succeeds {
+    rows_of(contents) returns rows and every row in rows { result.accounts_for(row) }
+  }
+
   list = Blocklist.of(name, rows_of(contents))
   if list.blocks.is_empty() { fail NoBlocks {} }
   list
@@ -45,7 +50,22 @@ pub fn Blocklist.parse(name: Str, contents: Str) -> Blocklist {
 data Row { line: Size, name: Text, listing: Listing, verdict: Verdict }
 type Verdict = block(Domain) | skip(SkipCause)
 
+spec fn Blocklist.accounts_for(self, row: Row) -> Bool {
+  match row.verdict {
+    :block(blocked) => @blocks.get(blocked) is some(listings) and listings.has(row.listing)
+    :skip(cause) => any skipped in @skipped { skipped.line == row.line and skipped.cause == cause }
+  }
+}
+
 fn Blocklist.of(name: Str, rows: [Row]) -> Blocklist {
+  claim every row in rows { result.accounts_for(row) }
+  claim result.skipped.size == rows.count(row => row.verdict is :skip(_))
+
+  // Nor is a block made up.
+  claim every blocked, _ in result.blocks {
+    any row in rows { row.verdict == :block(blocked) }
+  }
+
   var list = Blocklist { name: Printable.of(name) }
   for row in rows {
     match row.verdict {
@@ -75,6 +95,11 @@ fn column_name(heading: Str) -> Text {
 }
 
 fn csv_rows(text: Str) -> List<Row> {
+  // There's a row for each record after the header.
+  claim if succeeds {
+    result.size == max(csv.table_of(csv.without_bom(text, true), ',').size - 1, 0)
+  }
+
   var reader = csv.named_reader(text, ','), rows = List<Row>()
   reader.rename_columns(column_name)
   while reader.next() { rows.push(csv_row(reader)) }
@@ -98,6 +123,12 @@ fn csv_row(reader: csv.Reader) -> Row {
 
 // Each line is a domain, which may be followed by # and a reason.
 fn plain_rows(lines: [Str]) -> List<Row> {
+  // Only a line that has nothing before its comment goes without a row.
+  claim every index, line in lines {
+    name = unicode.trim(line.cut('#').0)
+    name.is_empty() or any row in result { row.line == index + 1 and row.name == name }
+  }
+
   var rows = List<Row>()
   for index, line in lines {
     (before, comment) = line.cut('#')

@@ -1,4 +1,4 @@
-import ./samples { named }
+import ./samples { Labels, named, spelled }
 
 fn names(list: Blocklist) -> List<Text> { list.blocks.map((blocked, _) => blocked.name) }
 
@@ -108,4 +108,76 @@ test "nor does a plain-text list's, in a reason or in a skipped row" (noise: Tex
   for each in reasons + list.skipped.map(row => row.text) + [list.name] {
     expect not each.text.char_list().any(char => char.is_unsafe_to_print())
   }
+}
+
+// A row is generated as what it means, and then written out.
+type Meaning = block(Labels, Reason) | hidden(Reason) | url(Reason) | blank | comment
+
+table Reason | text: Str {
+  absent     | ""
+  word       | "spam"
+  name       | "a.b"
+  punctuated | "\"x\", # domain"
+}
+
+table LineEnd | text: Str {
+  lf          | "\n"
+  crlf        | "\r\n"
+  cr          | "\r"
+  separator   | "\u{2028}"
+}
+
+fn cells(meaning: Meaning) -> (Text, Text) {
+  match meaning {
+    :block(labels, reason) => ("*.{spelled(labels)}", reason.text)
+    :hidden(reason) => ("b*d.example", reason.text)
+    :url(reason) => ("https://bad.example/", reason.text)
+    :blank => ("", "")
+    :comment => ("", "note")
+  }
+}
+
+// The list has to begin with first.example, and `meanings` at `first_line`.
+fn expect_read_as(list: Blocklist, meanings: [Meaning], first_line: Int) {
+  var blocks = Set.of([(Text("first.example"), Text(""))]), skipped = List<(Size, SkipCause)>()
+  for at, meaning in meanings {
+    match meaning {
+      :block(labels, reason) => blocks.add((spelled(labels), reason.text))
+      :hidden(_) => skipped.push((first_line + at, :partly_hidden))
+      :url(_) => skipped.push((first_line + at, :not_a_domain))
+      :blank | :comment => {}
+    }
+  }
+
+  found = list.blocks.map((block, all) => all.map(each => (block.name, each.reason.text))).flatten()
+  expect Set.of(found) == blocks and found.size == blocks.size
+  expect skips(list) == skipped
+}
+
+test "every line of plain text is a block, is skipped or is empty" (
+  lines: List<(LineEnd, Meaning)>,
+) {
+  var text = "first.example"
+  for (end, meaning) in lines {
+    (name, reason) = cells(meaning)
+
+    // The space keeps the CR before a blank line apart from the LF after it.
+    text.add("{end.text} {name}" + if reason.is_empty() { "" } else { " # {reason}" })
+  }
+
+  expect_read_as(Blocklist.parse("a.txt", text), lines.map(line => line.1), 2)
+}
+
+test "every row of CSV is a block or is skipped" (rows: List<Meaning>, ending: csv.LineEnding) {
+  var writer = csv.Writer.for_programs(',', ending)
+  writer.write_row(["reason", "domain"])
+  writer.write_row(["", "first.example"])
+  for row in rows {
+    (name, reason) = cells(row)
+    writer.write_row([reason, name])
+  }
+
+  // CSV has no comments, so a row without a name is reported like any other that isn't a domain.
+  meanings = rows.map(row => if row is :blank | :comment { Meaning.url(:absent) } else { row })
+  expect_read_as(Blocklist.parse("a.csv", writer.take_text()), meanings, 3)
 }
