@@ -100,8 +100,18 @@ pub BadRow is Shown {
 // Reads rows of `domain,count`, with or without a header. One bad row fails the whole file, since
 // leaving it out would make a block look cheaper than it is.
 pub fn Follows.parse(text: Str) -> Follows {
+  // Each record after any header is a row, with its own domain and count.
+  spec records = csv.table_of(csv.without_bom(text, true), ',')
+  claim if succeeds { is_reading_of(result.rows, records) }
+
   var follows = Follows.new(), reader = csv.reader(text, ','), is_first = true
+  spec var done = 0
   while reader.next() {
+    invariant 0 <= done <= records.size and is_first == (done == 0)
+    invariant csv.table_of(reader.remaining(), ',') == records[done..]
+    invariant is_reading_of(follows.rows, records[..done])
+
+    spec done += 1
     line = reader.line
     [name, number] = reader.row else fail BadRow { line, fault: :wrong_cells }
     if replace(edit is_first, false) and is_header(name, number) { continue }
@@ -111,6 +121,23 @@ pub fn Follows.parse(text: Str) -> Follows {
   }
 
   follows
+}
+
+spec fn is_reading_of(rows: [Row], records: [List<List<u8>>]) -> Bool {
+  headers = records.size - rows.size
+  (headers == 0 or (headers == 1 and spells_header(records[0])))
+    and every at, row in rows { spells_row(records[headers + at], row) }
+}
+
+spec fn spells_header(cells: [List<u8>]) -> Bool {
+  cells.size == 2 and is_utf8(cells[0]) and is_utf8(cells[1]) and is_header(cells[0], cells[1])
+}
+
+spec fn spells_row(cells: [List<u8>], row: Row) -> Bool {
+  cells.size == 2
+    and is_utf8(cells[0].trim())
+    and Domain.parse(cells[0].trim()) == row.server
+    and cells[1].trim().parse_digits(10) == row.count
 }
 
 // A header is known by its words, since a bad row such as `localhost,many` has the same shape.

@@ -45,6 +45,22 @@ test "a bad row fails the file, and says where it is" {
   expect Follows.parse("a.example,{count}") fails BadRow { line: 1, fault: :bad_count }
 }
 
+fn fault_in(text: Str) -> Fault? {
+  _ = Follows.parse(text) catch BadRow(bad) { return bad.fault }
+  none
+}
+
+test "a row that isn't a header is judged alike at the top of the file and further down" {
+  name = each("a.example", "localhost", "server", "my-server", "bad example", "", "192.0.2.1")
+  count = each("5", "many", "", " ", "-", "n/a", "5 follows")
+  expect fault_in("{name},{count}\nb.example,1") == fault_in("b.example,1\n{name},{count}")
+}
+
+test "a bare carriage return is refused, and doesn't hide a row" {
+  text = each("a.example,1\rb.example,2\r", "domain,count\ra.example,1\nb.example,2")
+  expect Follows.parse(text) fails csv.ParseError { kind: :bare_cr, .. }
+}
+
 test "a total that's too large is refused" {
   text = "a.example,{1 << 56}\n".repeat(128)
   expect Follows.parse(text) fails BadRow { line: 128, fault: :too_many }
