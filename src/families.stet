@@ -1,4 +1,6 @@
 // Groups near-identical lists into families, and counts each family as one voice.
+part families_lemmas
+
 import ./blocklist { Blocklist, Listing }
 import ./domain { Domain, covers }
 import ./printable { Printable }
@@ -19,17 +21,25 @@ pub type Families {
     every j in 0..i { @similarities[i][j] == percent_shared(@lists[i], @lists[j]) }
   }
   // Near-identical lists are in one family.
-  claim keeps_copies_together(@family_of, @similarities, @threshold)
+  claim keeps_copies_together(@family_of, @lists, @threshold)
   // No family is larger than that requires: any other such grouping joins the same lists, or more.
   claim every other: List<Size> {
-    if keeps_copies_together(other, @similarities, @threshold) { never_splits(other, @family_of) }
+    if keeps_copies_together(other, @lists, @threshold) { never_splits(other, @family_of) }
   }
+
+spec fn keeps_copies_together(grouping: [Size], lists: [Blocklist], threshold: Int) -> Bool {
+  grouping.size == lists.size and every i in 0..lists.size {
+    every j in 0..i {
+      if are_near(lists[i], lists[j], threshold) { grouping[i] == grouping[j] }
+    }
+  }
+}
 
 spec fn is_triangle(rows: [List<Int>], size: Int) -> Bool {
   rows.size == size and every i, row in rows { row.size == i }
 }
 
-spec fn keeps_copies_together(grouping: [Size], similarities: [List<Int>], threshold: Int) -> Bool {
+spec fn joins_all_rows(grouping: [Size], similarities: [List<Int>], threshold: Int) -> Bool {
   joins_first_rows(grouping, similarities, threshold, similarities.size)
 }
 
@@ -54,10 +64,32 @@ spec fn never_splits(grouping: [Size], family_of: [Size]) -> Bool {
   }
 }
 
+// The rule for near-identical: both lists name that percentage of the domains that either names.
+spec fn are_near(first: Blocklist, second: Blocklist, threshold: Int) -> Bool {
+  (ours, theirs) = (first.blocks.keys(), second.blocks.keys())
+  100 * named_by_both(ours, theirs) >= threshold * named_by_either(ours, theirs)
+}
+
+spec fn named_by_either(ours: [Domain], theirs: [Domain]) -> Int {
+  ours.size + theirs.count(name => not ours.has(name))
+}
+
+spec fn named_by_both(ours: [Domain], theirs: [Domain]) -> Int {
+  ours.count(name => theirs.has(name))
+}
+
 // Of the domains that either list names, the percentage that both name, rounded down.
 fn percent_shared(first: Blocklist, second: Blocklist) -> Int {
+  claim 0 <= result <= 100
+  claim every threshold in 1..=100 { (result >= threshold) == are_near(first, second, threshold) }
+
   both = first.blocks.count((blocked, _) => second.blocks.has(blocked))
   either = first.blocks.size + second.blocks.size - both
+  spec ours = first.blocks.keys()
+  spec theirs = second.blocks.keys()
+  proof named_by_both_either_way(ours, theirs)
+  prove both == named_by_both(ours, theirs) and both <= theirs.size
+  prove either == named_by_either(ours, theirs)
   if either == 0 { 100 } else { 100 * both / either }
 }
 
@@ -72,9 +104,9 @@ pub fn Families.of(take lists: List<Blocklist>, threshold: Threshold) -> Familie
 
 fn group(similarities: [List<Int>], threshold: Threshold) -> List<Size> {
   proved require is_triangle(similarities, similarities.size)
-  claim keeps_copies_together(result, similarities, threshold)
+  claim joins_all_rows(result, similarities, threshold)
   claim every other: List<Size> {
-    if keeps_copies_together(other, similarities, threshold) { never_splits(other, result) }
+    if joins_all_rows(other, similarities, threshold) { never_splits(other, result) }
   }
 
   var family_of: List<Size> = List.filled_by(similarities.size, i => i)
@@ -145,18 +177,6 @@ pub fn Families.voices_against(self, server: Domain) -> Set<Size> {
   }
 
   voices
-}
-
-// The harm that must never happen: one list, however often it's copied, looks like a consensus.
-pub proof fn copies_are_one_voice(families: Families, server: Domain, first: Size, second: Size) {
-  require every i, list in families.lists {
-    i == 0 or percent_shared(list, families.lists[0]) >= families.threshold
-  }
-
-  claim if families.voices_against(server).has(first)
-      and families.voices_against(server).has(second) {
-    first == second
-  }
 }
 
 // One row of a list, which blocks a server by naming `block`.

@@ -32,7 +32,7 @@ test "a later list joins two families that it's near" {
 type Server = Int where 0 <= it < 5
 type Lists = List<List<Server>> where it.size <= 7
 
-fn are_near(first: [Server], second: [Server], threshold: Int) -> Bool {
+fn share_enough(first: [Server], second: [Server], threshold: Int) -> Bool {
   servers = [0, 1, 2, 3, 4]
   both = servers.count(n => first.has(n) and second.has(n))
   100 * both >= threshold * servers.count(n => first.has(n) or second.has(n))
@@ -44,7 +44,7 @@ test "a family is all that a chain of copies reaches" (lists: Lists, threshold: 
     var reached = Set.of([start])
     for _ in lists {
       for i, list in lists {
-        if reached.any(j => are_near(lists[j], list, threshold)) { reached.add(i) }
+        if reached.any(j => share_enough(lists[j], list, threshold)) { reached.add(i) }
       }
     }
 

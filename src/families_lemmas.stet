@@ -1,0 +1,83 @@
+// What can never happen to a family, and the lemmas that families.stet's proofs use.
+part of families
+
+// The harm that must never happen: one list, however often it's copied, looks like a consensus.
+pub proof fn copies_are_one_voice(families: Families, server: Domain, first: Size, second: Size) {
+  require every i, list in families.lists {
+    i == 0 or are_near(list, families.lists[0], families.threshold)
+  }
+
+  claim if families.voices_against(server).has(first)
+      and families.voices_against(server).has(second) {
+    first == second
+  }
+}
+
+// Nor does it matter which of two lists was given first.
+pub proof fn order_is_ignored(first: Blocklist, second: Blocklist, threshold: Threshold) {
+  claim are_near(first, second, threshold) == are_near(second, first, threshold)
+
+  named_by_both_either_way(first.blocks.keys(), second.blocks.keys())
+}
+
+// A list can't get a second voice by shuffling its rows or rewording its reasons.
+pub proof fn same_names_are_one_family(families: Families, first: Size, second: Size) {
+  require second < first < families.lists.size
+  require every name: Domain {
+    families.lists[first].blocks.has(name) == families.lists[second].blocks.has(name)
+  }
+
+  claim families.family_of[first] == families.family_of[second]
+
+  ours = families.lists[first].blocks.keys()
+  theirs = families.lists[second].blocks.keys()
+  prove named_by_both(ours, theirs) == ours.size
+  prove named_by_either(ours, theirs) == ours.size
+  prove are_near(families.lists[first], families.lists[second], families.threshold)
+}
+
+// And a list that has nothing in common with the others never loses its own voice.
+pub proof fn original_list_stands_alone(families: Families, own: Size, other: Size) {
+  require own < families.lists.size, other < families.lists.size, own != other
+  require not families.lists[own].blocks.is_empty()
+  require every i, list in families.lists {
+    i == own or every name, _ in list.blocks { not families.lists[own].blocks.has(name) }
+  }
+
+  claim families.family_of[own] != families.family_of[other]
+
+  prove every i, list in families.lists {
+    i == own or not are_near(list, families.lists[own], families.threshold)
+  } by {
+    if i != own {
+      prove named_by_both(list.blocks.keys(), families.lists[own].blocks.keys()) == 0
+      prove named_by_either(list.blocks.keys(), families.lists[own].blocks.keys()) > 0
+    }
+  }
+
+  prove every i, list in families.lists {
+    i == own or not are_near(families.lists[own], list, families.threshold)
+  } by {
+    order_is_ignored(list, families.lists[own], families.threshold)
+  }
+
+  apart: List<Size> = List.filled(families.lists.size, Size(0)).with_item_at(own, 1)
+  prove keeps_copies_together(apart, families.lists, families.threshold)
+  prove never_splits(apart, families.family_of)
+}
+
+proof fn named_by_both_either_way(ours: [Domain], theirs: [Domain]) {
+  require ours.all_distinct(name => name), theirs.all_distinct(name => name)
+  claim named_by_both(ours, theirs) == named_by_both(theirs, ours)
+
+  last = ours.last() else return
+  rest = ours[..ours.size - 1]
+  named_by_both_either_way(rest, theirs)
+  prove ours == rest + [last]
+  prove every name in theirs { ours.has(name) == (rest.has(name) or name == last) }
+  if theirs.find(last) is some(at) {
+    count_differs_at(theirs, at, name => ours.has(name), name => rest.has(name))
+  } else {
+    count_same(theirs, name => ours.has(name), name => rest.has(name))
+  }
+}
