@@ -154,9 +154,45 @@ pub fn Families.closest_to(self, list: Size) -> Size? {
 
 // Returns the positions of each family's lists, all in the order that the lists were given.
 pub fn Families.members(self) -> List<List<Size>> {
+  claim is_roster(result, @family_of)
+
   var members = Map<Size, List<Size>>()
-  for list, family in @family_of { members.get_or_insert(family, []).push(list) }
+  for list, family in @family_of {
+    invariant every earlier in 0..list { members.has(@family_of[earlier]) }
+    invariant every key, lists in members {
+      lists.size > 0
+        and (every each in lists { each < list and @family_of[each] == key })
+        and lists.all_distinct(each => each)
+        and every earlier in 0..list {
+          if @family_of[earlier] == key { lists.has(earlier) }
+        }
+    }
+
+    members.get_or_insert(family, []).push(list)
+  }
+
   members.values()
+}
+
+// Each family is there once, and no list is left out.
+spec fn is_roster(members: [List<Size>], family_of: [Size]) -> Bool {
+  members.all(lists => is_whole_family(lists, family_of))
+    and members.all_distinct(lists => family_in(lists, family_of))
+    and every list in 0..family_of.size { members.any(lists => lists.has(list)) }
+}
+
+// These are all of one family's lists, each once, and no others.
+spec fn is_whole_family(lists: [Size], family_of: [Size]) -> Bool {
+  lists.size > 0
+    and lists.all(list => list < family_of.size)
+    and lists.all_distinct(list => list)
+    and every list, family in family_of {
+      lists.has(list) == (family == family_in(lists, family_of))
+    }
+}
+
+spec fn family_in(lists: [Size], family_of: [Size]) -> Size {
+  family_of.get(lists.first() else 0) else 0
 }
 
 spec fn blocks(list: Blocklist, server: Domain) -> Bool {

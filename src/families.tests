@@ -53,6 +53,25 @@ test "a family is all that a chain of copies reaches" (lists: Lists, threshold: 
   }
 }
 
+fn plain_percent(first: [Server], second: [Server]) -> Int {
+  var percent = 100
+  while not share_enough(first, second, percent) { percent -= 1 }
+  percent
+}
+
+test "a list's closest other is the first that shares the most with it" (lists: Lists) {
+  families = Families.of(lists.map(list => list_of(list.map(n => Int(n)))), 80)
+  for at, list in lists {
+    shares =
+      List.filled_by(lists.size, i => if i == at { 0 } else { plain_percent(list, lists[i]) })
+    best = shares.max() else 0
+    expect families.closest_to(at) == if best == 0 { none } else { shares.find(best) }
+    for other, share in shares {
+      if other != at { expect families.similarity(at, other) == share }
+    }
+  }
+}
+
 test "copies are one voice, even for a block that only one of them has" {
   families = Families.of([span(0, 10), span(0, 10), span(0, 11), span(9, 10)], 80)
   expect families.voices_against(named("s0.example")).size == 1

@@ -66,6 +66,34 @@ pub proof fn original_list_stands_alone(families: Families, own: Size, other: Si
   prove never_splits(apart, families.family_of)
 }
 
+// In "2 of 3 families", the 2 counts those of the 3 that have a list which blocks the server.
+pub proof fn support_counts_members(families: Families, server: Domain) {
+  claim families.voices_against(server).size
+    == families.members().count(lists => any_blocks(families, lists, server))
+
+  voices = families.voices_against(server).keys()
+  members = families.members()
+  against = members.filter(lists => any_blocks(families, lists, server))
+  prove against.all_distinct(lists => family_in(lists, families.family_of))
+  prove every lists in against { voices.has(family_in(lists, families.family_of)) }
+  pigeonhole(against, lists => family_in(lists, families.family_of), voices)
+  prove every list in 0..families.lists.size {
+    if blocks(families.lists[list], server) {
+      any lists in against {
+        family_in(lists, families.family_of) == families.family_of[list]
+      }
+    }
+  }
+
+  named = against.map(lists => family_in(lists, families.family_of))
+  prove every family in voices { named.has(family) }
+  pigeonhole(voices, family => family, named)
+}
+
+spec fn any_blocks(families: Families, members: [Size], server: Domain) -> Bool {
+  any at, list in families.lists { members.has(at) and blocks(list, server) }
+}
+
 proof fn named_by_both_either_way(ours: [Domain], theirs: [Domain]) {
   require ours.all_distinct(name => name), theirs.all_distinct(name => name)
   claim named_by_both(ours, theirs) == named_by_both(theirs, ours)
