@@ -1,7 +1,7 @@
 // Every domain that's listed or followed, in a tree of domain endings.
-import ./domain { Domain }
+import ./domain { Domain, covers }
 import ./families { Families }
-import ./follows { Follows }
+import ./follows { Follows, cut_by }
 
 // A position in `Catalog.entries`.
 pub type EntryId = Size
@@ -28,6 +28,24 @@ pub type Catalog {
   top_level: List<EntryId> = [],
   ids: Map<Domain, EntryId> = Map(),
 }
+  // The numbers in the table are the proved ones, for that entry's own domain.
+  claim every entry in @entries {
+    entry.support == @families.voices_against(entry.domain).size
+      and entry.lost == cut_by(@follows.rows, entry.domain)
+  }
+  // Each entry is found by its name, so no name has two.
+  claim every name, id in @ids { id < @entries.size and @entries[id].domain == name }
+  claim every id, entry in @entries { @ids.get(entry.domain) == id }
+  // Each entry can be reached from the top, by way of endings that cover it.
+  claim every id, entry in @entries {
+    if entry.parent is some(outer) {
+      outer < id
+        and @entries[outer].children.has(id)
+        and covers(@entries[outer].domain, entry.domain)
+    } else {
+      @top_level.has(id)
+    }
+  }
 
 pub table Order | title: Str {
   support       | "support"
@@ -36,27 +54,57 @@ pub table Order | title: Str {
 }
 
 pub fn Catalog.new(take families: Families, take follows: Follows) -> Catalog {
+  claim identical(result.families, old families) and identical(result.follows, old follows)
+
+  // No domain that's listed or followed is left out.
+  claim every list in result.families.lists {
+    every block, _ in list.blocks { result.ids.has(block) }
+  }
+
+  claim every row in result.follows.rows { result.ids.has(row.server) }
+
   var listed = Set<Domain>()
   for list in families.lists {
     for block, _ in list.blocks { listed.add(block) }
   }
 
+  prove every list in families.lists {
+    every block, _ in list.blocks { listed.has(block) }
+  }
+
   followed = follows.rows.map(row => row.server)
   var catalog = Catalog { families, follows }
   for block in listed {
+    invariant every name in listed { _rest.has(name) or catalog.ids.has(name) }
+
     id = catalog.find_or_add(block)
     catalog.entries[id].is_listed = true
   }
 
-  for server in followed { _ = catalog.find_or_add(server) }
+  for server in followed {
+    invariant every name in listed { catalog.ids.has(name) }
+
+    _ = catalog.find_or_add(server)
+  }
+
   catalog.sum_up_subdomains()
   catalog
 }
 
 // Adds an entry for each of the domain's endings too.
 fn Catalog.find_or_add(edit self, server: Domain) -> EntryId {
+  claim @ids.get(server) == result
+  claim every name, _ in old @ids { @ids.has(name) }
+
   var parent: EntryId? = none
-  for block in reverse server.covering_blocks() {
+  blocks = server.covering_blocks()
+  for at, block in reverse blocks {
+    invariant if parent is some(outer) {
+      at < blocks.size and @ids.get(blocks[at]) == outer
+    } else {
+      at == blocks.size
+    }
+
     parent = @ids.get(block) else @add(block, parent)
   }
 
@@ -64,6 +112,11 @@ fn Catalog.find_or_add(edit self, server: Domain) -> EntryId {
 }
 
 fn Catalog.add(edit self, name: Domain, parent: EntryId?) -> EntryId {
+  proved require not @ids.has(name)
+  proved require if parent is some(outer) {
+    outer < @entries.size and covers(@entries[outer].domain, name)
+  }
+
   id = @entries.size
   support = @families.voices_against(name).size
   @entries.push(Entry { domain: name, parent, support, lost: @follows.lost_to(name) })
@@ -85,11 +138,17 @@ fn Catalog.sum_up_subdomains(edit self) {
 }
 
 pub fn Catalog.id_of(self, name: Domain) -> EntryId {
+  claim @entries[result].domain == name
+
   @ids.get(name) else panic("the domain came from this catalog")
 }
 
 // Returns the entries directly inside `parent`, or the last endings if that's none.
 pub fn Catalog.level(self, parent: EntryId?, order: Order) -> List<EntryId> {
+  claim every id, entry in @entries {
+    if entry.parent == parent { result.has(id) }
+  }
+
   ids = if parent is some(id) { @entries[id].children[..] } else { @top_level[..] }
   ids.sorted_by(id => (rank(@entries[id], order), @entries[id].domain.name[..]))
 }
