@@ -1,6 +1,7 @@
 // Where the moderator is in the catalog, and what she has bookmarked. This module knows nothing
 // about the screen.
 import ./catalog { Catalog, EntryId, Order }
+import ./domain { Domain }
 import ./shortlist { Shortlist }
 
 pub table Screen | key: Char | title: Str {
@@ -23,12 +24,19 @@ pub type App {
   pub selected_list: Size = 0,
   pub selected_skipped: Size = 0,
 }
+  // Moving about and sorting never touch a bookmark.
+  claim every method except [toggle_bookmark] { identical(@shortlist, old @shortlist) }
 
 pub fn App.new(catalog: Catalog) -> App { App { rows: Frozen.of(catalog.level(none, :support)) } }
 
 pub fn App.current(self) -> EntryId? { @rows.value.get(@selected) }
 
 pub fn App.toggle_bookmark(edit self, catalog: Catalog, id: EntryId) {
+  claim every name: Domain {
+    (@shortlist.bookmarks.has(name) != (old @shortlist).bookmarks.has(name))
+      == (name == catalog.entries[id].domain)
+  }
+
   @shortlist.toggle(catalog.entries[id].domain, catalog.follows)
 }
 
