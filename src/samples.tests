@@ -2,7 +2,7 @@
 import ./blocklist { Blocklist }
 import ./catalog { Catalog }
 import ./domain { Domain }
-import ./families { Families }
+import ./families { Families, Threshold }
 import ./follows { Follows }
 
 pub fn named(name: Str) -> Domain { Domain.parse(name) else panic("{name} isn't a domain") }
@@ -26,9 +26,9 @@ const small_lists = [
 
 const small_follows = "bad.example,5\neu.bad.example,2\nnotbad.example,40\nloud.test,1\nok.org,1000"
 
-pub fn catalog_of(lists: [(Str, Str)], follow_counts: Str) -> Catalog {
+pub fn catalog_of(lists: [(Str, Str)], follow_counts: Str, similarity: Threshold = 80) -> Catalog {
   parsed = lists.map(((name, text)) => Blocklist.parse(name, text))
-  Catalog.new(Families.of(parsed, 80), Follows.parse(follow_counts))
+  Catalog.new(Families.of(parsed, similarity), Follows.parse(follow_counts))
 }
 
 pub fn small_catalog() -> Catalog { catalog_of(small_lists, small_follows) }

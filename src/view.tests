@@ -1,13 +1,11 @@
 // A Session runs the view with no terminal.
+import ./model { World }
+import ./moderator { Keys, bookmarks_after, render, squeezed }
 import ./samples { catalog_of, small_catalog }
 
 const down = "\x1b[B"
 const right = "\x1b[C"
 const left = "\x1b[D"
-
-fn render(edit session: ui.Session, edit app: App, catalog: Catalog) -> tui.Frame {
-  session.render((edit provider) => with ui.View = edit provider { show(edit app, catalog) })
-}
 
 fn frame_after(keys: Str) -> tui.Frame {
   catalog = small_catalog()
@@ -15,9 +13,6 @@ fn frame_after(keys: Str) -> tui.Frame {
   session.send_keys(keys)
   render(edit session, edit app, catalog)
 }
-
-// Leaves out the borders and the padding between columns.
-fn squeezed(text: Str) -> Text { text.replace("│", " ").words().list().join(" ") }
 
 fn screen_after(keys: Str) -> Text { squeezed(frame_after(keys).text()) }
 
@@ -143,4 +138,11 @@ test "any keys at any size keep the selection and the total right" (
     )
     expect app.shortlist.lost == cut.sum(row => row.count)
   }
+}
+
+test "after any keys, the screen has the model's numbers, reasons and stars" (
+  world: World,
+  keys: Keys,
+) {
+  _ = bookmarks_after(world, keys)
 }

@@ -1,0 +1,82 @@
+// Generated files, and what the program should say about them. It's worked out slowly, by whole
+// labels, and with none of the program's code.
+import ./samples { Label, Labels, is_under, spelled }
+
+pub type Reason = absent | spam | bots
+pub data Block { name: Labels, reason: Reason }
+pub type Blocks = List<Block> where 1 <= it.size <= 4
+pub type Lists = List<Blocks> where 1 <= it.size <= 4
+pub type Counts = List<(Labels, u16)> where it.size <= 6
+pub type Percent = Int where 1 <= it <= 100
+
+pub data World { lists: Lists, follows: Counts, similarity: Percent }
+
+pub fn list_text(blocks: [Block]) -> Text {
+  blocks
+    .map(
+      block => "*.{spelled(block.name)}"
+        + if block.reason is :absent { "" } else { " # {block.reason.name}" }
+    )
+    .join("\n")
+}
+
+pub fn World.follows_text(self) -> Text {
+  @follows.map(((server, count)) => "{spelled(server)},{count}\n").join("")
+}
+
+fn World.are_copies(self, first: Int, second: Int) -> Bool {
+  ours = Set.of(@lists[first].map(block => spelled(block.name)))
+  theirs = Set.of(@lists[second].map(block => spelled(block.name)))
+  100 * ours.intersection(theirs).size >= @similarity * ours.union(theirs).size
+}
+
+// Returns each family's lists, all in the order that they were given.
+pub fn World.families(self) -> List<List<Int>> {
+  var families = List<List<Int>>()
+  for start in 0..@lists.size {
+    var reached: List<Int> = [start]
+    for _ in @lists {
+      for other in 0..@lists.size {
+        if reached.any(list => @are_copies(list, other)) { reached.push_unique(other) }
+      }
+    }
+
+    families.push_unique(reached.sorted())
+  }
+
+  families
+}
+
+pub fn World.support(self, name: [Label]) -> Int {
+  @families()
+    .count(family => family.any(list => @lists[list].any(block => is_under(name, block.name))))
+}
+
+pub fn World.lost(self, blocks: [List<Label>]) -> Int {
+  @follows.sum(((server, count)) => if blocks.any(block => is_under(server, block)) {
+    Int(count)
+  } else {
+    0
+  })
+}
+
+pub fn World.total(self) -> Int { @follows.sum(((_, count)) => Int(count)) }
+
+// They come by family and by list, and in a list the narrowest block's come first.
+pub fn World.reasons(self, name: [Label]) -> Text {
+  var reasons = List<Text>()
+  for list in @families().flatten() {
+    for block in @lists[list].sorted_by(each => -each.name.size) {
+      if is_under(name, block.name) and block.reason is not :absent {
+        reasons.push_unique(block.reason.name)
+      }
+    }
+  }
+
+  reasons.join("; ")
+}
+
+pub fn World.summary(self, bookmarks: [List<Label>]) -> Text {
+  count = bookmarks.size.with_noun("domain")
+  "Shortlist: {count}, which would cut {@lost(bookmarks).with_commas()} of {@total().with_noun("follow")}."
+}

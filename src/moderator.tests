@@ -1,0 +1,97 @@
+// A moderator who presses keys, checks each screen against the model, and remembers what she
+// bookmarked. She knows only what the screen shows.
+import extra/term_ui as ui
+import extra/tui
+import ./app { App }
+import ./catalog { Catalog }
+import ./model { World, list_text }
+import ./samples { Label, catalog_of, is_under, spelled }
+import ./view
+
+// Some are here twice, so that a short run often opens an ending and bookmarks something in it.
+pub table Key   | typed: Str {
+  space         | " "
+  another_space | " "
+  right         | "\x1b[C"
+  enter         | "\r"
+  down          | "\x1b[B"
+  up            | "\x1b[A"
+  left          | "\x1b[D"
+  backspace     | "\x7f"
+  home          | "\x1b[H"
+  end           | "\x1b[F"
+  page_up       | "\x1b[5~"
+  page_down     | "\x1b[6~"
+  tab           | "\t"
+  sort          | "s"
+  domains       | "1"
+  shortlist     | "2"
+  families      | "3"
+  skipped       | "4"
+}
+
+pub type Keys = List<Key> where it.size <= 30
+
+// Returns the names that she has bookmarked when the keys run out.
+pub fn bookmarks_after(world: World, keys: [Key]) -> List<List<Label>> {
+  texts = world.lists.map(list => list_text(list))
+  catalog =
+    catalog_of(texts.map(text => ("list", text[..])), world.follows_text(), world.similarity)
+  var app = App.new(catalog), session = ui.Session.new((100, 24)), bookmarks = List<List<Label>>()
+  var frame = render(edit session, edit app, catalog)
+  for key in keys {
+    if key.typed == " " and shown_name(frame) is some(name) {
+      if bookmarks.find(name) is some(at) { bookmarks.remove(at) } else { bookmarks.push(name) }
+    }
+
+    session.send_keys(key.typed)
+    frame = render(edit session, edit app, catalog)
+    check_screen(frame, world, bookmarks)
+  }
+
+  bookmarks
+}
+
+pub fn render(edit session: ui.Session, edit app: App, catalog: Catalog) -> tui.Frame {
+  session.render((edit provider) => with ui.View = edit provider { view.show(edit app, catalog) })
+}
+
+// Leaves out the borders and the padding between columns.
+pub fn squeezed(text: Str) -> Text { text.replace("│", " ").words().list().join(" ") }
+
+// Returns the name in the title of the details, if they're shown.
+fn shown_name(frame: tui.Frame) -> List<Label>? {
+  text = frame.text()
+  (before, some(_)) = text.cut_text(" (Tab to scroll)") else return none
+  name = before.words().last() else panic("the title has a name")
+  name.split('.').map(label => Label.from_name(label) else panic("{label} isn't a label"))
+}
+
+fn check_screen(frame: tui.Frame, world: World, bookmarks: [List<Label>]) {
+  screen = squeezed(frame.text())
+  expect screen.contains(world.summary(bookmarks))
+  families = world.families().size.with_noun("family", "families")
+  if screen.contains("Closest other list") {
+    rows = world.families().map(family => family.size)
+    expect screen.contains("{rows.sum().with_noun("list")} in {families}")
+  }
+
+  name = shown_name(frame) else return
+  (support, lost) = (world.support(name), world.lost([name]).with_commas())
+  expect screen.contains(
+    "Blocked by {support} of {families}. A block would cut {lost} of {world.total().with_noun("follow")}."
+  )
+
+  // No row is highlighted while Tab has moved the keys to the reasons.
+  row = squeezed(ui.highlighted_text(frame)).replace(" ›", "")
+  if row.is_empty() { return }
+  is_covered = bookmarks.any(block => is_under(name, block))
+  sign = if bookmarks.has(name) { "★ " } else if is_covered { "☆ " } else { "" }
+  expect row.starts_with("{sign}{spelled(name)} {support} ")
+  if support > 0 {
+    expect row.ends_with(" {lost} {world.reasons(name)}".trim_end())
+  } else {
+    expect row.ends_with(" {lost} on no list")
+      or (row.contains(" {lost} ") and row.ends_with(" listed inside"))
+  }
+}
