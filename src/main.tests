@@ -2,6 +2,8 @@
 import sockets { FakeSignals }
 import system { FakeDisk, FakeEnv, FakeLog, FakeStdin, FakeStdout }
 import unix { FakeTerminal }
+import ./model { World, list_text }
+import ./moderator { Keys, bookmarks_after, squeezed }
 
 fn disk_with_lists() -> FakeDisk {
   var disk = FakeDisk.new()
@@ -37,6 +39,38 @@ test "the bookmarks are printed after the screen has closed" {
     bad.example  # 2 of 2 families, 7 follows lost: spam; threats
 
     """)
+}
+
+// Returns what was written after the program left the terminal's alternate screen.
+fn printed() -> Text {
+  output = Stdout.out.utf8() else panic("the output isn't UTF-8")
+  after_screen = output.split_text("\x1b[?1049l").last() else panic("there's always a part")
+  after_screen
+}
+
+test "what's printed is exactly what the keys bookmarked" (
+  world: World,
+  keys: Keys,
+  is_burst: Bool,
+) {
+  run_as_written()
+  Env.arguments = ["--follows", "follows.csv", "--similarity", "{world.similarity}"]
+  Fs.files["follows.csv"] = world.follows_text().into_bytes()
+  for at, list in world.lists {
+    Fs.files["{at}.txt"] = list_text(list).into_bytes()
+    Env.arguments.push("{at}.txt")
+  }
+
+  // The Space after q comes too late to count.
+  typed = keys.map(key => Text(key.typed)) + ["q "]
+  if is_burst {
+    Stdin.after(1s, typed.join(""))
+  } else {
+    for at, key in typed { Stdin.after(1s * (at + 1), key) }
+  }
+
+  expect main() == 0
+  expect printed().lines().map(squeezed) == world.report(bookmarks_after(world, keys))
 }
 
 test "--similarity decides which lists are copies" {

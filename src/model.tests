@@ -76,6 +76,26 @@ pub fn World.reasons(self, name: [Label]) -> Text {
   reasons.join("; ")
 }
 
+// The lines that should be printed for these bookmarks, with single spaces between their words.
+pub fn World.report(self, bookmarks: [List<Label>]) -> List<Text> {
+  if bookmarks.is_empty() { return [] }
+  var lines: List<Text> = ["# {@summary(bookmarks)}"]
+  families = @families().size.with_noun("family", "families")
+  for name in bookmarks.sorted_by(each => each.reversed().map(label => Text(label.name))) {
+    var line = if name.size == 1 { "*.{spelled(name)}" } else { spelled(name) }
+    line.add(" # {@support(name)} of {families}, {@lost([name]).with_noun("follow")} lost")
+    wider = bookmarks.filter(block => block != name and is_under(name, block))
+    if wider.min_by(block => block.size) is some(widest) {
+      line.add(" (already covered by {spelled(widest)})")
+    }
+
+    if not @reasons(name).is_empty() { line.add(": {@reasons(name)}") }
+    lines.push(line)
+  }
+
+  lines
+}
+
 pub fn World.summary(self, bookmarks: [List<Label>]) -> Text {
   count = bookmarks.size.with_noun("domain")
   "Shortlist: {count}, which would cut {@lost(bookmarks).with_commas()} of {@total().with_noun("follow")}."
