@@ -93,6 +93,38 @@ test "the terminal is put back after SIGTERM" {
   expect Terminal.mode is :normal and Signals.exit_signal == :term
 }
 
+test "a signal prints no shortlist" {
+  run_as_written()
+  Stdin.after(1s, "\r ")
+  Signals.after(2s, each(:term, :hup))
+  expect main() == 130 and Stdout.out.contains("★") and printed() == ""
+}
+
+// Each of these would act on a terminal: a title, the clipboard, a reset, a report, a bell, and
+// text that runs backward.
+const commands = ["\x1b]0;x\x07", "\x1b]52;c;eA==\x1b\\", "\x1bc", "\u{9b}6n", "\x07", "\u{202e}"]
+
+test "a stranger's commands reach no screen, and add no line to the shortlist" {
+  run_as_written()
+  hostile = "from{commands.join("")}afar"
+  Fs.files["{hostile}.txt"] = "bad.example # {hostile}\rok.org\n{hostile}".into_bytes()
+  Fs.files["b.csv"] = "domain,reason\nbad.example,\"{hostile}\nok.org\"\n{hostile},".into_bytes()
+  Env.arguments.push("{hostile}.txt")
+  for at, key in ["\r", " ", "2", "3", "4", "q"] { Stdin.after(1s * (at + 1), key) }
+  expect main() == 0 and Stdout.out.contains("from\u{fffd}]0;x")
+  for command in commands { expect not Stdout.out.contains(command) }
+  expect printed().lines().map(line => line.cut(' ').0) == ["#", "bad.example"]
+}
+
+test "nor do they reach the message about a list that's refused" {
+  run_as_written()
+  hostile = commands.join("")
+  contents = each("{hostile}", "domain,{hostile},{hostile}\n", "domain\n\"a\"{hostile}")
+  if each(true, false) { Fs.files["{hostile}.txt"] = contents.into_bytes() }
+  Env.arguments.push("{hostile}.txt")
+  expect not error_message().char_list().any(char => char.is_unsafe_to_print())
+}
+
 test "it says so if there's no terminal" {
   Terminal.attached = false
   expect main() == 1 and Log.lines.any(line => line.contains("can't use the terminal"))
@@ -106,6 +138,11 @@ fn error_message() -> Text {
 test "a file that can't be read is named" {
   Env.arguments.push("gone.txt")
   expect error_message() == `blocklists: "gone.txt": no such file or folder`
+}
+
+test "a list that isn't UTF-8 is refused, and not read in part" {
+  Fs.files["a.txt"].extend([0xff, '\n'])
+  expect error_message().starts_with(`blocklists: "a.txt": `) and Log.lines[0].contains("UTF-8")
 }
 
 test "a list with no blocks is named" {
