@@ -3,7 +3,8 @@ import sockets { FakeSignals }
 import system { FakeDisk, FakeEnv, FakeLog, FakeStdin, FakeStdout }
 import unix { FakeTerminal }
 import ./model { World, list_text }
-import ./moderator { Keys, bookmarks_after, squeezed }
+import ./moderator { Key, Keys, bookmarks_after, squeezed, tour }
+import ./samples { Label }
 
 fn disk_with_lists() -> FakeDisk {
   var disk = FakeDisk.new()
@@ -48,11 +49,8 @@ fn printed() -> Text {
   after_screen
 }
 
-test "what's printed is exactly what the keys bookmarked" (
-  world: World,
-  keys: Keys,
-  is_burst: Bool,
-) {
+// Runs main, checks what it prints against the model, and returns what the keys bookmarked.
+fn run_and_compare(world: World, keys: [Key], is_burst: Bool) -> List<List<Label>> {
   run_as_written()
   Env.arguments = ["--follows", "follows.csv", "--similarity", "{world.similarity}"]
   Fs.files["follows.csv"] = world.follows_text().into_bytes()
@@ -70,7 +68,27 @@ test "what's printed is exactly what the keys bookmarked" (
   }
 
   expect main() == 0
-  expect printed().lines().map(squeezed) == world.report(bookmarks_after(world, keys))
+  bookmarks = bookmarks_after(world, keys)
+  expect printed().lines().map(squeezed) == world.report(bookmarks)
+  bookmarks
+}
+
+test "what's printed is exactly what the keys bookmarked" (
+  world: World,
+  keys: Keys,
+  is_burst: Bool,
+) {
+  _ = run_and_compare(world, keys, is_burst)
+}
+
+// Random keys seldom get this deep, or make so long a shortlist.
+test "every name can be reached and bookmarked, and any one removed" (world: World, choice: u8) {
+  set_time_limit(120s)
+  names = world.names()
+  removed = (names.size - 1) - Int(choice) % names.size
+  removal = [Key.shortlist] + List.filled(removed, Key.down) + [Key.space]
+  bookmarks = run_and_compare(world, [Key.sort, :sort] + tour(names, []) + removal, is_burst: true)
+  expect bookmarks == names[..removed] + names[removed + 1..]
 }
 
 test "--similarity decides which lists are copies" {

@@ -47,6 +47,20 @@ pub fn World.families(self) -> List<List<Int>> {
   families
 }
 
+// Returns every name that's listed or followed, and all of their endings, in the shortlist's order.
+pub fn World.names(self) -> List<List<Label>> {
+  var names = List<List<Label>>()
+  for server in @lists.flatten().map(block => block.name) + @follows.map(row => row.0) {
+    for length in 1..=server.size { names.push_unique(server.last_items(length)) }
+  }
+
+  by_ending(names)
+}
+
+fn by_ending(names: [List<Label>]) -> List<List<Label>> {
+  names.sorted_by(name => name.reversed().map(label => Text(label.name)))
+}
+
 pub fn World.support(self, name: [Label]) -> Int {
   @families()
     .count(family => family.any(list => @lists[list].any(block => is_under(name, block.name))))
@@ -81,7 +95,7 @@ pub fn World.report(self, bookmarks: [List<Label>]) -> List<Text> {
   if bookmarks.is_empty() { return [] }
   var lines: List<Text> = ["# {@summary(bookmarks)}"]
   families = @families().size.with_noun("family", "families")
-  for name in bookmarks.sorted_by(each => each.reversed().map(label => Text(label.name))) {
+  for name in by_ending(bookmarks) {
     var line = if name.size == 1 { "*.{spelled(name)}" } else { spelled(name) }
     line.add(" # {@support(name)} of {families}, {@lost([name]).with_noun("follow")} lost")
     wider = bookmarks.filter(block => block != name and is_under(name, block))

@@ -52,6 +52,20 @@ pub fn bookmarks_after(world: World, keys: [Key]) -> List<List<Label>> {
   bookmarks
 }
 
+// Returns the keys that bookmark everything inside an ending, when it's open and sorted by name.
+pub fn tour(names: [List<Label>], ending: [Label]) -> List<Key> {
+  var keys = List<Key>()
+  for name in names {
+    if name[1..] != ending { continue }
+    inside = tour(names, name)
+    keys.push(:space)
+    if not inside.is_empty() { keys += [Key.right] + inside + [Key.left] }
+    keys.push(:down)
+  }
+
+  keys
+}
+
 pub fn render(edit session: ui.Session, edit app: App, catalog: Catalog) -> tui.Frame {
   session.render((edit provider) => with ui.View = edit provider { view.show(edit app, catalog) })
 }
