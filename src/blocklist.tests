@@ -33,6 +33,18 @@ test "other CSV needs only a domain column, wherever it is" {
   expect list.blocks[named("bad.example")] == [Listing { reason: Printable.of("bots; spam") }]
 }
 
+test "a severity is read in any case, and limit is a silence" {
+  (severity, is_silence) =
+    each(("limit", true), (" Silence ", true), ("SUSPEND", false), ("", false))
+  list = Blocklist.parse("a.csv", "domain,severity\nbad.example,{severity}")
+  expect list.blocks[named("bad.example")].map(each => each.is_silence) == [is_silence]
+}
+
+test "reasons come from four columns, and a private comment isn't one" {
+  text = "domain,reasons,private_comment,reason,comment,public_comment\nbad.example,4,x,3,\" \",1"
+  expect Blocklist.parse("a.csv", text).blocks[named("bad.example")][0].reason.text == "1; 3; 4"
+}
+
 const plain_text = """
   # Columns: reason, domain
   Social

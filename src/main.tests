@@ -98,6 +98,15 @@ test "--similarity decides which lists are copies" {
   expect main() == 0 and Stdout.out.contains("bad.example  # 1 of 1 family")
 }
 
+test "without --similarity, copies have to share 80%" {
+  run_as_written()
+  (shared, families) = each((80, "1 of 1 family"), (79, "2 of 2 families"))
+  Fs.files["a.txt"] = List.filled_by(100, n => "s{n}.test\n").join("").into_bytes()
+  Fs.files["b.csv"] = List.filled_by(shared, n => "s{n}.test\n").join("").into_bytes()
+  Stdin.after(1s, "\r q")
+  expect main() == 0 and printed().contains("s0.test  # {families}")
+}
+
 test "Ctrl-C isn't a success, and prints no shortlist" {
   run_as_written()
   Stdin.after(1s, "\r \x03")

@@ -116,6 +116,36 @@ test "the skipped rows of several lists come one after another" {
   expect screen.contains("a 2 ? not a domain name a 3 ! not a domain name c 1 Title a bare word")
 }
 
+test "every skipped row is in the count, and can be scrolled to" {
+  catalog = catalog_of([("a", "a.test" + "\n?".repeat(40)), ("b", "b.test" + "\n!".repeat(30))], "")
+  var app = App.new(catalog), session = ui.Session.new((80, 24))
+  session.send_keys("4")
+  for row in 0..70 {
+    frame = render(edit session, edit app, catalog)
+    expected = if row < 40 { "a {row + 2} ?" } else { "b {row - 38} !" }
+    expect squeezed(ui.highlighted_text(frame)) == "{expected} not a domain name"
+    expect frame.text().contains(" 70 skipped")
+    session.send_keys(down)
+  }
+}
+
+test "each of several families has its own number, and its reason in the details" {
+  texts = [1, 2, 3, 4, 5].map(n => ("list{n}", "*.bad # reason{n}\nown{n}.test"))
+  catalog = catalog_of(texts.map(((name, text)) => (name[..], text[..])), "")
+  var app = App.new(catalog), session = ui.Session.new((80, 30))
+  details = squeezed(render(edit session, edit app, catalog).text())
+  session.send_keys("3")
+  families = squeezed(render(edit session, edit app, catalog).text())
+  for n in 1..=5 {
+    expect details.contains("Family {n} list{n}: reason{n}")
+      and families.contains(" {n} list{n} 2 ")
+  }
+
+  session.send_keys("4")
+  screen = render(edit session, edit app, catalog).text()
+  expect screen.contains("Every row of every list was read") and not screen.contains("skipped")
+}
+
 type Choices = List<u8> where it.size <= 40
 
 test "any keys at any size keep the selection and the total right" (

@@ -10,8 +10,8 @@ import termios
 
 
 class Session:
-    def __init__(self, arguments):
-        self.output = tempfile.TemporaryFile()
+    def __init__(self, arguments, output=None):
+        self.output = output or tempfile.TemporaryFile()
         self.keyboard, terminal = pty.openpty()
         fcntl.ioctl(terminal, termios.TIOCSWINSZ, struct.pack("4H", 24, 80, 0, 0))
         self.program = subprocess.Popen(
@@ -39,11 +39,15 @@ class Session:
             assert output, f"it ended without showing {expected!r}, after {drawn!r}"
             drawn += output
 
-    def quit(self):
-        """Returns what the program printed."""
+    def finish(self):
+        """Presses q, and returns the exit code."""
         os.write(self.keyboard, b"q")
         while self.read():
             pass
-        assert self.program.wait() == 0
+        return self.program.wait()
+
+    def quit(self):
+        """Returns what the program printed."""
+        assert self.finish() == 0
         self.output.seek(0)
         return self.output.read().decode()
