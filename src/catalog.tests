@@ -1,3 +1,4 @@
+import ./model { World }
 import ./samples { Label, Labels, catalog_of, is_under, named, small_catalog, spelled }
 
 fn Catalog.entry(self, name: Str) -> Entry { @entries[@ids[named(name)]] }
@@ -28,11 +29,20 @@ test "a block comes before a name that only has as much support inside it" {
 
 type Lists = List<List<Labels>> where it.size <= 4
 
-fn plain_support(lists: Lists, families: [List<Size>], name: [Label]) -> Int {
+fn plain_support(lists: [List<Labels>], families: [List<Size>], name: [Label]) -> Int {
   families.count(family => family.any(list => lists[list].any(block => is_under(name, block))))
 }
 
 test "each entry agrees with a count by whole labels" (lists: Lists, rows: List<(Labels, u8)>) {
+  check_entries(lists, rows.map(((server, count)) => (server, Int(count))))
+}
+
+test "and so does each entry of a deeper tree" (seed: u64) {
+  world = World.from_seed(seed)
+  check_entries(world.lists.map(list => list.map(block => block.name)), world.follows)
+}
+
+fn check_entries(lists: [List<Labels>], rows: [(Labels, Int)]) {
   // Every list ends with the same server, since one with no blocks is refused.
   texts = lists.map(list => "domain\n" + list.map(name => "{spelled(name)}\n").join("") + "z")
   counts = rows.map(((server, count)) => "{spelled(server)},{count}\n").join("")
@@ -45,7 +55,7 @@ test "each entry agrees with a count by whole labels" (lists: Lists, rows: List<
       name = server.last_items(length)
       entry = catalog.entry(spelled(name))
       expect entry.support == plain_support(lists, families, name)
-      expect entry.lost == rows.sum(((other, n)) => if is_under(other, name) { Int(n) } else { 0 })
+      expect entry.lost == rows.sum(((other, n)) => if is_under(other, name) { n } else { 0 })
       expect entry.listed_inside
         == listed.count(other => other.size > length and is_under(other, name))
 

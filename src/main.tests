@@ -73,17 +73,14 @@ fn run_and_compare(world: World, keys: [Key], is_burst: Bool) -> List<List<Label
   bookmarks
 }
 
-test "what's printed is exactly what the keys bookmarked" (
-  world: World,
-  keys: Keys,
-  is_burst: Bool,
-) {
-  _ = run_and_compare(world, keys, is_burst)
+test "what's printed is exactly what the keys bookmarked" (seed: u64, keys: Keys, is_burst: Bool) {
+  _ = run_and_compare(World.from_seed(seed), keys, is_burst)
 }
 
 // Random keys seldom get this deep, or make so long a shortlist.
-test "every name can be reached and bookmarked, and any one removed" (world: World, choice: u8) {
+test "every name can be reached and bookmarked, and any one removed" (seed: u64, choice: u8) {
   set_time_limit(120s)
+  world = World.from_seed(seed)
   names = world.names()
   removed = (names.size - 1) - Int(choice) % names.size
   removal = [Key.shortlist] + List.filled(removed, Key.down) + [Key.space]

@@ -1,15 +1,38 @@
 // Generated files, and what the program should say about them. It's worked out slowly, by whole
 // labels, and with none of the program's code.
+import random
 import ./samples { Label, Labels, is_under, spelled }
 
 pub type Reason = absent | spam | bots
 pub data Block { name: Labels, reason: Reason }
-pub type Blocks = List<Block> where 1 <= it.size <= 4
-pub type Lists = List<Blocks> where 1 <= it.size <= 4
-pub type Counts = List<(Labels, u16)> where it.size <= 6
-pub type Percent = Int where 1 <= it <= 100
+pub data World { lists: List<List<Block>>, follows: List<(Labels, Int)>, similarity: Int }
 
-pub data World { lists: Lists, follows: Counts, similarity: Percent }
+// A World isn't a test's parameter itself, since lists that are nested so deep are generated too
+// short to hold a name with three labels.
+pub fn World.from_seed(seed: u64) -> World {
+  var rng = random.new(seed), lists = List<List<Block>>(), follows = List<(Labels, Int)>()
+  for _ in 0..=rng.below(5) {
+    // A list may begin as a copy of an earlier one.
+    var blocks: List<Block> = if rng.below(2) == 0 { rng.choice(lists) else [] } else { [] }
+    for _ in 0..rng.below(4) + Int(blocks.is_empty()) {
+      blocks.push(Block { name: drawn_name(edit rng), reason: Reason.all[rng.below(3)] })
+    }
+
+    lists.push(blocks)
+  }
+
+  for _ in 0..rng.below(7) {
+    follows.push((drawn_name(edit rng), rng.below(2000) * rng.below(2) + rng.below(3)))
+  }
+
+  World { lists, follows, similarity: 1 + rng.below(100) }
+}
+
+fn drawn_name(edit rng: random.Rng) -> Labels {
+  var labels = List<Label>()
+  for _ in 0..=rng.below(3) { labels.push(Label.all[rng.below(3)]) }
+  labels
+}
 
 pub fn list_text(blocks: [Block]) -> Text {
   blocks
@@ -68,13 +91,13 @@ pub fn World.support(self, name: [Label]) -> Int {
 
 pub fn World.lost(self, blocks: [List<Label>]) -> Int {
   @follows.sum(((server, count)) => if blocks.any(block => is_under(server, block)) {
-    Int(count)
+    count
   } else {
     0
   })
 }
 
-pub fn World.total(self) -> Int { @follows.sum(((_, count)) => Int(count)) }
+pub fn World.total(self) -> Int { @follows.sum(((_, count)) => count) }
 
 // They come by family and by list, and in a list the narrowest block's come first.
 pub fn World.reasons(self, name: [Label]) -> Text {

@@ -171,8 +171,8 @@ test "any keys at any size keep the selection and the total right" (
 }
 
 test "after any keys, the screen has the model's numbers, reasons and stars" (
-  world: World,
+  seed: u64,
   keys: Keys,
 ) {
-  _ = bookmarks_after(world, keys)
+  _ = bookmarks_after(World.from_seed(seed), keys)
 }
