@@ -50,7 +50,6 @@ pub proof fn original_list_stands_alone(families: Families, own: Size, other: Si
     i == own or not are_near(list, families.lists[own], families.threshold)
   } by {
     if i != own {
-      prove named_by_both(list.blocks.keys(), families.lists[own].blocks.keys()) == 0
       prove named_by_either(list.blocks.keys(), families.lists[own].blocks.keys()) > 0
     }
   }
@@ -101,11 +100,5 @@ proof fn named_by_both_either_way(ours: [Domain], theirs: [Domain]) {
   last = ours.last() else return
   rest = ours[..ours.size - 1]
   named_by_both_either_way(rest, theirs)
-  prove ours == rest + [last]
   prove every name in theirs { ours.has(name) == (rest.has(name) or name == last) }
-  if theirs.find(last) is some(at) {
-    count_differs_at(theirs, at, name => ours.has(name), name => rest.has(name))
-  } else {
-    count_same(theirs, name => ours.has(name), name => rest.has(name))
-  }
 }

@@ -78,7 +78,6 @@ pub proof fn overlap_costs_nothing(
   claim follows.lost_to_all(both) == follows.lost_to_all(without)
 
   prove every row in follows.rows { is_cut(row, both) == is_cut(row, without) }
-  prove cut_by_any(follows.rows, both) == cut_by_any(follows.rows, without)
 }
 
 pub table Fault | message: LogLine {

@@ -97,15 +97,12 @@ fn add_line(edit report: Text, column: Str, comment: Printable) {
   claim report.bytes.parts('\n') == before[..before.size - 1] + [line, ""]
   claim has_safe_lines(report) and report.ends_with("\n")
 
-  proof parts_join(line, '\n', "")
   prove if not report.is_empty() {
     (report.bytes + line + "\n").parts('\n') == before[..before.size - 1] + [line, ""]
   } by {
     earlier = report.bytes[..report.size - 1]
     prove report.bytes == earlier + ['\n'] + ""
-    parts_join(earlier, '\n', "")
     prove report.bytes + line + "\n" == earlier + ['\n'] + (line + ['\n'] + "")
-    parts_join(earlier, '\n', line + ['\n'] + "")
   }
 
   report.add("{column}# {comment.text}\n")
