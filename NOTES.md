@@ -10,6 +10,9 @@
 - **What if a family's lists disagree?** The family supports a block if any of its lists does.
 - **Is a silence a block?** Mastodon's lists can silence a server without cutting its follows. Such
   a row counts as support, and is marked in the details. "Follows lost" is always the cost of a full block.
+- **Which first row of the follows is a header?** Its shape can't tell `instance,count` from the bad
+  row `localhost,many`. So it's a header only if it's made of known words, which src/follows.stet
+  lists. Any other header, such as `site,fans`, is refused as a bad row, with a hint.
 
 ## Rules that must always hold
 1. Lists in one family count as a single voice.
@@ -24,6 +27,8 @@
 
 ## Other rules
 - Capitals and a final dot don't matter in a name, and an international name is shown in Punycode.
+- In a stranger's text, a run of spaces or line breaks is shown as one space, and any other control
+  character as �.
 - A URL, an IP address or a name with a port isn't a domain name.
 - `*.bad.example` and `.bad.example` are read as a block of bad.example itself.
 - In plain text, a whole ending has to be written as `*.tk` or `.tk`, so that a heading isn't taken
@@ -33,8 +38,6 @@
 - Reasons come from the columns `public_comment`, `comment`, `reason` and `reasons`.
 - A row whose `severity` is `noop`, or is unknown, is skipped.
 - Lists are compared by the names that they block, and not by their reasons or severities.
-- The first row of the follows is a header only if it's made of known words, as `domain,count` and
-  `Remote server,local_follows` are (src/follows.stet lists them). Any other is read as a row.
 - Follow counts for the same domain add up.
 - Servers that are followed and on no list are in the tree too, to show where a block's cost is.
 - Any entry can be bookmarked, even a whole ending. A bookmark that a wider one covers is still

@@ -36,17 +36,49 @@ one family, if they share 80% of the domains that either names. `--similarity 90
 - **The follows** are rows of `domain,count`, with or without that header.
 
 ## What's proved
-- A block covers its own name and its subdomains at any depth, and nothing else. Blocking
-  bad.example never reaches notbad.example.
-- Lists that are alike enough are in one family, and lists are in one family only if a chain of such
-  pairs links them. Measuring how alike two lists are is only tested.
-- The voices against a domain are exactly the families that have a list which covers it, each once.
-- The follows lost to a block, or to all the bookmarks together, are exactly the follows that they
-  cover, each counted once.
-- Adding or removing a bookmark changes no other, and leaves the shortlist's total right.
+Each proof is about calls that return, and stops where its entry says.
+
+- **What a block covers.** It covers its own name and its subdomains at any depth, and nothing else.
+  Blocking bad.example never reaches notbad.example or eu.notbad.example. Reading an ASCII name
+  changes only its capitals and a final dot. Which names are accepted, and how international ones
+  are spelled, is only tested.
+- **Families.** Two lists that share enough of their domains are in one family, whichever is given
+  first, and lists are in one family only if a chain of such pairs links them. Lists with the same
+  names are always one family, and a list that shares no name with the others is always its own.
+- **Support.** In "2 of 3 families", the 3 counts each family once, with every list in exactly one,
+  and the 2 counts those of them that have a list which covers the domain.
+- **Follows lost.** The follows lost to a block, or to all the bookmarks together, are exactly the
+  follows that they cover, each counted once.
+- **The tree.** Every domain that's listed or followed has one entry, under endings that cover it,
+  and no level leaves out one of its entries. An entry's support and follows lost are the numbers
+  above. "Best inside", the count of names listed inside and the order are only tested.
+- **No row of a list is dropped in silence.** Each line of plain text that has something before its
+  `#` makes a row, and CSV makes as many rows as it has records after the header. Each row becomes a
+  block with its reason, or is kept as skipped with its line. Telling the formats apart, splitting
+  plain text into lines, picking a record's cells and choosing between a block and a skip are only
+  tested. A quoted CSV cell may span lines, and those lines aren't rows.
+- **Nor is a row of the follows.** If the file is accepted, every record after any header is counted
+  under its own domain, with its own count. Which first row is a header, and that a good file is
+  accepted, are only tested.
+- **A stranger's text is safe to print.** A list's name, its domains, its reasons and its skipped
+  rows hold no control character, line break or mark that changes the direction of text. That the
+  rest of a reason is kept, and that error messages are safe too, is only tested.
+- **The shortlist.** Adding or removing a bookmark changes no other and leaves the total right, and
+  moving between levels or sorting changes none. The text to be printed has one comment, then one
+  line for each bookmark with just that name before its `#`, and nothing else. It has no unsafe
+  character. What the comments say is only tested.
 
 ## What's only tested
-Reading the files and normalizing names, the tree and its order, collecting the reasons, removing
-control characters from other people's text, and getting the proved numbers onto the screen and into
-the printed shortlist. The tree's numbers are compared with a plain count on generated lists.
-test/large.py runs 40 lists of 20,000 domains, which load in about 1.5 s and take about 180 MB.
+Besides the jobs named above, that's loading the files, collecting the reasons, the keys, drawing the
+screens and writing the shortlist out. So no proof says that a number is drawn in the right cell, or
+that Space bookmarks the row that you see.
+
+- Generated files and keys go through the screens and through the real `main`, and the results are
+  compared with a plain model that uses none of the program's code (src/model.tests). One test
+  visits and bookmarks every name in the tree.
+- Lists with terminal commands in their reasons, rows and file names go through every screen.
+- test/large.py runs 40 lists of 20,000 domains, which load in about 1.5 s and take about 190 MB.
+
+## What's checked as it runs
+Any index or sum that the compiler couldn't prove safe is checked, and so are a few lookups that only
+a bug could fail, such as finding a bookmark in the tree. Such a failure is a panic.
