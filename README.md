@@ -55,8 +55,8 @@ Each proof is about calls that return, and stops where its entry says.
 - **No row of a list is dropped in silence.** Each line of plain text that has something before its
   `#` makes a row, and CSV makes as many rows as it has records after the header. Each row becomes a
   block with its reason, or is kept as skipped with its line. Telling the formats apart, splitting
-  plain text into lines, picking a record's cells and choosing between a block and a skip are only
-  tested. A quoted CSV cell may span lines, and those lines aren't rows.
+  plain text into lines, picking out a row's cells or reason, and choosing between a block and a
+  skip are only tested. A quoted CSV cell may span lines, and those lines aren't rows.
 - **Nor is a row of the follows.** If the file is accepted, every record after any header is counted
   under its own domain, with its own count. Which first row is a header, and that a good file is
   accepted, are only tested.
