@@ -209,3 +209,10 @@ test "lists with the same file name go by their paths" {
     and Stdout.out.contains("c.txt")
     and not Stdout.out.contains("x/c.txt")
 }
+
+test "the follows are refused as a list, as when *.csv takes them in" {
+  run_as_written()
+  Env.arguments = ["--follows", "follows.csv", "b.csv", "follows.csv"]
+  Stdin.after(1s, "q")
+  expect error_message() == "blocklists: follows.csv: these are the follows, and not a blocklist"
+}
