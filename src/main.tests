@@ -49,15 +49,19 @@ fn printed() -> Text {
   after_screen
 }
 
+// Returns the files' names.
+fn write_lists(world: World) -> List<Text> {
+  names = List.filled_by(world.lists.size, at => "{at}.txt")
+  for at, list in world.lists { Fs.files[names[at]] = list_text(list).into_bytes() }
+  names
+}
+
 // Runs main, checks what it prints against the model, and returns what the keys bookmarked.
 fn run_and_compare(world: World, keys: [Key], is_burst: Bool) -> List<List<Label>> {
   run_as_written()
   Env.arguments = ["--follows", "follows.csv", "--similarity", "{world.similarity}"]
   Fs.files["follows.csv"] = world.follows_text().into_bytes()
-  for at, list in world.lists {
-    Fs.files["{at}.txt"] = list_text(list).into_bytes()
-    Env.arguments.push("{at}.txt")
-  }
+  Env.arguments.append(write_lists(world))
 
   // The Space after q comes too late to count.
   typed = keys.map(key => Text(key.typed)) + ["q "]
@@ -215,4 +219,23 @@ test "the follows are refused as a list, as when *.csv takes them in" {
   Env.arguments = ["--follows", "follows.csv", "b.csv", "follows.csv"]
   Stdin.after(1s, "q")
   expect error_message() == "blocklists: follows.csv: these are the follows, and not a blocklist"
+}
+
+test "the follows never get a voice, whatever they're called and wherever they're given" (
+  seed: u64,
+  place: u8,
+) {
+  run_as_written()
+  world = World.from_seed(seed)
+  header = each("", "domain,count\n", "\u{feff}#Domain,follows\r\n", "instance,count\n")
+  name = each("follows.csv", "./follows.csv", "lists/copy.txt")
+  var lists = write_lists(world)
+  lists.insert(Int(place) % (lists.size + 1), name)
+  Env.arguments = [Text("--follows"), "follows.csv"] + lists
+  for path in ["follows.csv", "lists/copy.txt"] {
+    Fs.files[path] = (header + world.follows_text()).into_bytes()
+  }
+
+  Stdin.after(1s, "q")
+  expect error_message().starts_with("blocklists: {name}: ")
 }
