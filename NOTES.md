@@ -45,5 +45,5 @@
 - Bookmarks aren't kept between runs, and an empty shortlist prints nothing.
 - A list goes by its file's name, or by its path if two have the same name.
 - The program doesn't start, and exits with 1, if a file can't be read or isn't UTF-8, CSV is
-  malformed, a list has no blocks, or a row of the follows is bad. A wrong option exits with 2, and
-  Ctrl-C with 130.
+  malformed, a list has no blocks, a list is the follows file or an exact copy of it, or a row of
+  the follows is bad. A wrong option exits with 2, and Ctrl-C with 130.

@@ -51,16 +51,21 @@ fn list_name(file: cli.File, all: [cli.File]) -> Text {
 }
 
 fn load(options: Options) -> Catalog {
+  counts = read(options.follows)
+  local_follows = Follows.parse(counts) catch e { fail bad_file(options.follows, "{e}") }
   var lists = List<Blocklist>()
   for file in options.lists {
     text = read(file)
     lists.push(Blocklist.parse(list_name(file, options.lists), text) catch e {
       fail bad_file(file, "{e}")
     })
+
+    // The follows can have a domain column too, and would vote to block every server in them.
+    if text == counts {
+      fail bad_file(file, "these are the follows, and not a blocklist")
+    }
   }
 
-  counts = read(options.follows)
-  local_follows = Follows.parse(counts) catch e { fail bad_file(options.follows, "{e}") }
   Catalog.new(Families.of(lists, options.similarity), local_follows)
 }
 
