@@ -89,6 +89,17 @@ test "a first reason that ends in the word domain isn't a CSV header" {
   expect names(list) == ["bad.example", "odd.example"]
 }
 
+test "a first comment with the word domain doesn't make plain text into CSV" {
+  comment = each("#domain", "#Blocked servers, domain, then reason")
+  list = Blocklist.parse("a.txt", "{comment}\nSocial\nbad.example # spam\nodd.example")
+  expect names(list) == ["bad.example", "odd.example"] and skips(list) == [(2, :bare_word)]
+}
+
+test "a dot in a column's name doesn't make CSV into plain text" {
+  list = Blocklist.parse("a.csv", "domain,no. of reports\nbad.example,3")
+  expect names(list) == ["bad.example"] and list.skipped.is_empty()
+}
+
 test "a file with no blocks is refused" {
   text = each("", "# nothing yet\n", "domain,reason\n", "<html>Not found</html>", `[{"a":1}]`)
   expect Blocklist.parse("a", text) fails NoBlocks {}
