@@ -177,10 +177,8 @@ fn expect_read_as(list: Blocklist, meanings: [Meaning], first_line: Int) {
   expect skips(list) == skipped
 }
 
-test "every line of plain text is a block, is skipped or is empty" (
-  lines: List<(LineEnd, Meaning)>,
-) {
-  var text = "first.example"
+fn plain_lines(lines: [(LineEnd, Meaning)]) -> Text {
+  var text = ""
   for (end, meaning) in lines {
     (name, reason) = cells(meaning)
 
@@ -188,16 +186,48 @@ test "every line of plain text is a block, is skipped or is empty" (
     text.add("{end.text} {name}" + if reason.is_empty() { "" } else { " # {reason}" })
   }
 
+  text
+}
+
+test "every line of plain text is a block, is skipped or is empty" (
+  lines: List<(LineEnd, Meaning)>,
+) {
+  text = "first.example{plain_lines(lines)}"
   expect_read_as(Blocklist.parse("a.txt", text), lines.map(line => line.1), 2)
 }
 
-test "every row of CSV is a block or is skipped" (rows: List<Meaning>, ending: csv.LineEnding) {
+// The things in a first line that could make one format look like the other.
+table Piece | text: Str {
+  domain    | "domain"
+  comma     | ","
+  hash      | "#"
+  space     | " "
+  dotted    | "no."
+}
+
+type Phrase = List<Piece> where it.size <= 5
+
+fn text_of(phrase: Phrase) -> Text { phrase.map(piece => Text(piece.text)).join("") }
+
+test "an opening comment changes nothing, whatever it says" (
+  comment: Phrase,
+  lines: List<(LineEnd, Meaning)>,
+) {
+  text = "#{text_of(comment)}\nfirst.example #{plain_lines(lines)}"
+  expect_read_as(Blocklist.parse("a.txt", text), lines.map(line => line.1), 3)
+}
+
+test "every row of CSV is a block or is skipped, whatever its other columns are called" (
+  rows: List<Meaning>,
+  ending: csv.LineEnding,
+  other: Phrase,
+) {
   var writer = csv.Writer.for_programs(',', ending)
-  writer.write_row(["reason", "domain"])
-  writer.write_row(["", "first.example"])
+  writer.write_row(["reason", "x{text_of(other)}", "domain"])
+  writer.write_row(["", "", "first.example"])
   for row in rows {
     (name, reason) = cells(row)
-    writer.write_row([reason, name])
+    writer.write_row([reason, "", name])
   }
 
   // CSV has no comments, so a row without a name is reported like any other that isn't a domain.
