@@ -33,6 +33,9 @@
 - `*.bad.example` and `.bad.example` are read as a block of bad.example itself.
 - In plain text, a whole ending has to be written as `*.tk` or `.tk`, so that a heading isn't taken
   for a block. In CSV, `tk` will do.
+- A list is CSV if its first line names a `domain` column. But it's plain text if that line begins
+  with `#` and a space, has a word like `bad.example`, or is a lone `domain` or `#domain` with a `#`
+  further down. So is a list of domains whose commas are all in comments.
 - A line of plain text ends at any of Unicode's line breaks, such as a bare carriage return. In CSV,
   a bare carriage return outside quotes is malformed.
 - Reasons come from the columns `public_comment`, `comment`, `reason` and `reasons`.

@@ -80,14 +80,27 @@ fn Blocklist.of(name: Str, rows: [Row]) -> Blocklist {
 
 fn rows_of(contents: Str) -> List<Row> {
   text = contents.trim_prefix("\u{feff}")
-  if has_csv_header(text) { csv_rows(text) } else { plain_rows(with_line_feeds(text).lines()) }
+  plain = with_line_feeds(text)
+  if is_csv(plain.trim_start()) { csv_rows(text) } else { plain_rows(plain.lines()) }
 }
 
-fn has_csv_header(text: Str) -> Bool {
-  first = text.trim_start().cut('\n').0.cut('\r').0
-  is_comment_or_block = first.starts_with("# ") or first.has('.')
-  not is_comment_or_block and first.split(',').any(cell => column_name(cell) == "domain")
+// CSV begins by naming a domain column. Since a comment can look like that too, as #domain does,
+// the rest has to agree.
+fn is_csv(text: Str) -> Bool {
+  (first, rest) = text.cut('\n')
+  headings = first.split(',').map(column_name)
+  if not headings.has("domain") or first.starts_with("# ") or headings.any(has_name) {
+    return false
+  }
+
+  // With one column, only a comment tells the formats apart. With more, CSV's rows have commas.
+  if headings.size == 1 { return not (rest else "").has('#') }
+  rows = text.lines().map(line => line.cut('#').0)
+  rows.any(row => row.has(',')) or not rows.any(has_name)
 }
+
+// The dot in bad.example is inside a word, unlike the one in "no. of reports".
+fn has_name(text: Str) -> Bool { text.words().any(word => word.trim_suffix(".").has('.')) }
 
 // Mastodon's export puts # before each name.
 fn column_name(heading: Str) -> Text {

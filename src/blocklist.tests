@@ -100,6 +100,27 @@ test "a dot in a column's name doesn't make CSV into plain text" {
   expect names(list) == ["bad.example"] and list.skipped.is_empty()
 }
 
+test "CSV may have just one column, or a # before the commas of every line" {
+  text = each("#domain\n\"bad.example\"\ntk", "#,domain\n#1,bad.example\n#2,tk")
+  expect names(Blocklist.parse("a.csv", text)) == ["bad.example", "tk"]
+}
+
+test "a stray comma doesn't make plain text into CSV" {
+  first = each("# Columns: reason, domain", "bad.example # spam, domain")
+  list = Blocklist.parse("a.txt", "{first}\nbad.example\nAds, spam")
+  expect names(list) == ["bad.example"] and skips(list) == [(3, :not_a_domain)]
+}
+
+test "a row that has a name and the word domain isn't a header" {
+  row = each("bad.example,domain", "DOMAIN,bad.example", "*.tk,domain,spam")
+  expect Blocklist.parse("a.csv", "{row}\n{row}") fails NoBlocks {}
+}
+
+test "CSV with a short row is refused, and not read as plain text" {
+  text = each("#domain,#severity\na.example\nb.example,noop", "domain,severity\na.example")
+  expect Blocklist.parse("a.csv", text) fails csv.ParseError { line: 2, .. }
+}
+
 test "a file with no blocks is refused" {
   text = each("", "# nothing yet\n", "domain,reason\n", "<html>Not found</html>", `[{"a":1}]`)
   expect Blocklist.parse("a", text) fails NoBlocks {}
@@ -202,7 +223,7 @@ table Piece | text: Str {
   comma     | ","
   hash      | "#"
   space     | " "
-  dotted    | "no."
+  dotted    | "no. "
 }
 
 type Phrase = List<Piece> where it.size <= 5
