@@ -71,6 +71,12 @@ test "a heading isn't a block of a whole ending, however its dots are written" {
   expect names(list) == ["xn--mller-kva.de"] and skips(list) == [(1, :bare_word)]
 }
 
+test "a name that's blacked out or garbled is reported, and a Catalan one is blocked" {
+  list = Blocklist.parse("a.txt", "b█d.example\nb●d.example\nm\u{fffd}ller.de\ncol·legi.cat")
+  expect names(list) == ["xn--collegi-xma.cat"]
+  expect skips(list) == [(1, :not_a_domain), (2, :not_a_domain), (3, :not_a_domain)]
+}
+
 test "no kind of line break hides the next row in a reason or a comment" {
   end = each("\n", "\r\n", "\r", "\x0b", "\x0c", "\u{85}", "\u{2028}", "\u{2029}")
   list = Blocklist.parse("a.txt", "bad.example # spam{end}# note{end}odd.example # x{end}?{end}")
