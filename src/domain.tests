@@ -28,6 +28,59 @@ test "an international name is refused for the same faults as any other" {
   expect spelling("ü".repeat(each(60, 100_000))) is none
 }
 
+// Each is the first and last code of a run of Unicode's signs that has no letter, digit or emoji.
+table Signs     | first: u32 | last: u32 {
+  dot_and_comma | 0xb6       | 0xb8
+  bullets       | 0x2020     | 0x2023
+  arrows        | 0x21ab     | 0x21ff
+  mathematics   | 0x2200     | 0x22ff
+  boxes         | 0x2500     | 0x25a9
+  circles       | 0x25c1     | 0x25fa
+  stars         | 0x2729     | 0x2732
+  braille       | 0x2800     | 0x28ff
+  hebrew_quotes | 0x5f3      | 0x5f4
+  kana_bullet   | 0x30fb     | 0x30fb
+  replacements  | 0xfffc     | 0xfffd
+}
+
+test "no sign that hides a letter or marks a row becomes part of a name" {
+  signs = each(Signs.all)
+  for code in signs.first..=signs.last {
+    sign = Char.of(code) else panic("that's a character")
+    expect spelling("b{sign}d.example") is none and spelling("{sign}bad.example") is none
+  }
+}
+
+// IDNA allows these eight signs (RFC 5892, section 2.6). The spellings come from Python's idna.
+test "every sign that a real name can have is accepted in its place" {
+  (written, spelled) = each(
+    ("col·legi.cat", "xn--collegi-xma.cat"),
+    ("ア・イ.jp", "xn--ccke4x.jp"),
+    ("\u{5d2}\u{5f3}\u{5d9}\u{5e8}\u{5e3}.il", "xn--6dbo4at7c.il"),
+    ("\u{5e6}\u{5d4}\u{5f4}\u{5dc}.il", "xn--8dbq2a9c.il"),
+    ("\u{375}α.gr", "xn--wva4j.gr"),
+    ("བོད་ཡིག.example", "xn--nbd4itbt1dwfyc.example"),
+    ("\u{6fd}\u{6fe}.pk", "xn--qmbc.pk"),
+  )
+  expect spelling(written) == spelled
+}
+
+test "so are the letters, marks and digits of other scripts, and emoji" {
+  label = each(
+    "пример",
+    "हिन्दी",
+    "ไทย",
+    "\u{628}\u{661}",
+    "한국",
+    "〇",
+    "コーヒー",
+    "i❤\u{fe0f}u",
+    "👍🏽",
+    "☃",
+  )
+  expect spelling("{label}.example") is not none
+}
+
 test "a label has at most 63 bytes, and a name 253" {
   expect spelling("a".repeat(63)) is not none and spelling("a".repeat(64)) is none
   expect spelling("a.".repeat(126) + "a") is not none
