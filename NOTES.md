@@ -29,6 +29,8 @@
 - Capitals and a final dot don't matter in a name, and an international name is shown in Punycode.
 - In a stranger's text, a run of spaces or line breaks is shown as one space, and any other control
   character as �.
+- An international name may have letters, digits, emoji and the few signs that IDNA allows, as in
+  `col·legi.cat`. With any other sign, as in `b█d.example`, it isn't a domain name.
 - A URL, an IP address or a name with a port isn't a domain name.
 - `*.bad.example` and `.bad.example` are read as a block of bad.example itself.
 - In plain text, a whole ending has to be written as `*.tk` or `.tk`, so that a heading isn't taken

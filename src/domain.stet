@@ -41,14 +41,29 @@ fn ascii_spelling(text: Str) -> Text? {
 
   name = unicode.lower_simple(unicode.nfkc(visible)).replace("。", ".")
   if name.char_count() > max_name_bytes + 1 { return none }
-  if not name.char_list().all(is_name_character) { return none }
+  if not name.split('.').all(has_only_name_characters) { return none }
   name.split('.').map(punycode.to_ascii).join(".")
 }
 
-// Rules out punctuation such as the • in a name that's partly hidden. `parse` checks ASCII.
-fn is_name_character(char: Char) -> Bool {
-  Int(char) < 128
-    or (unicode.is_printable(char) and not unicode.category(char).label.starts_with("P"))
+// Rules out signs such as the • or █ in a name that's partly hidden. `parse` checks ASCII.
+fn has_only_name_characters(label: Str) -> Bool {
+  chars = label.replace("l·l", "ll").char_list()
+  scripts = chars.filter(unicode.is_letter).map(unicode.script)
+
+  // IDNA allows a few signs, such as the Catalan dot above, in their own languages (RFC 5892).
+  chars.all(char => match char {
+    '\u{375}' => scripts.has(:greek)
+    '\u{5f3}' | '\u{5f4}' => scripts.has(:hebrew)
+    '\u{30fb}' => scripts.any(script => script is :hiragana | :katakana | :han)
+    '\u{6fd}' | '\u{6fe}' | '\u{f0b}' => true
+    else => Int(char) < 128 or unicode.category(char).label[0] is 'L' | 'M' | 'N' or is_emoji(char)
+  })
+}
+
+const emoji_ranges: List<Int> = unicode.property_ranges("Emoji") else panic("Unicode has emoji")
+
+fn is_emoji(char: Char) -> Bool {
+  emoji_ranges.chunks(2).any(range => range[0] <= Int(char) <= range[1])
 }
 
 // The rule for what a block covers: the same name, or one that ends in a dot and then that name.
