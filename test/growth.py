@@ -9,13 +9,35 @@ from session import Session
 COUNT = 300_000
 MAX_SECONDS = 30
 
-Path("follows.csv").write_text("bad.example,7\n")
-Path("list").write_text("".join(f"bad.example # report {n:06}\n" for n in range(COUNT)))
 
-start = time.monotonic()
-session = Session(["--follows", "follows.csv", "list"])
-session.press("", "endings")
-session.press("\r ", "★")
-printed = session.quit()
-assert time.monotonic() - start < MAX_SECONDS
-assert printed.count("report") == COUNT
+def many(pattern):
+    return "".join(pattern.format(f"{n:06}") for n in range(COUNT))
+
+
+# Each list is given with the number of times that its reasons say "spam".
+SHAPES = {
+    "domains": ("bad.example # spam\n" + many("s{}.example\n"), 1),
+    "subdomains": ("bad.example # spam\n" + many("s{}.bad.example\n"), 1),
+    "endings": ("bad.example # spam\n" + many("s.x{}\n"), 1),
+    "skipped rows": ("bad.example # spam\n" + many("h*{}.example\n"), 1),
+    "repeated rows": (many("bad.example # spam\n"), 1),
+    "columns": (f"domain,reason{many(',c{}')}\nbad.example,spam{many(',')}\n", 1),
+    "words in a reason": ("bad.example #" + many(" spam{}"), COUNT),
+    "reasons": (many("bad.example # spam{}\n"), COUNT),
+    "an ending's reasons": ("domain,reason\nbad.example,\n" + many("example,spam{}\n"), COUNT),
+}
+
+Path("follows.csv").write_text("bad.example,7\n")
+for shape, (text, spam_count) in SHAPES.items():
+    Path("list").write_text(text)
+    start = time.monotonic()
+    session = Session(["--follows", "follows.csv", "list"])
+    session.press("", "endings")
+    session.press("\r ", "★")
+    session.press("4", "nothing")
+    printed = session.quit()
+    seconds = time.monotonic() - start
+    print(f"{shape}: {seconds:.1f} s", flush=True)
+    assert seconds < MAX_SECONDS, shape
+    assert "\nbad.example  # 1 of 1 family, 7 follows lost: " in printed, shape
+    assert printed.count("spam") == spam_count, shape
