@@ -20,7 +20,7 @@ pub data SkippedRow { line: Size, text: Printable, cause: SkipCause }
 // The text in here is a stranger's, so all of it has to be a Printable or a Domain.
 pub data Blocklist {
   name: Printable,
-  blocks: Map<Domain, List<Listing>> = Map(),
+  blocks: Map<Domain, Set<Listing>> = Map(),
   skipped: List<SkippedRow> = [],
 }
 
@@ -69,7 +69,7 @@ fn Blocklist.of(name: Str, rows: [Row]) -> Blocklist {
   var list = Blocklist { name: Printable.of(name) }
   for row in rows {
     match row.verdict {
-      :block(blocked) => list.blocks.get_or_insert(blocked, []).push_unique(row.listing)
+      :block(blocked) => list.blocks.get_or_insert(blocked, Set()).add(row.listing)
       :skip(cause) =>
         list.skipped.push(SkippedRow { line: row.line, text: Printable.of(row.name), cause })
     }

@@ -20,9 +20,9 @@ const mastodon_export = """
 test "Mastodon's export is read, and each row that isn't a block is reported" {
   list = Blocklist.parse("a.csv", mastodon_export)
   expect names(list) == ["bad.example", "loud.example", "tk"]
-  expect list.blocks[named("bad.example")]
+  expect list.blocks[named("bad.example")].keys()
     == [Listing { reason: Printable.of("spam, and more spam") }]
-  expect list.blocks[named("loud.example")]
+  expect list.blocks[named("loud.example")].keys()
     == [Listing { reason: Printable.of(""), is_silence: true }]
   expect skips(list) == [(5, :no_action), (6, :partly_hidden), (7, :unknown_severity)]
 }
@@ -30,7 +30,8 @@ test "Mastodon's export is read, and each row that isn't a block is reported" {
 test "other CSV needs only a domain column, wherever it is" {
   list =
     Blocklist.parse("a.csv", "\u{feff}\r\nReason,\"Domain\",comment\r\nspam, bad.example,bots\r\n")
-  expect list.blocks[named("bad.example")] == [Listing { reason: Printable.of("bots; spam") }]
+  expect list.blocks[named("bad.example")].keys()
+    == [Listing { reason: Printable.of("bots; spam") }]
 }
 
 test "a severity is read in any case, and limit is a silence" {
@@ -42,7 +43,8 @@ test "a severity is read in any case, and limit is a silence" {
 
 test "reasons come from four columns, and a private comment isn't one" {
   text = "domain,reasons,private_comment,reason,comment,public_comment\nbad.example,4,x,3,\" \",1"
-  expect Blocklist.parse("a.csv", text).blocks[named("bad.example")][0].reason.text == "1; 3; 4"
+  expect Blocklist.parse("a.csv", text).blocks[named("bad.example")].keys()[0].reason.text
+    == "1; 3; 4"
 }
 
 const plain_text = """
@@ -81,7 +83,7 @@ test "no kind of line break hides the next row in a reason or a comment" {
   end = each("\n", "\r\n", "\r", "\x0b", "\x0c", "\u{85}", "\u{2028}", "\u{2029}")
   list = Blocklist.parse("a.txt", "bad.example # spam{end}# note{end}odd.example # x{end}?{end}")
   expect names(list) == ["bad.example", "odd.example"]
-  expect list.blocks[named("bad.example")] == [Listing { reason: Printable.of("spam") }]
+  expect list.blocks[named("bad.example")].keys() == [Listing { reason: Printable.of("spam") }]
   expect skips(list) == [(4, :not_a_domain)]
 }
 
@@ -144,7 +146,11 @@ test "a stranger's text keeps no control characters or line breaks" (noise: Text
   writer.write_row(["bad.example", hostile])
   writer.write_row([hostile, ""])
   list = Blocklist.parse(hostile, writer.take_text())
-  for text in [list.name, list.blocks[named("bad.example")][0].reason, list.skipped[0].text] {
+  for text in [
+    list.name,
+    list.blocks[named("bad.example")].keys()[0].reason,
+    list.skipped[0].text,
+  ] {
     expect not text.text.char_list().any(char => char.is_unsafe_to_print() or char == '\n')
   }
 }
@@ -152,9 +158,10 @@ test "a stranger's text keeps no control characters or line breaks" (noise: Text
 test "nor does a plain-text list's, in a reason or in a skipped row" (noise: Text) {
   hostile = "\x1b]0;title\x07\x00\x08\t\x7f\u{9b}\u{202e}{noise}"
   list = Blocklist.parse(hostile, "bad.example # {hostile}\n{hostile}")
-  expect list.blocks[named("bad.example")][0].reason.text.contains("]0;title")
+  expect list.blocks[named("bad.example")].keys()[0].reason.text.contains("]0;title")
   expect list.skipped.any(row => row.text.text.contains("]0;title"))
-  reasons = list.blocks.values().flatten().map(listing => listing.reason)
+  reasons =
+    list.blocks.values().flat_map(listings => listings.keys()).map(listing => listing.reason)
   for each in reasons + list.skipped.map(row => row.text) + [list.name] {
     expect not each.text.char_list().any(char => char.is_unsafe_to_print())
   }

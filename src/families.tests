@@ -2,10 +2,8 @@ import ./samples { named }
 
 // A list of the servers that have these numbers.
 fn list_of(numbers: [Int]) -> Blocklist {
-  blocks = Map.of(
-    numbers,
-    n => (named("s{n}.example"), List.filled(1, Listing { reason: Printable.of("") })),
-  )
+  blocks =
+    Map.of(numbers, n => (named("s{n}.example"), Set.of([Listing { reason: Printable.of("") }])))
   Blocklist { name: Printable.of("list"), blocks }
 }
 
