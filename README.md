@@ -45,18 +45,21 @@ Each proof is about calls that return, and stops where its entry says.
 - **Families.** Two lists that share enough of their domains are in one family, whichever is given
   first, and lists are in one family only if a chain of such pairs links them. Lists with the same
   names are always one family, and a list that shares no name with the others is always its own.
+  Skipped rows, such as partly hidden names, aren't compared.
 - **Support.** In "2 of 3 families", the 3 counts each family once, with every list in exactly one,
   and the 2 counts those of them that have a list which covers the domain.
 - **Follows lost.** The follows lost to a block, or to all the bookmarks together, are exactly the
   follows that they cover, each counted once.
 - **The tree.** Every domain that's listed or followed has one entry, under endings that cover it,
   and no level leaves out one of its entries. An entry's support and follows lost are the numbers
-  above. "Best inside", the count of names listed inside and the order are only tested.
+  above. That an entry is under its nearest ending and on no other level is only tested, and so are
+  "Best inside", the count of names listed inside and the order.
 - **No row of a list is dropped in silence.** Each line of plain text that has something before its
   `#` makes a row, and CSV makes as many rows as it has records after the header. Each row becomes a
   block with its reason, or is kept as skipped with its line. Telling the formats apart, splitting
-  plain text into lines, picking out a row's cells or reason, and choosing between a block and a
-  skip are only tested. A quoted CSV cell may span lines, and those lines aren't rows.
+  plain text into lines, picking out a row's cells or reason, choosing between a block and a skip,
+  and that a row blocks the domain which it names are only tested. A quoted CSV cell may span lines,
+  and those lines aren't rows.
 - **Nor is a row of the follows.** If the file is accepted, every record after any header is counted
   under its own domain, with its own count. Which first row is a header, and that a good file is
   accepted, are only tested.
@@ -77,7 +80,8 @@ that Space bookmarks the row that you see.
   compared with a plain model that uses none of the program's code (src/model.tests). One test
   visits and bookmarks every name in the tree.
 - Lists with terminal commands in their reasons, rows and file names go through every screen.
-- test/large.py runs 40 lists of 20,000 domains, which load in about 1.5 s and take about 190 MB.
+- test/large.py runs 40 lists of 20,000 domains, which load in under 3 s and take about 200 MB.
+  test/growth.py times lists with 300,000 domains, reasons, columns or skipped rows.
 
 ## What's checked as it runs
 Any index or sum that the compiler couldn't prove safe is checked, and so are a few lookups that only

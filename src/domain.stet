@@ -18,7 +18,7 @@ pub spec fn is_name_byte(byte: u8) -> Bool { byte is 'a'..='z' | '0'..='9' | '-'
 // Accepts capitals, a final dot and international names. Returns none for anything that isn't a
 // domain name, such as a URL or an IP address.
 pub fn Domain.parse(text: Str) -> Domain? {
-  // A row blocks the name that it gives, and no other. International names are only tested.
+  // It's the name that was given, and no other. International names are only tested.
   claim if text.is_ascii() and result is some(parsed) {
     text.lower_ascii() == parsed.name or text.lower_ascii() == parsed.name + "."
   }
