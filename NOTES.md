@@ -4,12 +4,25 @@
 - **How alike is "near-identical"?** The spec gives no number. Two lists are near-identical if they
   share at least 80% of the domains that either names. A short list that was copied whole into a
   much longer one isn't near-identical to it, so those are two voices.
+- **Should partly hidden names count toward likeness?** They don't, so a copy that hides 3 of its 10
+  names shares 70% with its original, and is a second voice. They could be matched by their visible
+  letters, at the risk of joining lists that differ.
 - **Does a chain of copies make one family?** Here it does: if A is near B and B is near C, all
   three are one family, even if A and C have drifted apart. Otherwise two near-identical lists
   could count twice.
 - **What if a family's lists disagree?** The family supports a block if any of its lists does.
 - **Is a silence a block?** Mastodon's lists can silence a server without cutting its follows. Such
-  a row counts as support, and is marked in the details. "Follows lost" is always the cost of a full block.
+  a row counts as support, and is marked in the details, but not in the table or the printed
+  shortlist. "Follows lost" is always the cost of a full block.
+- **Should a bare word in CSV block a whole ending?** It does, since that's how Mastodon exports
+  one. So a heading row such as `Social` supports a block of all of .social, with no warning. CSV
+  could require `*.social`, as plain text does, and report the bare word as skipped.
+- **Should other odd CSV get a warning?** It gets none today. A stray pair of quotes takes the rows
+  between them into one reason. A severity under another heading, such as `action`, is ignored, so
+  its `noop` rows are blocks. An older export of the follows is read as a list if it's given as one.
+- **Should the follows be checked for sense?** An empty file is accepted, and every block then costs
+  "0 of 0 follows". A last row such as `total,773` is a server named total, and doubles the total.
+  Either could be refused, but a new server has no follows, and `localhost` is a name too.
 - **Which first row of the follows is a header?** Its shape can't tell `instance,count` from the bad
   row `localhost,many`. So it's a header only if it's made of known words, which src/follows.stet
   lists. Any other header, such as `site,fans`, is refused as a bad row, with a hint.
