@@ -4,6 +4,7 @@ import ./catalog { Catalog }
 import ./domain { Domain }
 import ./families { Families, Threshold }
 import ./follows { Follows }
+import ./shortlist { Shortlist }
 
 pub fn named(name: Str) -> Domain { Domain.parse(name) else panic("{name} isn't a domain") }
 
@@ -32,3 +33,10 @@ pub fn catalog_of(lists: [(Str, Str)], follow_counts: Str, similarity: Threshold
 }
 
 pub fn small_catalog() -> Catalog { catalog_of(small_lists, small_follows) }
+
+// Returns the line that's printed for a name, if it's the only bookmark.
+pub fn printed_line(known: Catalog, name: Str) -> Text {
+  var shortlist = Shortlist.new()
+  shortlist.toggle(named(name), known.follows)
+  shortlist.report(known).lines()[1]
+}

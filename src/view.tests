@@ -1,20 +1,23 @@
 // A Session runs the view with no terminal.
 import ./model { World }
 import ./moderator { Keys, bookmarks_after, render, squeezed }
-import ./samples { catalog_of, small_catalog }
+import ./samples { catalog_of, printed_line, small_catalog }
 
 const down = "\x1b[B"
 const right = "\x1b[C"
 const left = "\x1b[D"
 
-fn frame_after(keys: Str) -> tui.Frame {
-  catalog = small_catalog()
+fn frame_after(keys: Str) -> tui.Frame { frame_of(small_catalog(), keys) }
+
+fn frame_of(catalog: Catalog, keys: Str) -> tui.Frame {
   var app = App.new(catalog), session = ui.Session.new((80, 24))
   session.send_keys(keys)
   render(edit session, edit app, catalog)
 }
 
-fn screen_after(keys: Str) -> Text { squeezed(frame_after(keys).text()) }
+fn screen_after(keys: Str) -> Text { screen_of(small_catalog(), keys) }
+
+fn screen_of(catalog: Catalog, keys: Str) -> Text { squeezed(frame_of(catalog, keys).text()) }
 
 fn selection_after(keys: Str) -> Text { squeezed(ui.highlighted_text(frame_after(keys))) }
 
@@ -101,6 +104,40 @@ test "the families screen shows each list's family and its closest other list" {
   expect screen.contains("4 lists in 3 families")
   expect screen.contains("1 alder.txt 5 birch.txt 83% 1 birch.txt 6 alder.txt 83%")
   expect screen.contains("2 cedar.csv 2 birch.txt 33% 3 dogwood.txt 1 ╰")
+}
+
+fn under_example(labels: Str) -> Text { labels.words().map(label => "{label}.example\n").join("") }
+
+const original = under_example("alpha bravo charlie delta echo foxtrot golf hotel india juliet")
+const hiding_copy = under_example("al**a br**o ch****e delta echo foxtrot golf hotel india juliet")
+
+test "a copy that hides names is in its original's family" {
+  var lists: List<(Str, Str)> = [("A", original), ("B", hiding_copy)]
+  if each(false, true) { lists.reverse() }
+  catalog = catalog_of(lists, "bad.example,3")
+  screen = screen_of(catalog, "3")
+  expect screen.contains("2 lists in 1 family") and screen.contains(" 3 skipped")
+  expect screen.contains("1 A 10 B 100%") and screen.contains("1 B 7 A 100%")
+  expect printed_line(catalog, "delta.example") == "delta.example  # 1 of 1 family, 0 follows lost"
+}
+
+test "a hidden name that two names fit is left out" {
+  lists: List<(Str, Str)> = [
+    ("A", original),
+    ("B", hiding_copy),
+    ("C", under_example("aloha brio")),
+  ]
+  screen = screen_of(catalog_of(lists, "bad.example,3"), "3")
+  expect screen.contains("3 lists in 2 families") and screen.contains("1 A 10 B 90%")
+  expect screen_of(catalog_of(lists, "bad.example,3", 95), "3").contains("3 lists in 3 families")
+}
+
+test "a hidden name counts toward likeness, and gives no support or reason" {
+  catalog =
+    catalog_of([("A", original), ("C", "al**a.example # spam\nzulu.example")], "bad.example,3")
+  expect screen_of(catalog, "3").contains("1 A 10 C 9% 2 C 1 A 9%")
+  expect printed_line(catalog, "alpha.example")
+    == "alpha.example  # 1 of 2 families, 0 follows lost"
 }
 
 test "skipped rows are counted on every screen, and listed on their own" {
