@@ -1,3 +1,4 @@
+import ./model { World }
 import ./samples { named }
 
 // A list of the servers that have these numbers.
@@ -66,6 +67,22 @@ test "a list's closest other is the first that shares the most with it" (lists: 
     expect families.closest_to(at) == if best == 0 { none } else { shares.find(best) }
     for other, share in shares {
       if other != at { expect families.similarity(at, other) == share }
+    }
+  }
+}
+
+test "hidden names change the percentages and the families as the model says, and no block" (
+  seed: u64,
+) {
+  world = World.from_seed(seed)
+  lists = world.list_texts().map(text => Blocklist.parse("list", text))
+  families = Families.of(lists, world.similarity)
+  expect families.members().map(family => family.map(at => Int(at))) == world.families()
+  for at, list in families.lists {
+    expect list.blocks.size == Set.of(world.lists[at].map(block => block.name)).size
+    expect list.skipped.count(row => row.cause is :partly_hidden) == world.hidden[at].size
+    for other in 0..at {
+      expect families.similarity(at, other) == world.percent_shared(at, other)
     }
   }
 }

@@ -2,7 +2,7 @@
 import sockets { FakeSignals }
 import system { FakeDisk, FakeEnv, FakeLog, FakeStdin, FakeStdout }
 import unix { FakeTerminal }
-import ./model { World, list_text }
+import ./model { World }
 import ./moderator { Key, Keys, bookmarks_after, squeezed, tour }
 import ./samples { Label }
 
@@ -52,7 +52,7 @@ fn printed() -> Text {
 // Returns the files' names.
 fn write_lists(world: World) -> List<Text> {
   names = List.filled_by(world.lists.size, at => "{at}.txt")
-  for at, list in world.lists { Fs.files[names[at]] = list_text(list).into_bytes() }
+  for at, text in world.list_texts() { Fs.files[names[at]] = copy text.bytes }
   names
 }
 

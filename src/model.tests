@@ -5,12 +5,23 @@ import ./samples { Label, Labels, is_under, spelled }
 
 pub type Reason = absent | spam | bots
 pub data Block { name: Labels, reason: Reason }
-pub data World { lists: List<List<Block>>, follows: List<(Labels, Int)>, similarity: Int }
+
+// A name with a * for some of its letters, and the row that gives it.
+pub data Hidden { name: Text, row: Text }
+
+pub data World {
+  lists: List<List<Block>>,
+  // Each list's partly hidden rows.
+  hidden: List<List<Hidden>>,
+  follows: List<(Labels, Int)>,
+  similarity: Int,
+}
 
 // A World isn't a test's parameter itself, since lists that are nested so deep are generated too
 // short to hold a name with three labels.
 pub fn World.from_seed(seed: u64) -> World {
   var rng = random.new(seed), lists = List<List<Block>>(), follows = List<(Labels, Int)>()
+  var hidden = List<List<Hidden>>()
   for _ in 0..=rng.below(5) {
     // A list may begin as a copy of an earlier one.
     var blocks: List<Block> = if rng.below(2) == 0 { rng.choice(lists) else [] } else { [] }
@@ -18,14 +29,23 @@ pub fn World.from_seed(seed: u64) -> World {
       blocks.push(Block { name: drawn_name(edit rng), reason: Reason.all[rng.below(3)] })
     }
 
+    // It may hide any name but its first, and may give that name in full as well.
+    var hidden_rows = List<Hidden>()
+    for at in reverse 1..blocks.size {
+      if rng.below(3) > 0 { continue }
+      hidden_rows.push(drawn_hiding(edit rng, blocks[at].name))
+      if rng.below(4) > 0 { blocks.remove(at) }
+    }
+
     lists.push(blocks)
+    hidden.push(hidden_rows)
   }
 
   for _ in 0..rng.below(7) {
     follows.push((drawn_name(edit rng), rng.below(2000) * rng.below(2) + rng.below(3)))
   }
 
-  World { lists, follows, similarity: 1 + rng.below(100) }
+  World { lists, hidden, follows, similarity: 1 + rng.below(100) }
 }
 
 fn drawn_name(edit rng: random.Rng) -> Labels {
@@ -34,23 +54,55 @@ fn drawn_name(edit rng: random.Rng) -> Labels {
   labels
 }
 
-pub fn list_text(blocks: [Block]) -> Text {
-  blocks
-    .map(
-      block => "*.{spelled(block.name)}"
-        + if block.reason is :absent { "" } else { " # {block.reason.name}" }
-    )
-    .join("\n")
+// A * may be written over a dot too, though it can't stand for one.
+fn drawn_hiding(edit rng: random.Rng, labels: Labels) -> Hidden {
+  var letters = spelled(labels).into_bytes()
+  for _ in 0..=rng.below(3) { letters[rng.below(letters.size)] = '*' }
+  name = letters.into_text() else panic("it's ASCII")
+  marks = if name.starts_with("*.") { ["*.", "."][..] } else { ["*.", ".", ""][..] }
+  var row = Text(marks[rng.below(marks.size)])
+  row.add(if rng.below(2) == 0 { name } else { name.upper_ascii() })
+  if name != "*" and rng.below(2) == 0 { row.add(".") }
+  Hidden { name, row: "{row} # secret" }
+}
+
+pub fn World.list_texts(self) -> List<Text> {
+  List.filled_by(@lists.size, at => {
+    (@lists[at].map(row_text) + @hidden[at].map(each => each.row)).join("\n")
+  })
+}
+
+fn row_text(block: Block) -> Text {
+  "*.{spelled(block.name)}" + if block.reason is :absent { "" } else { " # {block.reason.name}" }
 }
 
 pub fn World.follows_text(self) -> Text {
   @follows.map(((server, count)) => "{spelled(server)},{count}\n").join("")
 }
 
+fn could_be(hidden: Str, name: Str) -> Bool {
+  if hidden.is_empty() or name.is_empty() { return hidden == name }
+  (hidden[0] == name[0] or (hidden[0] == '*' and name[0] != '.'))
+    and could_be(hidden[1..], name[1..])
+}
+
+fn World.compared_names(self, list: Int) -> Set<Text> {
+  blocked = Set.of(@lists.flatten().map(block => spelled(block.name))).keys()
+  var names = Set.of(@lists[list].map(block => spelled(block.name)))
+  for hidden in @hidden[list] {
+    if blocked.filter(name => could_be(hidden.name, name)) is [only] { names.add(only) }
+  }
+
+  names
+}
+
+pub fn World.percent_shared(self, first: Int, second: Int) -> Int {
+  (ours, theirs) = (@compared_names(first), @compared_names(second))
+  100 * ours.intersection(theirs).size / ours.union(theirs).size
+}
+
 fn World.are_copies(self, first: Int, second: Int) -> Bool {
-  ours = Set.of(@lists[first].map(block => spelled(block.name)))
-  theirs = Set.of(@lists[second].map(block => spelled(block.name)))
-  100 * ours.intersection(theirs).size >= @similarity * ours.union(theirs).size
+  @percent_shared(first, second) >= @similarity
 }
 
 // Returns each family's lists, all in the order that they were given.

@@ -4,7 +4,7 @@ import extra/term_ui as ui
 import extra/tui
 import ./app { App }
 import ./catalog { Catalog }
-import ./model { World, list_text }
+import ./model { World }
 import ./samples { Label, catalog_of, is_under, spelled }
 import ./view
 
@@ -34,7 +34,7 @@ pub type Keys = List<Key> where it.size <= 30
 
 // Returns the names that she has bookmarked when the keys run out.
 pub fn bookmarks_after(world: World, keys: [Key]) -> List<List<Label>> {
-  texts = world.lists.map(list => list_text(list))
+  texts = world.list_texts()
   catalog =
     catalog_of(texts.map(text => ("list", text[..])), world.follows_text(), world.similarity)
   var app = App.new(catalog), session = ui.Session.new((100, 24)), bookmarks = List<List<Label>>()
