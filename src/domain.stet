@@ -23,12 +23,17 @@ pub fn Domain.parse(text: Str) -> Domain? {
     text.lower_ascii() == parsed.name or text.lower_ascii() == parsed.name + "."
   }
 
-  name = if text.is_ascii() { text.lower_ascii() } else { try ascii_spelling(text) }
-  bare = name.trim_suffix(".")
+  bare = try normalized(text)
   if bare.size > max_name_bytes or not bare.bytes.all(b => name_bytes.has(b)) { return none }
   if not bare.split('.').all(label => 1 <= label.size <= max_label_bytes) { return none }
   if bare.split('.').last() is some(ending) and ending.bytes.all(b => b.is_digit()) { return none }
   Domain { name: bare }
+}
+
+// Spells a name as a Domain does, without checking that it's one.
+pub fn normalized(text: Str) -> Text? {
+  name = if text.is_ascii() { text.lower_ascii() } else { try ascii_spelling(text) }
+  Text(name.trim_suffix("."))
 }
 
 // A server stores international names in Punycode, so a list's müller.de has to match

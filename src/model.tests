@@ -48,7 +48,7 @@ pub fn World.from_seed(seed: u64) -> World {
   World { lists, hidden, follows, similarity: 1 + rng.below(100) }
 }
 
-fn drawn_name(edit rng: random.Rng) -> Labels {
+pub fn drawn_name(edit rng: random.Rng) -> Labels {
   var labels = List<Label>()
   for _ in 0..=rng.below(3) { labels.push(Label.all[rng.below(3)]) }
   labels
@@ -80,7 +80,7 @@ pub fn World.follows_text(self) -> Text {
   @follows.map(((server, count)) => "{spelled(server)},{count}\n").join("")
 }
 
-fn could_be(hidden: Str, name: Str) -> Bool {
+pub fn could_be(hidden: Str, name: Str) -> Bool {
   if hidden.is_empty() or name.is_empty() { return hidden == name }
   (hidden[0] == name[0] or (hidden[0] == '*' and name[0] != '.'))
     and could_be(hidden[1..], name[1..])
