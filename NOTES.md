@@ -4,9 +4,9 @@
 - **How alike is "near-identical"?** The spec gives no number. Two lists are near-identical if they
   share at least 80% of the domains that either names. A short list that was copied whole into a
   much longer one isn't near-identical to it, so those are two voices.
-- **Should partly hidden names count toward likeness?** They don't, so a copy that hides 3 of its 10
-  names shares 70% with its original, and is a second voice. They could be matched by their visible
-  letters, at the risk of joining lists that differ.
+- **May a `*` stand for a letter such as ü?** It doesn't. Names are matched in Punycode, the spelling
+  in which a server stores and hides them. So `xn--ml**r-kva.de` and `mü**er.de` fit müller.de, and
+  `m*ller.de` doesn't.
 - **Does a chain of copies make one family?** Here it does: if A is near B and B is near C, all
   three are one family, even if A and C have drifted apart. Otherwise two near-identical lists
   could count twice.
@@ -37,6 +37,7 @@
 5. The shortlist that's printed has exactly the domains that I bookmarked.
 6. No row of my files is dropped without my being told.
 7. A stranger's list can't send commands to my terminal, or add a line to my shortlist.
+8. A partly hidden name never counts as a block.
 
 ## Other rules
 - Capitals and a final dot don't matter in a name, and an international name is shown in Punycode.
@@ -55,7 +56,9 @@
   a bare carriage return outside quotes is malformed.
 - Reasons come from the columns `public_comment`, `comment`, `reason` and `reasons`.
 - A row whose `severity` is `noop`, or is unknown, is skipped.
-- Lists are compared by the names that they block, and not by their reasons or severities.
+- Lists are compared by their names, and not by their reasons or severities.
+- A hidden name is matched only if screen 4 calls it partly hidden, so not if its severity is `noop`.
+  Capitals and a final dot don't matter in it, and a leading `*.` or `.` isn't part of it.
 - Follow counts for the same domain add up.
 - Servers that are followed and on no list are in the tree too, to show where a block's cost is.
 - Any entry can be bookmarked, even a whole ending. A bookmark that a wider one covers is still

@@ -29,6 +29,10 @@ Press Down, Right, Space and q, and shortlist.txt holds this:
 **Best inside** is the highest support among its subdomains. Two lists are near-identical, and so in
 one family, if they share 80% of the domains that either names. `--similarity 90` changes that.
 
+When lists are compared, **a partly hidden name** such as `al**a.example` is read as the one name
+that it fits, among all that the lists block. Each `*` stands for one character other than a dot. The
+row is still skipped: it gives no support or reason, and isn't counted under Domains.
+
 ## The files
 - **A list** is CSV with a `domain` column, as Mastodon exports it, or plain text with lines such as
   `bad.example # reason`. A printed shortlist is such a list too. Rows that can't be used, such as
@@ -43,9 +47,11 @@ Each proof is about calls that return, and stops where its entry says.
   changes only its capitals and a final dot. Which names are accepted, and how international ones
   are spelled, is only tested.
 - **Families.** Two lists that share enough of their domains are in one family, whichever is given
-  first, and lists are in one family only if a chain of such pairs links them. Lists with the same
-  names are always one family, and a list that shares no name with the others is always its own.
-  Skipped rows, such as partly hidden names, aren't compared.
+  first, and lists are in one family only if a chain of such pairs links them. A list is compared
+  by the names that it blocks, and by each name that's the only fit for one of its hidden names. So
+  lists with the same names and hidden names are always one family. So are a list that hides nothing
+  and a copy that hides any number of its names, if each has just one fit. A list that shares no name
+  with the others, hidden or not, is always its own. Taking a hidden name from its row is only tested.
 - **Support.** In "2 of 3 families", the 3 counts each family once, with every list in exactly one,
   and the 2 counts those of them that have a list which covers the domain.
 - **Follows lost.** The follows lost to a block, or to all the bookmarks together, are exactly the

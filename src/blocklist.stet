@@ -2,6 +2,7 @@
 import csv
 import unicode
 import ./domain { Domain }
+import ./hidden { HiddenName }
 import ./printable { Printable }
 
 // What a list says about a domain. A silence hides a server's posts without suspending it.
@@ -17,11 +18,13 @@ pub table SkipCause | message: Str {
 
 pub data SkippedRow { line: Size, text: Printable, cause: SkipCause }
 
-// The text in here is a stranger's, so all of it has to be a Printable or a Domain.
+// The text in here is a stranger's, so all that can be shown has to be a Printable or a Domain.
 pub data Blocklist {
   name: Printable,
   blocks: Map<Domain, Set<Listing>> = Map(),
   skipped: List<SkippedRow> = [],
+  // The names in the rows that were skipped as partly hidden. They're only for comparing lists.
+  hidden: Set<HiddenName> = Set(),
 }
 
 // The file is probably in some other format, or is a download that failed.
@@ -50,6 +53,10 @@ pub fn Blocklist.parse(name: Str, contents: Str) -> Blocklist {
 data Row { line: Size, name: Text, listing: Listing, verdict: Verdict }
 type Verdict = block(Domain) | skip(SkipCause)
 
+fn Row.hidden_name(self) -> HiddenName? {
+  if @verdict is :skip(:partly_hidden) { HiddenName.parse(unmarked(@name)) } else { none }
+}
+
 spec fn Blocklist.accounts_for(self, row: Row) -> Bool {
   match row.verdict {
     :block(blocked) => @blocks.get(blocked) is some(listings) and listings.has(row.listing)
@@ -73,6 +80,8 @@ fn Blocklist.of(name: Str, rows: [Row]) -> Blocklist {
       :skip(cause) =>
         list.skipped.push(SkippedRow { line: row.line, text: Printable.of(row.name), cause })
     }
+
+    if row.hidden_name() is some(hiding) { list.hidden.add(hiding) }
   }
 
   list
@@ -164,9 +173,11 @@ fn with_line_feeds(text: Str) -> Text {
   plain
 }
 
+// Every block covers subdomains, so *.bad.example and .bad.example are read as bad.example.
+fn unmarked(name: Str) -> Str { name.strip_prefix("*.") else name.trim_prefix(".") }
+
 fn verdict_on(name: Str) -> Verdict {
-  // Every block covers subdomains, so *.bad.example and .bad.example are read as bad.example.
-  bare = name.strip_prefix("*.") else name.trim_prefix(".")
+  bare = unmarked(name)
   if Domain.parse(bare) is some(blocked) { return :block(blocked) }
   :skip(if bare.has('*') { :partly_hidden } else { :not_a_domain })
 }

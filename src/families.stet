@@ -3,6 +3,7 @@ part families_lemmas
 
 import ./blocklist { Blocklist, Listing }
 import ./domain { Domain, covers }
+import ./hidden { HiddenName, only_fits, reading }
 import ./printable { Printable }
 
 // How alike two lists have to be, in percent, to be near-identical.
@@ -13,24 +14,51 @@ pub type Families {
   pub readonly lists: List<Blocklist>,
   pub readonly threshold: Threshold,
   pub readonly family_of: List<Size>,
+  // Every name that's blocked, and for each list the positions of those that it's compared by.
+  blocked: ProofOnly<List<Domain>>,
+  compared: ProofOnly<List<Set<Int>>>,
   // Row i compares list i with each list before it.
   similarities: List<List<Int>>,
 }
   claim @family_of.size == @lists.size and is_triangle(@similarities, @lists.size)
+  claim are_all_names(@blocked, @lists) and are_compared_names(@compared, @blocked, @lists)
   claim every i in 0..@lists.size {
-    every j in 0..i { @similarities[i][j] == percent_shared(@lists[i], @lists[j]) }
+    every j in 0..i {
+      @similarities[i][j] == percent_shared(@compared[i], @compared[j])
+    }
   }
   // Near-identical lists are in one family.
-  claim keeps_copies_together(@family_of, @lists, @threshold)
+  claim keeps_copies_together(@family_of, @compared, @threshold)
   // No family is larger than that requires: any other such grouping joins the same lists, or more.
   claim every other: List<Size> {
-    if keeps_copies_together(other, @lists, @threshold) { never_splits(other, @family_of) }
+    if keeps_copies_together(other, @compared, @threshold) { never_splits(other, @family_of) }
   }
 
-spec fn keeps_copies_together(grouping: [Size], lists: [Blocklist], threshold: Int) -> Bool {
-  grouping.size == lists.size and every i in 0..lists.size {
+spec fn are_all_names(blocked: [Domain], lists: [Blocklist]) -> Bool {
+  blocked.all_distinct(name => name) and every name: Domain {
+    blocked.has(name) == any list in lists { list.blocks.has(name) }
+  }
+}
+
+spec fn are_compared_names(compared: [Set<Int>], blocked: [Domain], lists: [Blocklist]) -> Bool {
+  compared.size == lists.size
+    and every i, list in lists { are_names_of(compared[i], list, blocked) }
+}
+
+spec fn are_names_of(positions: Set<Int>, list: Blocklist, blocked: [Domain]) -> Bool {
+  (every at in positions { 0 <= at < blocked.size })
+    and every at, name in blocked { positions.has(at) == is_compared_by(list, name, blocked) }
+}
+
+// A list is compared by the names that it blocks, and those that its hidden names are read as.
+spec fn is_compared_by(list: Blocklist, name: Domain, blocked: [Domain]) -> Bool {
+  list.blocks.has(name) or any each in list.hidden { reading(each, blocked) == name }
+}
+
+spec fn keeps_copies_together(grouping: [Size], compared: [Set<Int>], threshold: Int) -> Bool {
+  grouping.size == compared.size and every i in 0..compared.size {
     every j in 0..i {
-      if are_near(lists[i], lists[j], threshold) { grouping[i] == grouping[j] }
+      if are_near(compared[i], compared[j], threshold) { grouping[i] == grouping[j] }
     }
   }
 }
@@ -65,28 +93,26 @@ spec fn never_splits(grouping: [Size], family_of: [Size]) -> Bool {
 }
 
 // The rule for near-identical: both lists name that percentage of the domains that either names.
-spec fn are_near(first: Blocklist, second: Blocklist, threshold: Int) -> Bool {
-  (ours, theirs) = (first.blocks.keys(), second.blocks.keys())
+spec fn are_near(first: Set<Int>, second: Set<Int>, threshold: Int) -> Bool {
+  (ours, theirs) = (first.keys(), second.keys())
   100 * named_by_both(ours, theirs) >= threshold * named_by_either(ours, theirs)
 }
 
-spec fn named_by_either(ours: [Domain], theirs: [Domain]) -> Int {
+spec fn named_by_either(ours: [Int], theirs: [Int]) -> Int {
   ours.size + theirs.count(name => not ours.has(name))
 }
 
-spec fn named_by_both(ours: [Domain], theirs: [Domain]) -> Int {
-  ours.count(name => theirs.has(name))
-}
+spec fn named_by_both(ours: [Int], theirs: [Int]) -> Int { ours.count(name => theirs.has(name)) }
 
 // Of the domains that either list names, the percentage that both name, rounded down.
-fn percent_shared(first: Blocklist, second: Blocklist) -> Int {
+fn percent_shared(first: Set<Int>, second: Set<Int>) -> Int {
   claim 0 <= result <= 100
   claim every threshold in 1..=100 { (result >= threshold) == are_near(first, second, threshold) }
 
-  both = first.blocks.count((blocked, _) => second.blocks.has(blocked))
-  either = first.blocks.size + second.blocks.size - both
-  spec ours = first.blocks.keys()
-  spec theirs = second.blocks.keys()
+  both = first.count(name => second.has(name))
+  either = first.size + second.size - both
+  spec ours = first.keys()
+  spec theirs = second.keys()
   proof named_by_both_either_way(ours, theirs)
   prove both == named_by_both(ours, theirs) and both <= theirs.size
   prove either == named_by_either(ours, theirs)
@@ -96,10 +122,54 @@ fn percent_shared(first: Blocklist, second: Blocklist) -> Int {
 pub fn Families.of(take lists: List<Blocklist>, threshold: Threshold) -> Families {
   claim identical(result.lists, old lists) and result.threshold == threshold
 
-  similarities =
-    List.filled_by(lists.size, i => List.filled_by(i, j => percent_shared(lists[i], lists[j])))
+  blocked = all_names(lists)
+  compared = compared_names(lists, blocked)
+  similarities = List.filled_by(
+    lists.size,
+    i => List.filled_by(i, j => percent_shared(compared[i], compared[j])),
+  )
   family_of = group(similarities, threshold)
-  Families { lists, threshold, family_of, similarities }
+  Families {
+    lists,
+    threshold,
+    family_of,
+    blocked: proof_only(blocked.keys()),
+    compared: proof_only(compared),
+    similarities,
+  }
+}
+
+fn all_names(lists: [Blocklist]) -> Set<Domain> {
+  claim are_all_names(result.keys(), lists)
+
+  var blocked = Set<Domain>()
+  for list in lists {
+    for name, _ in list.blocks { blocked.add(name) }
+  }
+
+  blocked
+}
+
+// Returns positions in `blocked`, which are much quicker to compare than names.
+fn compared_names(lists: [Blocklist], blocked: Set<Domain>) -> List<Set<Int>> {
+  claim are_compared_names(result, blocked.keys(), lists)
+
+  var hiding = Set<HiddenName>()
+  for list in lists { hiding.add_all(list.hidden) }
+  found = only_fits(hiding, blocked)
+  lists.map(list => positions_of(list, blocked, found))
+}
+
+fn positions_of(list: Blocklist, blocked: Set<Domain>, found: Map<HiddenName, Domain>) -> Set<Int> {
+  proved require every each in list.hidden { found.get(each) == reading(each, blocked.keys()) }
+  claim are_names_of(result, list, blocked.keys())
+
+  names = list.blocks.keys() + list.hidden.filter_map(each => found.get(each))
+  prove every name: Domain {
+    names.has(name) == is_compared_by(list, name, blocked.keys())
+  }
+
+  Set.of(names.map(name => blocked.position(name) else panic("a list blocks it")))
 }
 
 fn group(similarities: [List<Int>], threshold: Threshold) -> List<Size> {

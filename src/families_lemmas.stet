@@ -3,8 +3,8 @@ part of families
 
 // The harm that must never happen: one list, however often it's copied, looks like a consensus.
 pub proof fn copies_are_one_voice(families: Families, server: Domain, first: Size, second: Size) {
-  require every i, list in families.lists {
-    i == 0 or are_near(list, families.lists[0], families.threshold)
+  require every i, names in families.compared {
+    i == 0 or are_near(names, families.compared[0], families.threshold)
   }
 
   claim if families.voices_against(server).has(first)
@@ -14,10 +14,10 @@ pub proof fn copies_are_one_voice(families: Families, server: Domain, first: Siz
 }
 
 // Nor does it matter which of two lists was given first.
-pub proof fn order_is_ignored(first: Blocklist, second: Blocklist, threshold: Threshold) {
+pub proof fn order_is_ignored(first: Set<Int>, second: Set<Int>, threshold: Threshold) {
   claim are_near(first, second, threshold) == are_near(second, first, threshold)
 
-  named_by_both_either_way(first.blocks.keys(), second.blocks.keys())
+  named_by_both_either_way(first.keys(), second.keys())
 }
 
 // A list can't get a second voice by shuffling its rows or rewording its reasons.
@@ -27,13 +27,49 @@ pub proof fn same_names_are_one_family(families: Families, first: Size, second: 
     families.lists[first].blocks.has(name) == families.lists[second].blocks.has(name)
   }
 
+  require families.lists[first].hidden == families.lists[second].hidden
   claim families.family_of[first] == families.family_of[second]
 
-  ours = families.lists[first].blocks.keys()
-  theirs = families.lists[second].blocks.keys()
-  prove named_by_both(ours, theirs) == ours.size
-  prove named_by_either(ours, theirs) == ours.size
-  prove are_near(families.lists[first], families.lists[second], families.threshold)
+  same_sets_are_near(families.compared[first], families.compared[second], families.threshold)
+}
+
+// Nor by hiding any number of its original's names, so long as each fits no other.
+pub proof fn hiding_gains_no_voice(families: Families, original: Size, hiding: Size) {
+  require original < families.lists.size, hiding < families.lists.size
+
+  spec whole = families.lists[original]
+  spec copied = families.lists[hiding]
+
+  require whole.hidden.is_empty()
+  require every name, _ in copied.blocks { whole.blocks.has(name) }
+  require every each in copied.hidden {
+    any name, _ in whole.blocks { hidden.fits(each, name) }
+  }
+
+  require every name, _ in whole.blocks {
+    copied.blocks.has(name) or any each in copied.hidden { reading(each, families.blocked) == name }
+  }
+
+  claim families.family_of[original] == families.family_of[hiding]
+
+  prove every each in copied.hidden {
+    if reading(each, families.blocked) is some(name) { whole.blocks.has(name) }
+  }
+
+  prove every name: Domain {
+    is_compared_by(copied, name, families.blocked) == is_compared_by(whole, name, families.blocked)
+  }
+
+  same_sets_are_near(families.compared[original], families.compared[hiding], families.threshold)
+  same_sets_are_near(families.compared[hiding], families.compared[original], families.threshold)
+}
+
+proof fn same_sets_are_near(first: Set<Int>, second: Set<Int>, threshold: Threshold) {
+  require every name: Int { first.has(name) == second.has(name) }
+  claim are_near(first, second, threshold)
+
+  prove named_by_both(first.keys(), second.keys()) == first.size
+  prove named_by_either(first.keys(), second.keys()) == first.size
 }
 
 // And a list that has nothing in common with the others never loses its own voice.
@@ -41,28 +77,41 @@ pub proof fn original_list_stands_alone(families: Families, own: Size, other: Si
   require own < families.lists.size, other < families.lists.size, own != other
   require not families.lists[own].blocks.is_empty()
   require every i, list in families.lists {
-    i == own or every name, _ in list.blocks { not families.lists[own].blocks.has(name) }
+    i == own or every name: Domain {
+      not (is_compared_by(list, name, families.blocked)
+        and is_compared_by(families.lists[own], name, families.blocked))
+    }
   }
 
   claim families.family_of[own] != families.family_of[other]
 
-  prove every i, list in families.lists {
-    i == own or not are_near(list, families.lists[own], families.threshold)
+  ours = families.compared[own]
+  first = families.blocked.find(families.lists[own].blocks.keys()[0]) else 0
+  prove ours.has(first)
+  prove every i, theirs in families.compared {
+    i == own
+      or not (are_near(theirs, ours, families.threshold)
+        or are_near(ours, theirs, families.threshold))
   } by {
     if i != own {
-      prove named_by_either(list.blocks.keys(), families.lists[own].blocks.keys()) > 0
+      prove are_names_of(theirs, families.lists[i], families.blocked)
+      prove are_names_of(ours, families.lists[own], families.blocked)
+      strangers_are_not_near(ours, theirs, families.threshold)
     }
   }
 
-  prove every i, list in families.lists {
-    i == own or not are_near(families.lists[own], list, families.threshold)
-  } by {
-    order_is_ignored(list, families.lists[own], families.threshold)
-  }
-
   apart: List<Size> = List.filled(families.lists.size, Size(0)).with_item_at(own, 1)
-  prove keeps_copies_together(apart, families.lists, families.threshold)
+  prove keeps_copies_together(apart, families.compared, families.threshold)
   prove never_splits(apart, families.family_of)
+}
+
+proof fn strangers_are_not_near(first: Set<Int>, second: Set<Int>, threshold: Threshold) {
+  require not first.is_empty(), every name in first { not second.has(name) }
+  claim not are_near(first, second, threshold) and not are_near(second, first, threshold)
+
+  prove named_by_both(first.keys(), second.keys()) == 0
+
+  order_is_ignored(first, second, threshold)
 }
 
 // In "2 of 3 families", the 2 counts those of the 3 that have a list which blocks the server.
@@ -93,7 +142,7 @@ spec fn any_blocks(families: Families, members: [Size], server: Domain) -> Bool 
   any at, list in families.lists { members.has(at) and blocks(list, server) }
 }
 
-proof fn named_by_both_either_way(ours: [Domain], theirs: [Domain]) {
+proof fn named_by_both_either_way(ours: [Int], theirs: [Int]) {
   require ours.all_distinct(name => name), theirs.all_distinct(name => name)
   claim named_by_both(ours, theirs) == named_by_both(theirs, ours)
 

@@ -8,25 +8,53 @@ pub fn HiddenName.parse(text: Str) -> HiddenName? {
   HiddenName { pattern: try domain.normalized(text) }
 }
 
-fn stands_for(shown: u8, byte: u8) -> Bool { shown == byte or (shown == '*' and byte != '.') }
+pub spec fn fits(hidden: HiddenName, server: Domain) -> Bool {
+  hidden.pattern.size == server.name.size and every at, shown in hidden.pattern.bytes {
+    if shown == '*' { server.name.bytes[at] != '.' } else { server.name.bytes[at] == shown }
+  }
+}
 
-fn HiddenName.fits(self, server: Domain) -> Bool {
-  @pattern.size == server.name.size
-    and every at, byte in server.name.bytes { stands_for(@pattern[at], byte) }
+// The rule for reading a hidden name: it's the one name that it fits, unless none or several do.
+pub spec fn reading(hidden: HiddenName, names: [Domain]) -> Domain? {
+  claim every server: Domain { (result == server) == is_only_fit(hidden, server, names) }
+
+  names.first_where(server => is_only_fit(hidden, server, names))
+}
+
+spec fn is_only_fit(hidden: HiddenName, server: Domain, names: [Domain]) -> Bool {
+  names.has(server) and fits(hidden, server) and every other in names {
+    if fits(hidden, other) { other == server }
+  }
 }
 
 // Returns the one name that each hidden name fits. One that fits none, or several, is left out.
 pub fn only_fits(hidden: Set<HiddenName>, names: Set<Domain>) -> Map<HiddenName, Domain> {
+  claim every each in hidden { result.get(each) == reading(each, names.keys()) }
+
   var found = Map<HiddenName, Domain>()
-  by_size = borrowed(names).group_by(server => server.name.size)
-  for size, alike in borrowed(hidden).group_by(each => each.pattern.size) {
-    if by_size.get(size) is some(candidates) { add_only_fits(edit found, alike, candidates, 0) }
+  servers = borrowed(names)
+  by_size = servers.group_by(server => server.name.size)
+  groups = borrowed(hidden).group_by(each => each.pattern.size)
+  for size, alike in groups {
+    invariant every each in hidden {
+      found.get(each) == if _rest.has(each.pattern.size) { none } else { reading(each, servers) }
+    }
+
+    candidates = by_size.get(size) else []
+    prove candidates == servers.filter(server => server.name.size == size)
+    prove every each in alike { reading(each, servers) == reading(each, candidates) } by {
+      narrowing_keeps_reading(each, servers, candidates)
+    }
+
+    add_only_fits(edit found, alike, candidates, 0)
   }
 
   found
 }
 
-fn borrowed<T: Key>(items: Set<T>) -> List<read T> {
+fn borrowed<T: Key + Copy>(items: Set<T>) -> List<read T> {
+  claim result == items.keys()
+
   var list = List<read T>()
   for item in items { list.push(item) }
   list
@@ -40,6 +68,15 @@ fn add_only_fits(
   names: [read Domain],
   at: Size,
 ) {
+  claim every each: HiddenName {
+    found.get(each)
+      == if hidden.has(each) and reading(each, names) is not none {
+        reading(each, names)
+      } else {
+        (old found).get(each)
+      }
+  }
+
   if hidden.size <= 1 or names.size <= 1 or at == names[0].name.size {
     for each in hidden {
       if only_fit(each, names) is some(server) { found[each] = server }
@@ -55,13 +92,57 @@ fn add_only_fits(
     return add_only_fits(edit found, fitting, names, at + 1)
   }
 
-  for shown, alike in hidden.group_by(each => each.pattern[at]) {
-    fitting = names.filter(server => stands_for(shown, server.name[at]))
-    add_only_fits(edit found, alike, fitting, at + 1)
+  groups = hidden.group_by(each => each.pattern[at])
+  for shown, alike in groups {
+    invariant every each: HiddenName {
+      found.get(each)
+        == if hidden.has(each)
+            and not _rest.has(each.pattern[at])
+            and reading(each, names) is not none {
+              reading(each, names)
+            } else {
+              (old found).get(each)
+            }
+    }
+
+    prove every each: HiddenName {
+      alike.has(each) == (hidden.has(each) and each.pattern.bytes.get(at) == shown)
+    }
+
+    candidates = names.filter(server => stands_for(shown, server.name[at]))
+    prove every each in alike { reading(each, names) == reading(each, candidates) } by {
+      narrowing_keeps_reading(each, names, candidates)
+    }
+
+    add_only_fits(edit found, alike, candidates, at + 1)
   }
 }
 
-fn only_fit(hidden: HiddenName, names: [read Domain]) -> Domain? {
-  at = try names.find_where(server => hidden.fits(server))
-  if names[at + 1..].any(server => hidden.fits(server)) { none } else { names[at] }
+proof fn narrowing_keeps_reading(hidden: HiddenName, names: [Domain], fewer: [Domain]) {
+  require every server in fewer { names.has(server) }
+  require every server in names {
+    if fits(hidden, server) { fewer.has(server) }
+  }
+
+  claim reading(hidden, names) == reading(hidden, fewer)
+
+  if reading(hidden, names) is some(server) { prove is_only_fit(hidden, server, fewer) }
+  if reading(hidden, fewer) is some(server) { prove is_only_fit(hidden, server, names) }
 }
+
+fn only_fit(hidden: HiddenName, names: [read Domain]) -> Domain? {
+  claim result == reading(hidden, names)
+
+  at = try names.find_where(server => hidden.could_be(server))
+  has_rival = names[at + 1..].any(other => hidden.could_be(other) and other != names[at])
+  if has_rival { none } else { names[at] }
+}
+
+fn HiddenName.could_be(self, server: Domain) -> Bool {
+  claim result == fits(self, server)
+
+  @pattern.size == server.name.size
+    and every at, byte in server.name.bytes { stands_for(@pattern[at], byte) }
+}
+
+fn stands_for(shown: u8, byte: u8) -> Bool { shown == byte or (shown == '*' and byte != '.') }

@@ -140,6 +140,18 @@ test "a hidden name counts toward likeness, and gives no support or reason" {
     == "alpha.example  # 1 of 2 families, 0 follows lost"
 }
 
+test "a hidden row that wouldn't be a block if it were whole plays no part in likeness" {
+  (severity, percent) = each(("silence", 20), ("noop", 10), ("frown", 10))
+  text = "domain,severity\nal**a.example,{severity}\ndelta.example,"
+  catalog = catalog_of([("A", original), ("C", text)], "bad.example,3")
+  expect screen_of(catalog, "3").contains("1 A 10 C {percent}%")
+}
+
+test "a name that's only followed is no rival to the one that a hidden name fits" {
+  catalog = catalog_of([("A", original), ("B", hiding_copy)], "aloha.example,3")
+  expect screen_of(catalog, "3").contains("1 A 10 B 100%")
+}
+
 test "skipped rows are counted on every screen, and listed on their own" {
   expect screen_after(each("1", "2", "3", "4")).contains("1 skipped")
   expect selection_after("4") == "cedar.csv 4 h**d.test the name is partly hidden"
