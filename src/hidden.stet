@@ -60,6 +60,9 @@ fn borrowed<T: Key + Copy>(items: Set<T>) -> List<read T> {
   list
 }
 
+// With no more than this on either side, trying every pair is quicker than splitting them.
+const few = 3
+
 // Trying every name against every hidden name would take minutes. So both are split by their byte
 // at `at`, and then by each later one, until there's little left to try. All have the same size.
 fn add_only_fits(
@@ -77,7 +80,7 @@ fn add_only_fits(
       }
   }
 
-  if hidden.size <= 1 or names.size <= 1 or at == names[0].name.size {
+  if hidden.size <= few or names.size <= few or at == names[0].name.size {
     for each in hidden {
       if only_fit(each, names) is some(server) { found[each] = server }
     }
@@ -92,6 +95,7 @@ fn add_only_fits(
     return add_only_fits(edit found, fitting, names, at + 1)
   }
 
+  by_byte = names.group_by(server => server.name[at])
   groups = hidden.group_by(each => each.pattern[at])
   for shown, alike in groups {
     invariant every each: HiddenName {
@@ -109,7 +113,7 @@ fn add_only_fits(
       alike.has(each) == (hidden.has(each) and each.pattern.bytes.get(at) == shown)
     }
 
-    candidates = names.filter(server => stands_for(shown, server.name[at]))
+    candidates = if shown == '*' { names } else { by_byte.get(shown) else [] }
     prove every each in alike { reading(each, names) == reading(each, candidates) } by {
       narrowing_keeps_reading(each, names, candidates)
     }

@@ -20,6 +20,7 @@ SHAPES = {
     "subdomains": ("bad.example # spam\n" + many("s{}.bad.example\n"), 1),
     "endings": ("bad.example # spam\n" + many("s.x{}\n"), 1),
     "skipped rows": ("bad.example # spam\n" + many("h*{}.example\n"), 1),
+    "hidden names": ("bad.example # spam\n" + many("s{0}x.example\ns{0}*.example\n*{0}y.example\n"), 1),
     "repeated rows": (many("bad.example # spam\n"), 1),
     "columns": (f"domain,reason{many(',c{}')}\nbad.example,spam{many(',')}\n", 1),
     "words in a reason": ("bad.example #" + many(" spam{}"), COUNT),
