@@ -57,6 +57,27 @@ test "the details mark a block of an ending, a silence and a missing reason" {
   expect screen_after(down + right).contains("cedar.csv (silence only): no reason given")
 }
 
+const silencing_lists = [
+  ("a", "domain,severity\nbad.example,silence\np.test,suspend"),
+  ("b", "domain,severity\nbad.example,silence\neu.bad.example,suspend"),
+]
+
+test "the details and the shortlist say how many families only silence a domain" {
+  catalog = catalog_of(silencing_lists, "bad.example,3")
+  expect screen_of(catalog, right)
+    .contains("Blocked by 2 of 2 families (2 only silence). A block would cut 3 of 3 follows.")
+  expect printed_line(catalog, "eu.bad.example")
+    == "eu.bad.example  # 2 of 2 families (1 only silences), 0 follows lost"
+}
+
+test "a family doesn't only silence a domain if one of its lists suspends it" {
+  var lists: List<(Str, Str)> = [("c", "bad.example\np.test")]
+  lists.extend(silencing_lists)
+  if each(false, true) { lists.reverse() }
+  expect printed_line(catalog_of(lists, "bad.example,3"), "bad.example")
+    == "bad.example  # 2 of 2 families (1 only silences), 3 follows lost"
+}
+
 test "long reasons scroll after Tab, and start at the top for the next entry" {
   reason = "first " + "word ".repeat(400) + "last"
   catalog = catalog_of([("a.txt", "*.a # {reason}\n*.b # {reason}")], "")
