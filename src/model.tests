@@ -4,10 +4,10 @@ import random
 import ./samples { Label, Labels, is_under, spelled }
 
 pub type Reason = absent | spam | bots
-pub data Block { name: Labels, reason: Reason }
+pub data Block { name: Labels, reason: Reason, is_silence: Bool }
 
-// A name with a * for some of its letters, and the row that gives it.
-pub data Hidden { name: Text, row: Text }
+// A name with a * for some of its letters, and how its row writes it.
+pub data Hidden { name: Text, written: Text }
 
 pub data World {
   lists: List<List<Block>>,
@@ -26,7 +26,13 @@ pub fn World.from_seed(seed: u64) -> World {
     // A list may begin as a copy of an earlier one.
     var blocks: List<Block> = if rng.below(2) == 0 { rng.choice(lists) else [] } else { [] }
     for _ in 0..rng.below(4) + Int(blocks.is_empty()) {
-      blocks.push(Block { name: drawn_name(edit rng), reason: Reason.all[rng.below(3)] })
+      name = drawn_name(edit rng)
+      blocks.push(Block { name, reason: Reason.all[rng.below(3)], is_silence: rng.below(2) == 0 })
+    }
+
+    // Lists of one family may disagree about a severity.
+    for edit block in blocks {
+      if rng.below(4) == 0 { block.is_silence = false }
     }
 
     // It may hide any name but its first, and may give that name in full as well.
@@ -60,20 +66,35 @@ fn drawn_hiding(edit rng: random.Rng, labels: Labels) -> Hidden {
   for _ in 0..=rng.below(3) { letters[rng.below(letters.size)] = '*' }
   name = letters.into_text() else panic("it's ASCII")
   marks = if name.starts_with("*.") { ["*.", "."][..] } else { ["*.", ".", ""][..] }
-  var row = Text(marks[rng.below(marks.size)])
-  row.add(if rng.below(2) == 0 { name } else { name.upper_ascii() })
-  if name != "*" and rng.below(2) == 0 { row.add(".") }
-  Hidden { name, row: "{row} # secret" }
+  var written = Text(marks[rng.below(marks.size)])
+  written.add(if rng.below(2) == 0 { name } else { name.upper_ascii() })
+  if name != "*" and rng.below(2) == 0 { written.add(".") }
+  Hidden { name, written }
 }
 
 pub fn World.list_texts(self) -> List<Text> {
-  List.filled_by(@lists.size, at => {
-    (@lists[at].map(row_text) + @hidden[at].map(each => each.row)).join("\n")
-  })
+  List.filled_by(@lists.size, at => list_text(@lists[at], @hidden[at]))
 }
 
-fn row_text(block: Block) -> Text {
-  "*.{spelled(block.name)}" + if block.reason is :absent { "" } else { " # {block.reason.name}" }
+// It's plain text, unless it has a silence.
+fn list_text(blocks: [Block], hidden: [Hidden]) -> Text {
+  is_csv = blocks.any(block => block.is_silence)
+  var text = if is_csv { Text("domain,severity,reason\n") } else { "" }
+  for block in blocks {
+    reason = if block.reason is :absent { "" } else { block.reason.name }
+    text.add(row_text("*.{spelled(block.name)}", block.is_silence, reason, is_csv))
+  }
+
+  for each in hidden { text.add(row_text(each.written, false, "secret", is_csv)) }
+  text
+}
+
+fn row_text(name: Str, is_silence: Bool, reason: Str, is_csv: Bool) -> Text {
+  if is_csv {
+    return "{name},{if is_silence { "silence" } else { "suspend" }},{reason}\n"
+  }
+
+  if reason.is_empty() { "{name}\n" } else { "{name} # {reason}\n" }
 }
 
 pub fn World.follows_text(self) -> Text {
@@ -141,6 +162,21 @@ pub fn World.support(self, name: [Label]) -> Int {
     .count(family => family.any(list => @lists[list].any(block => is_under(name, block.name))))
 }
 
+pub fn World.support_text(self, name: [Label]) -> Text {
+  silencing = @families().count(family => {
+    rows = family.flat_map(list => @lists[list].filter(block => is_under(name, block.name)))
+    not rows.is_empty() and rows.all(row => row.is_silence)
+  })
+
+  note: Text = match silencing {
+    0 => ""
+    1 => " (1 only silences)"
+    else => " ({silencing} only silence)"
+  }
+
+  "{@support(name)} of {@families().size.with_noun("family", "families")}{note}"
+}
+
 pub fn World.lost(self, blocks: [List<Label>]) -> Int {
   @follows.sum(((server, count)) => if blocks.any(block => is_under(server, block)) {
     count
@@ -169,10 +205,9 @@ pub fn World.reasons(self, name: [Label]) -> Text {
 pub fn World.report(self, bookmarks: [List<Label>]) -> List<Text> {
   if bookmarks.is_empty() { return [] }
   var lines: List<Text> = ["# {@summary(bookmarks)}"]
-  families = @families().size.with_noun("family", "families")
   for name in by_ending(bookmarks) {
     var line = if name.size == 1 { "*.{spelled(name)}" } else { spelled(name) }
-    line.add(" # {@support(name)} of {families}, {@lost([name]).with_noun("follow")} lost")
+    line.add(" # {@support_text(name)}, {@lost([name]).with_noun("follow")} lost")
     wider = bookmarks.filter(block => block != name and is_under(name, block))
     if wider.min_by(block => block.size) is some(widest) {
       line.add(" (already covered by {spelled(widest)})")

@@ -93,7 +93,7 @@ fn check_screen(frame: tui.Frame, world: World, bookmarks: [List<Label>]) {
   name = shown_name(frame) else return
   (support, lost) = (world.support(name), world.lost([name]).with_commas())
   expect screen.contains(
-    "Blocked by {support} of {families}. A block would cut {lost} of {world.total().with_noun("follow")}."
+    "Blocked by {world.support_text(name)}. A block would cut {lost} of {world.total().with_noun("follow")}."
   )
 
   // No row is highlighted while Tab has moved the keys to the reasons.
