@@ -11,9 +11,6 @@
   three are one family, even if A and C have drifted apart. Otherwise two near-identical lists
   could count twice.
 - **What if a family's lists disagree?** The family supports a block if any of its lists does.
-- **Is a silence a block?** Mastodon's lists can silence a server without cutting its follows. Such
-  a row counts as support, and is marked in the details, but not in the table or the printed
-  shortlist. "Follows lost" is always the cost of a full block.
 - **Should a bare word in CSV block a whole ending?** It does, since that's how Mastodon exports
   one. So a heading row such as `Social` supports a block of all of .social, with no warning. CSV
   could require `*.social`, as plain text does, and report the bare word as skipped.
@@ -28,7 +25,7 @@
   lists. Any other header, such as `site,fans`, is refused as a bad row, with a hint.
 
 ## Rules that must always hold
-1. Lists in one family count as a single voice.
+1. Lists in one family count as a single voice, in the count of silences too.
 2. Near-identical lists are always in one family, and lists that no chain of near-identical ones
    links are never in one.
 3. Blocking a domain covers its subdomains, and never an unrelated name that merely ends in the
@@ -55,6 +52,8 @@
 - A line of plain text ends at any of Unicode's line breaks, such as a bare carriage return. In CSV,
   a bare carriage return outside quotes is malformed.
 - Reasons come from the columns `public_comment`, `comment`, `reason` and `reasons`.
+- A row whose `severity` is `silence` or `limit` is a silence. "Follows lost" is still the cost of a
+  full block, and the table's Support column doesn't mark silences.
 - A row whose `severity` is `noop`, or is unknown, is skipped.
 - Lists are compared by their names, and not by their reasons or severities.
 - A hidden name is matched only if screen 4 calls it partly hidden, so not if its severity is `noop`.

@@ -26,6 +26,10 @@ Press Down, Right, Space and q, and shortlist.txt holds this:
 | q | Quit and print the shortlist. Ctrl-C quits without printing |
 
 **Support** is the number of families that block a domain, by its own name or by one of its endings.
+A silence counts as support, but the details and the printed shortlist say how many of those families
+do no more, as in `2 of 3 families (1 only silences)`. A family only silences a domain if every row
+of its lists that covers the domain is a silence.
+
 **Best inside** is the highest support among its subdomains. Two lists are near-identical, and so in
 one family, if they share 80% of the domains that either names. `--similarity 90` changes that.
 
@@ -53,7 +57,9 @@ Each proof is about calls that return, and stops where its entry says.
   and a copy that hides any number of its names, if each has just one fit. A list that shares no name
   with the others, hidden or not, is always its own. Taking a hidden name from its row is only tested.
 - **Support.** In "2 of 3 families", the 3 counts each family once, with every list in exactly one,
-  and the 2 counts those of them that have a list which covers the domain.
+  and the 2 counts those of them that have a list which covers the domain. "1 only silences" counts
+  those of the 2, each once, in which no list has a row that suspends it. Reading a row's severity
+  and putting these numbers into words are only tested.
 - **Follows lost.** The follows lost to a block, or to all the bookmarks together, are exactly the
   follows that they cover, each counted once.
 - **The tree.** Every domain that's listed or followed has one entry, under endings that cover it,

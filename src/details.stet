@@ -24,9 +24,9 @@ pub fn show(catalog: Catalog, shortlist: Shortlist, entry: Entry) {
 }
 
 fn summary(catalog: Catalog, entry: Entry) -> Text {
-  families = catalog.families.members().size.with_noun("family", "families")
+  support = catalog.families.support_text(entry.domain)
   follows = catalog.follows.total.with_noun("follow", "follows")
-  "Blocked by {entry.support} of {families}. A block would cut {entry.lost.with_commas()} of {follows}."
+  "Blocked by {support}. A block would cut {entry.lost.with_commas()} of {follows}."
 }
 
 // Lists that say the same thing share a line.

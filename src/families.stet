@@ -285,6 +285,44 @@ pub fn Families.voices_against(self, server: Domain) -> Set<Size> {
   voices
 }
 
+spec fn suspends(list: Blocklist, server: Domain) -> Bool {
+  any block, listings in list.blocks {
+    covers(block, server) and any listing in listings { not listing.is_silence }
+  }
+}
+
+// Returns the families against `server` whose every row that covers it is a silence.
+pub fn Families.voices_only_silencing(self, server: Domain) -> Set<Size> {
+  claim every family: Size {
+    result.has(family)
+      == (@voices_against(server).has(family) and every i, list in @lists {
+        if @family_of[i] == family { not suspends(list, server) }
+      })
+  }
+
+  covering = server.covering_blocks()
+  var voices = @voices_against(server)
+  for at, list in @lists {
+    if has_suspension(list, covering) { voices.swap_remove(@family_of[at]) }
+  }
+
+  voices
+}
+
+fn has_suspension(list: Blocklist, names: [Domain]) -> Bool {
+  names.any(
+    name => list.blocks.get(name) is some(listings) and listings.any(each => not each.is_silence)
+  )
+}
+
+// Words the support for blocking `server`, as in "2 of 3 families (1 only silences)".
+pub fn Families.support_text(self, server: Domain) -> Text {
+  count = "{@voices_against(server).size} of {@members().size.with_noun("family", "families")}"
+  silencing = @voices_only_silencing(server).size
+  if silencing == 0 { return count }
+  "{count} ({silencing.with_noun("only silences", "only silence")})"
+}
+
 // One row of a list, which blocks a server by naming `block`.
 pub data Mention { list: Size, block: Domain, listing: Listing }
 

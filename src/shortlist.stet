@@ -114,10 +114,8 @@ fn list_spelling(block: Domain) -> Text {
 }
 
 fn Shortlist.evidence(self, known: Catalog, name: Domain) -> Text {
-  support = known.families.voices_against(name).size
-  families = known.families.members().size.with_noun("family", "families")
   lost = known.follows.lost_to(name).with_noun("follow", "follows")
-  var text = "{support} of {families}, {lost} lost"
+  var text = "{known.families.support_text(name)}, {lost} lost"
   if @wider_bookmark(name) is some(wider) { text.add(" (already covered by {wider.name})") }
   reasons = known.families.reasons_for(name).map(reason => reason.text)
   if not reasons.is_empty() { text.add(": {reasons.join("; ")}") }

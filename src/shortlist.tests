@@ -14,7 +14,7 @@ test "the report gives the evidence, and counts overlapping bookmarks once" {
     "bad.example     # 2 of 3 families, 7 follows lost: spam; threats",
     "eu.bad.example  # 3 of 3 families, 2 follows lost (already covered by bad.example): spam; threats; bots",
     "*.org           # 0 of 3 families, 1,000 follows lost",
-    "loud.test       # 2 of 3 families, 1 follow lost",
+    "loud.test       # 2 of 3 families (1 only silences), 1 follow lost",
   ]
 }
 
