@@ -178,6 +178,14 @@ test "skipped rows are counted on every screen, and listed on their own" {
   expect selection_after("4") == "cedar.csv 4 h**d.test the name is partly hidden"
 }
 
+test "a heading in CSV doesn't block a whole ending" {
+  catalog = catalog_of([("a", "domain,severity\nSocial,\ntk,suspend\n*.xyz,")], "big.social,400")
+  screen = screen_of(catalog, "")
+  expect screen.contains("tk 1 0") and screen.contains("xyz 1 0")
+  expect screen.contains("social › 0 400 on no list")
+  expect screen_of(catalog, "4").contains("a 2 Social a bare word")
+}
+
 test "the skipped rows of several lists come one after another" {
   catalog = catalog_of([("a", "a.test\n?\n!"), ("b", "b.test"), ("c", "Title\nc.test")], "")
   var app = App.new(catalog), session = ui.Session.new((80, 24))
