@@ -73,6 +73,38 @@ test "a heading isn't a block of a whole ending, however its dots are written" {
   expect names(list) == ["xn--mller-kva.de"] and skips(list) == [(1, :bare_word)]
 }
 
+// Each is a list whose last row has {} for its name.
+table Layout     | text: Str                                         | gives_severity: Bool {
+  plain          | "first.example\n\{}"                              | false
+  commented      | "first.example\n\{} # suspend"                    | false
+  one_column     | "domain\nfirst.example\n\"\{}\""                  | false
+  no_severities  | "domain,reason\nfirst.example,\n\{},suspend"      | false
+  other_heading  | "domain,action\nfirst.example,\n\{},suspend"      | false
+  empty_severity | "domain,severity\nfirst.example,suspend\n\{},"    | false
+  blank_severity | "severity,domain\nsuspend,first.example\n , \{} " | false
+  suspension     | "#domain,#severity\nfirst.example,\n\{},suspend"  | true
+  silence        | "domain,severity\nfirst.example,\n\{},Silence"    | true
+  limit          | "severity,domain\n,first.example\nlimit,\{}"      | true
+}
+
+fn Layout.with_row(self, name: Str) -> Blocklist {
+  Blocklist.parse("a", @text.replace("\{}", name))
+}
+
+test "in any layout, a word blocks an ending only with a mark before it or a severity beside it" {
+  layout = each(Layout.all)
+  mark = each("", "*.", ".")
+  (word, ending) =
+    each(("tk", "tk"), ("Social.", "social"), ("Ｓocial。", "social"), ("рф", "xn--p1ai"))
+  list = layout.with_row("{mark}{word}")
+  if layout.gives_severity or not mark.is_empty() {
+    expect names(list) == ["first.example", ending] and list.skipped.is_empty()
+  } else {
+    expect names(list) == ["first.example"]
+    expect skips(list) == [(layout.text.lines().size, :bare_word)]
+  }
+}
+
 test "a name that's blacked out or garbled is reported, and a Catalan one is blocked" {
   list = Blocklist.parse("a.txt", "b█d.example\nb●d.example\nm\u{fffd}ller.de\ncol·legi.cat")
   expect names(list) == ["xn--collegi-xma.cat"]
