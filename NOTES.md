@@ -11,9 +11,6 @@
   three are one family, even if A and C have drifted apart. Otherwise two near-identical lists
   could count twice.
 - **What if a family's lists disagree?** The family supports a block if any of its lists does.
-- **Should a bare word in CSV block a whole ending?** It does, since that's how Mastodon exports
-  one. So a heading row such as `Social` supports a block of all of .social, with no warning. CSV
-  could require `*.social`, as plain text does, and report the bare word as skipped.
 - **Should other odd CSV get a warning?** It gets none today. A stray pair of quotes takes the rows
   between them into one reason. A severity under another heading, such as `action`, is ignored, so
   its `noop` rows are blocks. An older export of the follows is read as a list if it's given as one.
@@ -44,8 +41,8 @@
   `col·legi.cat`. With any other sign, as in `b█d.example`, it isn't a domain name.
 - A URL, an IP address or a name with a port isn't a domain name.
 - `*.bad.example` and `.bad.example` are read as a block of bad.example itself.
-- In plain text, a whole ending has to be written as `*.tk` or `.tk`, so that a heading isn't taken
-  for a block. In CSV, `tk` will do.
+- A whole ending has to be written as `*.tk` or `.tk`, so that a heading isn't taken for a block. A
+  bare `tk` will do only in a CSV row that gives a severity. Otherwise it's skipped and reported.
 - A list is CSV if its first line names a `domain` column. But it's plain text if that line begins
   with `#` and a space, has a word like `bad.example`, or is a lone `domain` or `#domain` with a `#`
   further down. So is a list of domains whose commas are all in comments.

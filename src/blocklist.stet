@@ -134,7 +134,8 @@ fn csv_row(reader: csv.Reader) -> Row {
   reason = Printable.of(reasons.filter(each => not each.is_empty()).join("; "))
   severity = (reader.get("severity") else "").trim().lower_ascii()
   verdict: Verdict = match severity {
-    "" | "suspend" | "silence" | "limit" => verdict_on(name)
+    "" => verdict_without_severity(name)
+    "suspend" | "silence" | "limit" => verdict_on(name)
     "noop" => :skip(:no_action)
     else => :skip(:unknown_severity)
   }
@@ -157,7 +158,7 @@ fn plain_rows(lines: [Str]) -> List<Row> {
     name = unicode.trim(before)
     if name.is_empty() { continue }
     listing = Listing { reason: Printable.of(comment else "") }
-    rows.push(Row { line: index + 1, name, listing, verdict: plain_verdict_on(name) })
+    rows.push(Row { line: index + 1, name, listing, verdict: verdict_without_severity(name) })
   }
 
   rows
@@ -183,7 +184,7 @@ fn verdict_on(name: Str) -> Verdict {
 }
 
 // A heading such as "Social" mustn't become a block of every server under .social.
-fn plain_verdict_on(name: Str) -> Verdict {
+fn verdict_without_severity(name: Str) -> Verdict {
   verdict = verdict_on(name)
   is_marked = name.starts_with("*.") or name.starts_with(".")
   if verdict is :block(blocked) and not blocked.name.has('.') and not is_marked {

@@ -141,7 +141,7 @@ test "a dot in a column's name doesn't make CSV into plain text" {
 }
 
 test "CSV may have just one column, or a # before the commas of every line" {
-  text = each("#domain\n\"bad.example\"\ntk", "#,domain\n#1,bad.example\n#2,tk")
+  text = each("#domain\n\"bad.example\"\n*.tk", "#,domain\n#1,bad.example\n#2,*.tk")
   expect names(Blocklist.parse("a.csv", text)) == ["bad.example", "tk"]
 }
 

@@ -44,7 +44,7 @@ test "and so does each entry of a deeper tree" (seed: u64) {
 
 fn check_entries(lists: [List<Labels>], rows: [(Labels, Int)]) {
   // Every list ends with the same server, since one with no blocks is refused.
-  texts = lists.map(list => "domain\n" + list.map(name => "{spelled(name)}\n").join("") + "z")
+  texts = lists.map(list => "domain\n" + list.map(name => "*.{spelled(name)}\n").join("") + "*.z")
   counts = rows.map(((server, count)) => "{spelled(server)},{count}\n").join("")
   catalog = catalog_of(texts.map(text => ("list", text[..])), counts)
   listed = Set.of(lists.flat_map(list => list))

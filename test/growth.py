@@ -25,7 +25,7 @@ SHAPES = {
     "columns": (f"domain,reason{many(',c{}')}\nbad.example,spam{many(',')}\n", 1),
     "words in a reason": ("bad.example #" + many(" spam{}"), COUNT),
     "reasons": (many("bad.example # spam{}\n"), COUNT),
-    "an ending's reasons": ("domain,reason\nbad.example,\n" + many("example,spam{}\n"), COUNT),
+    "an ending's reasons": ("domain,reason\nbad.example,\n" + many("*.example,spam{}\n"), COUNT),
 }
 
 Path("follows.csv").write_text("bad.example,7\n")
