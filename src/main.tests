@@ -184,6 +184,27 @@ test "a bad follow count is named, with its line" {
     == "blocklists: follows.csv: line 2: the count has to be a whole number from 0 up"
 }
 
+test "a row of totals in the follows is refused, with its line" {
+  run_as_written()
+  Fs.files["follows.csv"] = copy "domain,count\nbad.example,3\ngood.example,7\ntotal,10".bytes
+  Stdin.after(1s, "q")
+  expect error_message().starts_with("blocklists: follows.csv: line 4: ")
+}
+
+test "an empty follows file is refused" {
+  run_as_written()
+  Fs.files["follows.csv"] = copy each("", "\n\r\n", "\u{feff}").bytes
+  Stdin.after(1s, "q")
+  expect error_message().starts_with("blocklists: follows.csv: no follows found")
+}
+
+test "a header alone says that there are no follows" {
+  run_as_written()
+  Fs.files["follows.csv"] = copy "domain,count".bytes
+  Stdin.after(1s, "q")
+  expect main() == 0 and Stdout.out.contains("A block would cut 0 of 0 follows.")
+}
+
 test "a header that isn't known is refused, with one that would do" {
   Fs.files["follows.csv"] = copy "site,fans\na.example,1".bytes
   expect error_message().starts_with("blocklists: follows.csv: line 1: ")
