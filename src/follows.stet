@@ -103,6 +103,12 @@ pub fn Follows.parse(text: Str) -> Follows {
   spec records = csv.table_of(csv.without_bom(text, true), ',')
   claim if succeeds { is_reading_of(result.rows, records) }
 
+  // A failed export, or a row of totals, mustn't make blocks look cheap.
+  claim if succeeds { records.size > 0 }
+  claim if succeeds {
+    every row in result.rows { row.server.name.has('.') }
+  }
+
   var follows = Follows.new(), reader = csv.reader(text, ','), is_first = true
   spec var done = 0
   while reader.next() {
