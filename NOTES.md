@@ -14,9 +14,6 @@
 - **Should other odd CSV get a warning?** It gets none today. A stray pair of quotes takes the rows
   between them into one reason. A severity under another heading, such as `action`, is ignored, so
   its `noop` rows are blocks. An older export of the follows is read as a list if it's given as one.
-- **Should the follows be checked for sense?** An empty file is accepted, and every block then costs
-  "0 of 0 follows". A last row such as `total,773` is a server named total, and doubles the total.
-  Either could be refused, but a new server has no follows, and `localhost` is a name too.
 - **Which first row of the follows is a header?** Its shape can't tell `instance,count` from the bad
   row `localhost,many`. So it's a header only if it's made of known words, which src/follows.stet
   lists. Any other header, such as `site,fans`, is refused as a bad row, with a hint.
@@ -62,5 +59,5 @@
 - Bookmarks aren't kept between runs, and an empty shortlist prints nothing.
 - A list goes by its file's name, or by its path if two have the same name.
 - The program doesn't start, and exits with 1, if a file can't be read or isn't UTF-8, CSV is
-  malformed, a list has no blocks, a list is the follows file or an exact copy of it, or a row of
-  the follows is bad. A wrong option exits with 2, and Ctrl-C with 130.
+  malformed, a list has no blocks, a list is the follows file or an exact copy of it, or the
+  follows are empty or have a bad row. A wrong option exits with 2, and Ctrl-C with 130.

@@ -41,7 +41,9 @@ row is still skipped: it gives no support or reason, and isn't counted under Dom
 - **A list** is CSV with a `domain` column, as Mastodon exports it, or plain text with lines such as
   `bad.example # reason`. A printed shortlist is such a list too. Rows that can't be used, such as
   the partly hidden `b*d.example`, are counted on every screen and shown on screen 4.
-- **The follows** are rows of `domain,count`, with or without that header.
+- **The follows** are rows of `domain,count`, with or without that header. If you have none, give
+  the header alone, since an empty file is refused. So is a row whose name is one word, such as
+  `total` or `localhost`.
 
 ## What's proved
 Each proof is about calls that return, and stops where its entry says.
@@ -73,8 +75,8 @@ Each proof is about calls that return, and stops where its entry says.
   and that a row blocks the domain which it names are only tested. A quoted CSV cell may span lines,
   and those lines aren't rows.
 - **Nor is a row of the follows.** If the file is accepted, every record after any header is counted
-  under its own domain, with its own count. Which first row is a header, and that a good file is
-  accepted, are only tested.
+  under its own domain, with its own count. The file isn't empty, and no name in it is one word.
+  Which first row is a header, and that a good file is accepted, are only tested.
 - **A stranger's text is safe to print.** A list's name, its domains, its reasons and its skipped
   rows hold no control character, line break or mark that changes the direction of text. That the
   rest of a reason is kept, and that error messages are safe too, is only tested.

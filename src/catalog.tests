@@ -1,5 +1,7 @@
 import ./model { World }
-import ./samples { Label, Labels, catalog_of, is_under, named, small_catalog, spelled }
+import ./samples {
+  Label, Labels, ServerLabels, catalog_of, is_under, named, small_catalog, spelled,
+}
 
 fn Catalog.entry(self, name: Str) -> Entry { @entries[@ids[named(name)]] }
 
@@ -23,7 +25,7 @@ test "a level sorts by the best support inside, or by cost, and then by name" {
 }
 
 test "a block comes before a name that only has as much support inside it" {
-  catalog = catalog_of([("list", "x.a.test\ny.a.test\nb.test")], "")
+  catalog = catalog_of([("list", "x.a.test\ny.a.test\nb.test")], "domain,count")
   expect catalog.names("test", :support) == ["b.test", "a.test"]
 }
 
@@ -33,8 +35,11 @@ fn plain_support(lists: [List<Labels>], families: [List<Size>], name: [Label]) -
   families.count(family => family.any(list => lists[list].any(block => is_under(name, block))))
 }
 
-test "each entry agrees with a count by whole labels" (lists: Lists, rows: List<(Labels, u8)>) {
-  check_entries(lists, rows.map(((server, count)) => (server, Int(count))))
+test "each entry agrees with a count by whole labels" (
+  lists: Lists,
+  rows: List<(ServerLabels, u8)>,
+) {
+  check_entries(lists, rows.map(((server, count)) => (Labels(server), Int(count))))
 }
 
 test "and so does each entry of a deeper tree" (seed: u64) {
@@ -46,7 +51,7 @@ fn check_entries(lists: [List<Labels>], rows: [(Labels, Int)]) {
   // Every list ends with the same server, since one with no blocks is refused.
   texts = lists.map(list => "domain\n" + list.map(name => "*.{spelled(name)}\n").join("") + "*.z")
   counts = rows.map(((server, count)) => "{spelled(server)},{count}\n").join("")
-  catalog = catalog_of(texts.map(text => ("list", text[..])), counts)
+  catalog = catalog_of(texts.map(text => ("list", text[..])), "domain,count\n{counts}")
   listed = Set.of(lists.flat_map(list => list))
   servers = listed.keys() + rows.map(((server, _)) => server)
   families = catalog.families.members()

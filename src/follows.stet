@@ -84,6 +84,7 @@ pub table Fault | message: LogLine {
   wrong_cells   | "expected a domain and a count, with a comma between them"
   bad_domain    | "that isn't a domain name"
   bad_count     | "the count has to be a whole number from 0 up"
+  one_word      | "a server's name has a dot in it, and this is one word"
   too_many      | "there are too many follows to add up"
 }
 
@@ -93,6 +94,15 @@ pub BadRow is Shown {
   fn text(self) -> LogLine {
     hint: LogLine = if @line == 1 { " (if this is a header, write it as domain,count)" } else { "" }
     "line {@line}: {@fault.message}{hint}"
+  }
+}
+
+// The file is probably an export that failed. A server with no follows can give just the header.
+pub data NoRows {}
+
+pub NoRows is Shown {
+  fn text(self) -> LogLine {
+    "no follows found: if there are none, write just the header domain,count"
   }
 }
 
@@ -122,9 +132,11 @@ pub fn Follows.parse(text: Str) -> Follows {
     if replace(edit is_first, false) and is_header(name, number) { continue }
     server = Domain.parse(name.trim()) else fail BadRow { line, fault: :bad_domain }
     count = parse_count(number.trim()) else fail BadRow { line, fault: :bad_count }
+    if not server.name.has('.') { fail BadRow { line, fault: :one_word } }
     if not follows.add(Row { server, count }) { fail BadRow { line, fault: :too_many } }
   }
 
+  if is_first { fail NoRows {} }
   follows
 }
 

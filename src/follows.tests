@@ -1,4 +1,4 @@
-import ./samples { Labels, is_under, named, spelled }
+import ./samples { Labels, ServerLabels, is_under, named, spelled }
 
 const sample =
   "domain,follows\r\nbad.example,5\r\neu.bad.example, 2\r\nnotbad.example,40\r\nBAD.example.,1\r\n"
@@ -17,10 +17,16 @@ test "overlapping blocks count each follow once" {
   expect Follows.parse(sample).lost_to_all(blocks) == 8
 }
 
-test "the header is optional, and so are the rows" {
+test "the header is optional, and so are the rows, but not both" {
   expect Follows.parse("\u{feff}bad.example,5").total == 5
-  expect Follows.parse("localhost,5").total == 5
-  expect Follows.parse(each("", "instance,count\n")).rows.is_empty()
+  expect Follows.parse("instance,count\n").rows.is_empty()
+  expect Follows.parse("") fails NoRows {}
+}
+
+test "a name of one word is refused wherever it is, however it's written" {
+  name = each("total", "localhost", " Total. ", "合計", "ｓｕｍ。")
+  expect Follows.parse("{name},5\na.example,1") fails BadRow { line: 1, fault: :one_word }
+  expect Follows.parse("a.example,1\n{name},5") fails BadRow { line: 2, fault: :one_word }
 }
 
 test "a header is known by its words" {
@@ -66,8 +72,12 @@ test "a total that's too large is refused" {
   expect Follows.parse(text) fails BadRow { line: 128, fault: :too_many }
 }
 
-test "losses agree with a count by whole labels" (rows: List<(Labels, u8)>, blocks: List<Labels>) {
-  follows = Follows.parse(rows.map(((server, count)) => "{spelled(server)},{count}\n").join(""))
+test "losses agree with a count by whole labels" (
+  rows: List<(ServerLabels, u8)>,
+  blocks: List<Labels>,
+) {
+  lines = rows.map(((server, count)) => "\n{spelled(server)},{count}")
+  follows = Follows.parse("domain,count{lines.join("")}")
   lost = rows.filter(((server, _)) => blocks.any(block => is_under(server, block)))
   expect follows.lost_to_all(Set.of(blocks.map(block => named(spelled(block)))))
     == lost.sum(((_, count)) => Int(count))

@@ -254,7 +254,7 @@ test "the follows never get a voice, whatever they're called and wherever they'r
   lists.insert(Int(place) % (lists.size + 1), name)
   Env.arguments = [Text("--follows"), "follows.csv"] + lists
   for path in ["follows.csv", "lists/copy.txt"] {
-    Fs.files[path] = (header + world.follows_text()).into_bytes()
+    Fs.files[path] = world.follows_text(header).into_bytes()
   }
 
   Stdin.after(1s, "q")

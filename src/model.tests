@@ -48,7 +48,10 @@ pub fn World.from_seed(seed: u64) -> World {
   }
 
   for _ in 0..rng.below(7) {
-    follows.push((drawn_name(edit rng), rng.below(2000) * rng.below(2) + rng.below(3)))
+    // A name of one word would be refused.
+    var server = drawn_name(edit rng)
+    while server.size == 1 { server = drawn_name(edit rng) }
+    follows.push((server, rng.below(2000) * rng.below(2) + rng.below(3)))
   }
 
   World { lists, hidden, follows, similarity: 1 + rng.below(100) }
@@ -97,8 +100,10 @@ fn row_text(name: Str, is_silence: Bool, reason: Str, is_csv: Bool) -> Text {
   if reason.is_empty() { "{name}\n" } else { "{name} # {reason}\n" }
 }
 
-pub fn World.follows_text(self) -> Text {
-  @follows.map(((server, count)) => "{spelled(server)},{count}\n").join("")
+// There has to be a header or a row.
+pub fn World.follows_text(self, header: Str = "") -> Text {
+  if header.is_empty() and @follows.is_empty() { return "domain,count" }
+  header + @follows.map(((server, count)) => "{spelled(server)},{count}\n").join("")
 }
 
 pub fn could_be(hidden: Str, name: Str) -> Bool {

@@ -12,6 +12,9 @@ pub fn named(name: Str) -> Domain { Domain.parse(name) else panic("{name} isn't 
 pub type Label = a | b | ab
 pub type Labels = List<Label> where 1 <= it.size <= 3
 
+// A name in the follows can't be one word.
+pub type ServerLabels = List<Label> where 2 <= it.size <= 3
+
 pub fn spelled(labels: [Label]) -> Text { labels.map(label => Text(label.name)).join(".") }
 
 // The rule for covering, in terms of whole labels, as a check on the program's own.

@@ -24,7 +24,10 @@ test "removing the wider bookmark leaves the narrower one's cost" {
 }
 
 test "a reason can't add a line to the report" {
-  known = catalog_of([("a.csv", "domain,reason\nbad.example,\"spam\nok.org\u{2028}ok.net\"")], "")
+  known = catalog_of(
+    [("a.csv", "domain,reason\nbad.example,\"spam\nok.org\u{2028}ok.net\"")],
+    "domain,count",
+  )
   expect report_after(["bad.example"], known).lines()[1..]
     == ["bad.example  # 1 of 1 family, 0 follows lost: spam ok.org ok.net"]
 }

@@ -80,7 +80,7 @@ test "a family doesn't only silence a domain if one of its lists suspends it" {
 
 test "long reasons scroll after Tab, and start at the top for the next entry" {
   reason = "first " + "word ".repeat(400) + "last"
-  catalog = catalog_of([("a.txt", "*.a # {reason}\n*.b # {reason}")], "")
+  catalog = catalog_of([("a.txt", "*.a # {reason}\n*.b # {reason}")], "domain,count")
   var app = App.new(catalog), session = ui.Session.new((80, 24))
   expect not render(edit session, edit app, catalog).text().contains("last")
   session.send_keys("\t\x1b[F")
@@ -187,7 +187,8 @@ test "a heading in CSV doesn't block a whole ending" {
 }
 
 test "the skipped rows of several lists come one after another" {
-  catalog = catalog_of([("a", "a.test\n?\n!"), ("b", "b.test"), ("c", "Title\nc.test")], "")
+  catalog =
+    catalog_of([("a", "a.test\n?\n!"), ("b", "b.test"), ("c", "Title\nc.test")], "domain,count")
   var app = App.new(catalog), session = ui.Session.new((80, 24))
   session.send_keys("4")
   screen = squeezed(render(edit session, edit app, catalog).text())
@@ -195,7 +196,10 @@ test "the skipped rows of several lists come one after another" {
 }
 
 test "every skipped row is in the count, and can be scrolled to" {
-  catalog = catalog_of([("a", "a.test" + "\n?".repeat(40)), ("b", "b.test" + "\n!".repeat(30))], "")
+  catalog = catalog_of(
+    [("a", "a.test" + "\n?".repeat(40)), ("b", "b.test" + "\n!".repeat(30))],
+    "domain,count",
+  )
   var app = App.new(catalog), session = ui.Session.new((80, 24))
   session.send_keys("4")
   for row in 0..70 {
@@ -209,7 +213,7 @@ test "every skipped row is in the count, and can be scrolled to" {
 
 test "each of several families has its own number, and its reason in the details" {
   texts = [1, 2, 3, 4, 5].map(n => ("list{n}", "*.bad # reason{n}\nown{n}.test"))
-  catalog = catalog_of(texts.map(((name, text)) => (name[..], text[..])), "")
+  catalog = catalog_of(texts.map(((name, text)) => (name[..], text[..])), "domain,count")
   var app = App.new(catalog), session = ui.Session.new((80, 30))
   details = squeezed(render(edit session, edit app, catalog).text())
   session.send_keys("3")
