@@ -205,6 +205,20 @@ test "a header alone says that there are no follows" {
   expect main() == 0 and Stdout.out.contains("A block would cut 0 of 0 follows.")
 }
 
+test "the follows load whatever their header calls the count" {
+  run_as_written()
+  header = each("domain,connections", "domain,count(*)", "Remote domain,follows_2026")
+  Fs.files["follows.csv"] = "{header}\nbad.example,3".into_bytes()
+  Stdin.after(1s, "q")
+  expect main() == 0 and Stdout.out.contains("A block would cut 3 of 3 follows.")
+}
+
+test "a first row that's neither a header nor a server's is refused" {
+  header = each("domain,5", "localhost,many", "site,fans")
+  Fs.files["follows.csv"] = "{header}\nbad.example,3".into_bytes()
+  expect error_message().starts_with("blocklists: follows.csv: line 1: ")
+}
+
 test "a header that isn't known is refused, with one that would do" {
   Fs.files["follows.csv"] = copy "site,fans\na.example,1".bytes
   expect error_message().starts_with("blocklists: follows.csv: line 1: ")
