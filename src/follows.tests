@@ -35,6 +35,26 @@ test "a header is known by its words" {
   expect Follows.parse("{first},{second}\nbad.example,5").total == 5
 }
 
+test "after a word for a server, any heading but a count makes a header" (
+  heading: Text,
+  count: u32,
+  rows: List<(ServerLabels, u8)>,
+) {
+  first = each("domain", "#Host", "Remote instance", " server_name", "hostname")
+  second = each(heading, "{count}", " {count} ", "{count}{heading}", "-{count}")
+  var writer = csv.Writer.for_programs(',')
+  writer.write_row([first, second])
+  for (server, n) in rows { writer.write_row([spelled(server), "{n}"]) }
+  text = writer.take_text()
+  digits = second.trim().bytes
+  if not digits.is_empty() and digits.all(byte => byte is '0'..='9') {
+    expect Follows.parse(text) fails BadRow { line: 1, .. }
+  } else {
+    expect Follows.parse(text).rows.map(row => (row.server.name, Int(row.count)))
+      == rows.map(((server, n)) => (spelled(server), Int(n)))
+  }
+}
+
 test "a bad first row isn't taken for a header" {
   row = each("localhost,many", "localhost,", "localhost,count", "server,many", "server,")
   expect Follows.parse("{row}\na.example,1") fails BadRow { line: 1, fault: :bad_count }
