@@ -14,9 +14,6 @@
 - **Should other odd CSV get a warning?** It gets none today. A stray pair of quotes takes the rows
   between them into one reason. A severity under another heading, such as `action`, is ignored, so
   its `noop` rows are blocks. An older export of the follows is read as a list if it's given as one.
-- **Which first row of the follows is a header?** Its shape can't tell `instance,count` from the bad
-  row `localhost,many`. So it's a header only if it's made of known words, which src/follows.stet
-  lists. Any other header, such as `site,fans`, is refused as a bad row, with a hint.
 
 ## Rules that must always hold
 1. Lists in one family count as a single voice, in the count of silences too.
@@ -52,6 +49,9 @@
 - Lists are compared by their names, and not by their reasons or severities.
 - A hidden name is matched only if screen 4 calls it partly hidden, so not if its severity is `noop`.
   Capitals and a final dot don't matter in it, and a leading `*.` or `.` isn't part of it.
+- The first row of the follows is a header if its second cell is anything but digits, and its first
+  is made of the words domain, host, hostname, instance, name, remote and server. Any other header,
+  such as `site,fans`, is refused as a bad row, with a hint.
 - Follow counts for the same domain add up.
 - Servers that are followed and on no list are in the tree too, to show where a block's cost is.
 - Any entry can be bookmarked, even a whole ending. A bookmark that a wider one covers is still

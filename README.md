@@ -41,9 +41,9 @@ row is still skipped: it gives no support or reason, and isn't counted under Dom
 - **A list** is CSV with a `domain` column, as Mastodon exports it, or plain text with lines such as
   `bad.example # reason`. A printed shortlist is such a list too. Rows that can't be used, such as
   the partly hidden `b*d.example`, are counted on every screen and shown on screen 4.
-- **The follows** are rows of `domain,count`, with or without that header. If you have none, give
-  the header alone, since an empty file is refused. So is a row whose name is one word, such as
-  `total` or `localhost`.
+- **The follows** are rows of `domain,count`, with or without a header such as that or
+  `instance,connections`. If you have none, give the header alone, since an empty file is refused.
+  So is a row whose name is one word, such as `total` or `localhost`.
 
 ## What's proved
 Each proof is about calls that return, and stops where its entry says.

@@ -157,20 +157,19 @@ spec fn spells_row(cells: [List<u8>], row: Row) -> Bool {
     and cells[1].trim().parse_digits(10) == row.count
 }
 
-// A header is known by its words, since a bad row such as `localhost,many` has the same shape.
+// A header is known by its first cell, since a bad row such as `localhost,many` has the same shape.
 const server_words = ["domain", "host", "hostname", "instance", "name", "remote", "server"]
 
-const count_words = [
-  "count", "follow", "followers", "following", "follows", "local", "number", "of", "total",
-]
-
 fn is_header(first: Str, second: Str) -> Bool {
-  is_made_of(first, server_words) and is_made_of(second, count_words)
+  spaced = first.trim().trim_prefix("#").replace("_", " ").lower_ascii()
+  not spaced.is_blank()
+    and spaced.words().all(word => server_words.has(word))
+    and not is_count(second.trim())
 }
 
-fn is_made_of(heading: Str, known: [Str]) -> Bool {
-  spaced = heading.trim().trim_prefix("#").replace("_", " ").lower_ascii()
-  not spaced.is_blank() and spaced.words().all(word => known.has(word))
+// Even one that's too large, so that its row is refused and not passed over.
+fn is_count(text: Str) -> Bool {
+  not text.is_empty() and text.bytes.all(byte => byte.is_digit())
 }
 
 fn parse_count(text: Str) -> Size? { Size.of(try text.parse_digits(10)) }

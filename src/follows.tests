@@ -56,7 +56,7 @@ test "after a word for a server, any heading but a count makes a header" (
 }
 
 test "a bad first row isn't taken for a header" {
-  row = each("localhost,many", "localhost,", "localhost,count", "server,many", "server,")
+  row = each("localhost,many", "localhost,", "localhost,count", "server,99999999999999999999")
   expect Follows.parse("{row}\na.example,1") fails BadRow { line: 1, fault: :bad_count }
   unnamed = each("bad example,", "bad server,follows", ",count", ",", "müller。de x,count")
   expect Follows.parse("{unnamed}\na.example,1") fails BadRow { line: 1, fault: :bad_domain }
@@ -77,7 +77,7 @@ fn fault_in(text: Str) -> Fault? {
 }
 
 test "a row that isn't a header is judged alike at the top of the file and further down" {
-  name = each("a.example", "localhost", "server", "my-server", "bad example", "", "192.0.2.1")
+  name = each("a.example", "localhost", "my-server", "bad example", "", "192.0.2.1")
   count = each("5", "many", "", " ", "-", "n/a", "5 follows")
   expect fault_in("{name},{count}\nb.example,1") == fault_in("b.example,1\n{name},{count}")
 }
