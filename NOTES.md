@@ -26,6 +26,7 @@
 6. No row of my files is dropped without my being told.
 7. A stranger's list can't send commands to my terminal, or add a line to my shortlist.
 8. A partly hidden name never counts as a block.
+9. A row blocks exactly the domain that it names, or I'm told that it was skipped.
 
 ## Other rules
 - Capitals and a final dot don't matter in a name, and an international name is shown in Punycode.

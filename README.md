@@ -71,9 +71,13 @@ Each proof is about calls that return, and stops where its entry says.
 - **No row of a list is dropped in silence.** Each line of plain text that has something before its
   `#` makes a row, and CSV makes as many rows as it has records after the header. Each row becomes a
   block with its reason, or is kept as skipped with its line. Telling the formats apart, splitting
-  plain text into lines, picking out a row's cells or reason, choosing between a block and a skip,
-  and that a row blocks the domain which it names are only tested. A quoted CSV cell may span lines,
-  and those lines aren't rows.
+  plain text into lines, picking out a row's reason and choosing between a block and a skip are only
+  tested. A quoted CSV cell may span lines, and those lines aren't rows.
+- **A row blocks just the domain that it names.** Every block of a list is some row's whole name,
+  less any `*.` or `.` before it, so `www.bad.example` never blocks bad.example. A partly hidden
+  ASCII name is never a block. A row's name is all that its line has before any `#`, or one whole
+  cell of its record, less the spaces around it. That the file's text reaches these readers unchanged,
+  which column is the domain's, and international names are only tested.
 - **Nor is a row of the follows.** If the file is accepted, every record after any header is counted
   under its own domain, with its own count. The file isn't empty, and no name in it is one word.
   Which first row is a header, and that a good file is accepted, are only tested.

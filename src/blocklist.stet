@@ -44,14 +44,38 @@ pub fn Blocklist.parse(name: Str, contents: Str) -> Blocklist {
     rows_of(contents) returns rows and every row in rows { result.accounts_for(row) }
   }
 
+  // Nor is any domain blocked that no row names.
+  claim if succeeds {
+    rows_of(contents) returns rows and every blocked, _ in result.blocks {
+      any row in rows { is_spelling_of(row.name, blocked) }
+    }
+  }
+
   list = Blocklist.of(name, rows_of(contents))
   if list.blocks.is_empty() { fail NoBlocks {} }
   list
 }
 
 // A row of either format. Its verdict is the domain that it blocks, or the cause for skipping it.
-data Row { line: Size, name: Text, listing: Listing, verdict: Verdict }
+type Row { line: Size, name: Text, listing: Listing, verdict: Verdict }
+  // A row blocks exactly the domain that it names, or is skipped.
+  claim if @verdict is :block(blocked) { is_spelling_of(@name, blocked) }
+
 type Verdict = block(Domain) | skip(SkipCause)
+
+// The text is that domain's whole name, with at most a *. or a . before it.
+spec fn is_spelling_of(text: Str, blocked: Domain) -> Bool {
+  Domain.parse(text) == blocked
+    or (text.strip_prefix("*.") is some(rest) and Domain.parse(rest) == blocked)
+    or (text.strip_prefix(".") is some(after) and Domain.parse(after) == blocked)
+}
+
+// The harm that must never happen: a partly hidden name counts as a block.
+pub proof fn hidden_name_is_no_block(text: Str, star: Size, blocked: Domain) {
+  require text.is_ascii(), star < text.size, text[star] == '*'
+  require star > 0 or not text.starts_with("*.")
+  claim not is_spelling_of(text, blocked)
+}
 
 fn Row.hidden_name(self) -> HiddenName? {
   if @verdict is :skip(:partly_hidden) { HiddenName.parse(unmarked(@name)) } else { none }
@@ -117,9 +141,11 @@ fn column_name(heading: Str) -> Text {
 }
 
 fn csv_rows(text: Str) -> List<Row> {
-  // There's a row for each record after the header.
+  // There's a row for each record after the header, and its name is one of that record's cells.
+  spec records = csv.table_of(csv.without_bom(text, true), ',')
+  claim if succeeds { result.size == max(records.size - 1, 0) }
   claim if succeeds {
-    result.size == max(csv.table_of(csv.without_bom(text, true), ',').size - 1, 0)
+    every at, row in result { has_cell(records[at + 1], row.name) }
   }
 
   var reader = csv.named_reader(text, ','), rows = List<Row>()
@@ -128,7 +154,17 @@ fn csv_rows(text: Str) -> List<Row> {
   rows
 }
 
+spec fn has_cell(record: [List<u8>], name: Str) -> Bool {
+  any cell in record {
+    cell.size <= Size.max_items() and is_utf8(cell) and unicode.trim(cell) == name
+  }
+}
+
 fn csv_row(reader: csv.Reader) -> Row {
+  claim if succeeds {
+    reader.get("domain") is some(cell) and result.name == unicode.trim(cell)
+  }
+
   name = unicode.trim(reader.get("domain") else fail NoBlocks {})
   reasons = reason_columns.filter_map(column => reader.get(column).map(unicode.trim))
   reason = Printable.of(reasons.filter(each => not each.is_empty()).join("; "))
@@ -150,6 +186,11 @@ fn plain_rows(lines: [Str]) -> List<Row> {
   claim every index, line in lines {
     name = unicode.trim(line.cut('#').0)
     name.is_empty() or any row in result { row.line == index + 1 and row.name == name }
+  }
+
+  // And no row has any other name than its line's.
+  claim every row in result {
+    lines.get(row.line - 1) is some(line) and row.name == unicode.trim(line.cut('#').0)
   }
 
   var rows = List<Row>()

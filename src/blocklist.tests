@@ -105,6 +105,70 @@ test "in any layout, a word blocks an ending only with a mark before it or a sev
   }
 }
 
+// Labels that code might be tempted to drop or tidy, each as it's written and as it's stored.
+table Part | written: Str | stored: Str {
+  www      | "www"        | "www"
+  capitals | "WWW2"       | "www2"
+  mobile   | "m"          | "m"
+  software | "mastodon"   | "mastodon"
+  social   | "social"     | "social"
+  company  | "co"         | "co"
+  country  | "uk"         | "uk"
+  scheme   | "http"       | "http"
+  signs    | "_a--0-"     | "_a--0-"
+  umlaut   | "Müller"     | "xn--mller-kva"
+  sharp_s  | "faß"        | "xn--fa-hia"
+  encoded  | "xn--p1ai"   | "xn--p1ai"
+}
+
+type Parts = List<Part> where 2 <= it.size <= 8
+
+fn expect_blocks_only(written: Str, stored: Str) {
+  for layout in Layout.all {
+    for row in [Text(written), "*.{written}", ".{written}", "{written}."] {
+      list = layout.with_row(row)
+      expect names(list) == ["first.example", stored] and list.skipped.is_empty()
+    }
+  }
+}
+
+test "a row blocks just the name that it gives, whatever it begins or ends with" {
+  part = each(Part.all)
+  other = each(Part.software, :umlaut)
+  expect_blocks_only("{part.written}.{other.written}.test", "{part.stored}.{other.stored}.test")
+  expect_blocks_only("eu.{other.written}.{part.written}", "eu.{other.stored}.{part.stored}")
+}
+
+// Generated text leans toward the strings in the code, so it finds a label that gets special care.
+test "and so does a row with any other labels, however many" (
+  parts: Parts,
+  noise: Text,
+  place: u8,
+) {
+  var written = parts.map(part => Text(part.written)), stored = parts.map(part => Text(part.stored))
+  letters = noise.bytes.filter(byte => byte is 'a'..='z' | '0'..='9' | '-' | '_').first_items(63)
+  if not letters.is_empty() {
+    label = letters.utf8() else panic("it's ASCII")
+    written.insert(place % parts.size, label)
+    stored.insert(place % parts.size, label)
+  }
+
+  expect_blocks_only(written.join("."), stored.join("."))
+}
+
+test "a hidden name is never a block, wherever its * is" {
+  (layout, name) = (each(Layout.all), each("www.bad.example", "eu.müller.de").char_list())
+  for star in 0..name.size {
+    var row = ""
+    for at, char in name {
+      row.push_char(if at == star { '*' } else { char })
+    }
+
+    list = layout.with_row(row)
+    expect names(list) == ["first.example"] and list.skipped[0].cause is :partly_hidden
+  }
+}
+
 test "a name that's blacked out or garbled is reported, and a Catalan one is blocked" {
   list = Blocklist.parse("a.txt", "b█d.example\nb●d.example\nm\u{fffd}ller.de\ncol·legi.cat")
   expect names(list) == ["xn--collegi-xma.cat"]

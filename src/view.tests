@@ -178,6 +178,13 @@ test "skipped rows are counted on every screen, and listed on their own" {
   expect selection_after("4") == "cedar.csv 4 h**d.test the name is partly hidden"
 }
 
+test "a block of www.bad.example doesn't reach bad.example" {
+  catalog = catalog_of([("a", "www.bad.example")], "bad.example,3")
+  expect printed_line(catalog, "www.bad.example")
+    == "www.bad.example  # 1 of 1 family, 0 follows lost"
+  expect printed_line(catalog, "bad.example") == "bad.example  # 0 of 1 family, 3 follows lost"
+}
+
 test "a heading in CSV doesn't block a whole ending" {
   catalog = catalog_of([("a", "domain,severity\nSocial,\ntk,suspend\n*.xyz,")], "big.social,400")
   screen = screen_of(catalog, "")
