@@ -1,19 +1,9 @@
 # Notes
 
 ## Open questions
-- **How alike is "near-identical"?** The spec gives no number. Two lists are near-identical if they
-  share at least 80% of the domains that either names. A short list that was copied whole into a
-  much longer one isn't near-identical to it, so those are two voices.
 - **May a `*` stand for a letter such as ü?** It doesn't. Names are matched in Punycode, the spelling
   in which a server stores and hides them. So `xn--ml**r-kva.de` and `mü**er.de` fit müller.de, and
   `m*ller.de` doesn't.
-- **Does a chain of copies make one family?** Here it does: if A is near B and B is near C, all
-  three are one family, even if A and C have drifted apart. Otherwise two near-identical lists
-  could count twice.
-- **What if a family's lists disagree?** The family supports a block if any of its lists does.
-- **Should other odd CSV get a warning?** It gets none today. A stray pair of quotes takes the rows
-  between them into one reason. A severity under another heading, such as `action`, is ignored, so
-  its `noop` rows are blocks. An older export of the follows is read as a list if it's given as one.
 
 ## Rules that must always hold
 1. Lists in one family count as a single voice, in the count of silences too.
@@ -29,6 +19,11 @@
 9. A row blocks exactly the domain that it names, or I'm told that it was skipped.
 
 ## Other rules
+- Near-identical means sharing at least 80% of the domains that either list names. A copy that drops
+  or adds more than that allows is a family of its own.
+- A chain of copies is one family, and any of its lists speaks for it.
+- Stray quotes in valid CSV, a severity under another heading, an older export of the follows given
+  as a list, and emoji in a name get no warning.
 - Capitals and a final dot don't matter in a name, and an international name is shown in Punycode.
 - In a stranger's text, a run of spaces or line breaks is shown as one space, and any other control
   character as �.

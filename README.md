@@ -45,6 +45,21 @@ row is still skipped: it gives no support or reason, and isn't counted under Dom
   `instance,connections`. If you have none, give the header alone, since an empty file is refused.
   So is a row whose name is one word, such as `total` or `localhost`.
 
+## Limits
+- **A copy that has drifted is a second voice.** If it drops or adds more than 80% allows, it's a
+  family of its own, since overlap can't tell it from an independent list of the same notorious
+  servers. So is a long list that took in a short one whole.
+- **A chain of copies is one family,** even if its ends have drifted apart, and any one of its lists
+  speaks for it.
+- **A hidden name that fits no name, or several, is left out** of the comparison, so a copy with many
+  of those can still be a second voice. Loading another list can add a second fit, and so change the
+  families. The one name that fits may also not be the one that was hidden. International names are
+  matched in Punycode, so a `*` doesn't stand for a letter such as ü.
+- **Some odd files get no warning.** A stray pair of quotes in valid CSV takes the rows between them
+  into one reason. A severity under another heading, such as `action`, is ignored, so its silences
+  and `noop` rows are suspensions. An older export of the follows is read as a list if it's given as
+  one. An emoji is read as part of a name, as in `✅bad.example`.
+
 ## What's proved
 Each proof is about calls that return, and stops where its entry says.
 
@@ -99,7 +114,8 @@ that Space bookmarks the row that you see.
   visits and bookmarks every name in the tree.
 - Lists with terminal commands in their reasons, rows and file names go through every screen.
 - test/large.py runs 40 lists of 20,000 domains, which load in under 3 s and take about 200 MB.
-  test/growth.py times lists with 300,000 domains, reasons, columns or skipped rows.
+  test/growth.py times lists with 300,000 domains, reasons, columns, skipped rows or hidden names.
+  test/hidden.py times large lists that hide a quarter of their names, in several ways.
 
 ## What's checked as it runs
 Any index or sum that the compiler couldn't prove safe is checked, and so are a few lookups that only
