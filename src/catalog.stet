@@ -77,8 +77,7 @@ pub fn Catalog.new(take families: Families, take follows: Follows) -> Catalog {
   for block in listed {
     invariant every name in listed { _rest.has(name) or catalog.ids.has(name) }
 
-    id = catalog.find_or_add(block)
-    catalog.entries[id].is_listed = true
+    catalog.add_listed(block)
   }
 
   for server in followed {
@@ -89,6 +88,11 @@ pub fn Catalog.new(take families: Families, take follows: Follows) -> Catalog {
 
   catalog.sum_up_subdomains()
   catalog
+}
+
+fn Catalog.add_listed(edit self, block: Domain) {
+  id = @find_or_add(block)
+  @entries[id].is_listed = true
 }
 
 // Adds an entry for each of the domain's endings too.
