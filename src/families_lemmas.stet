@@ -56,12 +56,7 @@ pub proof fn hiding_gains_no_voice(families: Families, original: Size, hiding: S
     if reading(each, families.blocked) is some(name) { whole.blocks.has(name) }
   }
 
-  prove every name: Domain {
-    is_compared_by(copied, name, families.blocked) == is_compared_by(whole, name, families.blocked)
-  }
-
   same_sets_are_near(families.compared[original], families.compared[hiding], families.threshold)
-  same_sets_are_near(families.compared[hiding], families.compared[original], families.threshold)
 }
 
 proof fn same_sets_are_near(first: Set<Int>, second: Set<Int>, threshold: Threshold) {
@@ -93,16 +88,11 @@ pub proof fn original_list_stands_alone(families: Families, own: Size, other: Si
       or not (are_near(theirs, ours, families.threshold)
         or are_near(ours, theirs, families.threshold))
   } by {
-    if i != own {
-      prove are_names_of(theirs, families.lists[i], families.blocked)
-      prove are_names_of(ours, families.lists[own], families.blocked)
-      strangers_are_not_near(ours, theirs, families.threshold)
-    }
+    if i != own { strangers_are_not_near(ours, theirs, families.threshold) }
   }
 
   apart: List<Size> = List.filled(families.lists.size, Size(0)).with_item_at(own, 1)
   prove keeps_copies_together(apart, families.compared, families.threshold)
-  prove never_splits(apart, families.family_of)
 }
 
 proof fn strangers_are_not_near(first: Set<Int>, second: Set<Int>, threshold: Threshold) {
@@ -110,8 +100,6 @@ proof fn strangers_are_not_near(first: Set<Int>, second: Set<Int>, threshold: Th
   claim not are_near(first, second, threshold) and not are_near(second, first, threshold)
 
   prove named_by_both(first.keys(), second.keys()) == 0
-
-  order_is_ignored(first, second, threshold)
 }
 
 // In "2 of 3 families", the 2 counts those of the 3 that have a list which blocks the server.

@@ -129,9 +129,6 @@ proof fn narrowing_keeps_reading(hidden: HiddenName, names: [Domain], fewer: [Do
   }
 
   claim reading(hidden, names) == reading(hidden, fewer)
-
-  if reading(hidden, names) is some(server) { prove is_only_fit(hidden, server, fewer) }
-  if reading(hidden, fewer) is some(server) { prove is_only_fit(hidden, server, names) }
 }
 
 fn only_fit(hidden: HiddenName, names: [read Domain]) -> Domain? {
