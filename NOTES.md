@@ -1,8 +1,8 @@
 # Notes
 
 ## Open questions
-- **May a `*` stand for a letter such as ü?** It doesn't. Names are matched in Punycode, the spelling
-  in which a server stores and hides them. So `xn--ml**r-kva.de` and `mü**er.de` fit müller.de, and
+- **May a `*` stand for a letter such as ü?** It doesn't. Names are matched in Punycode, the
+  spelling in which a server stores them. So `xn--ml**r-kva.de` and `mü**er.de` fit müller.de, and
   `m*ller.de` doesn't.
 
 ## Rules that must always hold
@@ -44,7 +44,8 @@
 - A row whose `severity` is `noop`, or is unknown, is skipped.
 - Lists are compared by their names, and not by their reasons or severities.
 - A hidden name is matched only if screen 4 calls it partly hidden, so not if its severity is `noop`.
-  Capitals and a final dot don't matter in it, and a leading `*.` or `.` isn't part of it.
+  Capitals and a final dot don't matter in it, and a leading `*.` or `.` isn't part of it. With no
+  dot, as in `t*`, it can fit a whole ending that a list blocks.
 - The first row of the follows is a header if its second cell is anything but digits, and its first
   is made of the words domain, host, hostname, instance, name, remote and server. Any other header,
   such as `site,fans`, is refused as a bad row, with a hint.

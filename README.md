@@ -54,7 +54,8 @@ row is still skipped: it gives no support or reason, and isn't counted under Dom
 - **A hidden name that fits no name, or several, is left out** of the comparison, so a copy with many
   of those can still be a second voice. Loading another list can add a second fit, and so change the
   families. The one name that fits may also not be the one that was hidden. International names are
-  matched in Punycode, so a `*` doesn't stand for a letter such as ü.
+  matched in Punycode, so a `*` doesn't stand for a letter such as ü. A leading `*.` is never taken
+  for a hidden letter.
 - **Some odd files get no warning.** A stray pair of quotes in valid CSV takes the rows between them
   into one reason. A severity under another heading, such as `action`, is ignored, so its silences
   and `noop` rows are suspensions. An older export of the follows is read as a list if it's given as
@@ -72,7 +73,8 @@ Each proof is about calls that return, and stops where its entry says.
   by the names that it blocks, and by each name that's the only fit for one of its hidden names. So
   lists with the same names and hidden names are always one family. So are a list that hides nothing
   and a copy that hides any number of its names, if each has just one fit. A list that shares no name
-  with the others, hidden or not, is always its own. Taking a hidden name from its row is only tested.
+  with the others, hidden or not, is always its own. Taking a hidden name from its row is only
+  tested.
 - **Support.** In "2 of 3 families", the 3 counts each family once, with every list in exactly one,
   and the 2 counts those of them that have a list which covers the domain. "1 only silences" counts
   those of the 2, each once, in which no list has a row that suspends it. Reading a row's severity
@@ -91,8 +93,8 @@ Each proof is about calls that return, and stops where its entry says.
 - **A row blocks just the domain that it names.** Every block of a list is some row's whole name,
   less any `*.` or `.` before it, so `www.bad.example` never blocks bad.example. A partly hidden
   ASCII name is never a block. A row's name is all that its line has before any `#`, or one whole
-  cell of its record, less the spaces around it. That the file's text reaches these readers unchanged,
-  which column is the domain's, and international names are only tested.
+  cell of its record, less the spaces around it. That the file's text reaches these readers
+  unchanged, which column is the domain's, and international names are only tested.
 - **Nor is a row of the follows.** If the file is accepted, every record after any header is counted
   under its own domain, with its own count. The file isn't empty, and no name in it is one word.
   Which first row is a header, and that a good file is accepted, are only tested.

@@ -161,7 +161,7 @@ test "a hidden name counts toward likeness, and gives no support or reason" {
     == "alpha.example  # 1 of 2 families, 0 follows lost"
 }
 
-test "a hidden row that wouldn't be a block if it were whole plays no part in likeness" {
+test "a hidden row plays no part in likeness if it's skipped for its severity" {
   (severity, percent) = each(("silence", 20), ("noop", 10), ("frown", 10))
   text = "domain,severity\nal**a.example,{severity}\ndelta.example,"
   catalog = catalog_of([("A", original), ("C", text)], "bad.example,3")
