@@ -30,8 +30,9 @@ A silence counts as support, but the details and the printed shortlist say how m
 do no more, as in `2 of 3 families (1 only silences)`. A family only silences a domain if every row
 of its lists that covers the domain is a silence.
 
-**Best inside** is the highest support among its subdomains. Two lists are near-identical, and so in
-one family, if they share 80% of the domains that either names. `--similarity 90` changes that.
+**Best inside** is the highest support among a domain's subdomains. Two lists are near-identical,
+and so in one family, if they share 80% of the domains that either names. `--similarity 90` changes
+that.
 
 When lists are compared, **a partly hidden name** such as `al**a.example` is read as the one name
 that it fits, among all that the lists block. Each `*` stands for one character other than a dot. The
@@ -90,14 +91,14 @@ Each proof is about calls that return, and stops where its entry says.
   block with its reason, or is kept as skipped with its line. Telling the formats apart, splitting
   plain text into lines, picking out a row's reason and choosing between a block and a skip are only
   tested. A quoted CSV cell may span lines, and those lines aren't rows.
+- **Nor is a row of the follows.** If the file is accepted, every record after any header is counted
+  under its own domain, with its own count. The file isn't empty, and no name in it is one word.
+  Which first row is a header, and that a good file is accepted, are only tested.
 - **A row blocks just the domain that it names.** Every block of a list is some row's whole name,
   less any `*.` or `.` before it, so `www.bad.example` never blocks bad.example. A partly hidden
   ASCII name is never a block. A row's name is all that its line has before any `#`, or one whole
   cell of its record, less the spaces around it. That the file's text reaches these readers
   unchanged, which column is the domain's, and international names are only tested.
-- **Nor is a row of the follows.** If the file is accepted, every record after any header is counted
-  under its own domain, with its own count. The file isn't empty, and no name in it is one word.
-  Which first row is a header, and that a good file is accepted, are only tested.
 - **A stranger's text is safe to print.** A list's name, its domains, its reasons and its skipped
   rows hold no control character, line break or mark that changes the direction of text. That the
   rest of a reason is kept, and that error messages are safe too, is only tested.
