@@ -1,9 +1,7 @@
 # Notes
 
 ## Open questions
-- **May a `*` stand for a letter such as ü?** It doesn't. Names are matched in Punycode, the
-  spelling in which a server stores them. So `xn--ml**r-kva.de` and `mü**er.de` fit müller.de, and
-  `m*ller.de` doesn't.
+None.
 
 ## Rules that must always hold
 1. Lists in one family count as a single voice, in the count of silences too.
@@ -17,6 +15,11 @@
 7. A stranger's list can't send commands to my terminal, or add a line to my shortlist.
 8. A partly hidden name never counts as a block.
 9. A row blocks exactly the domain that it names, or I'm told that it was skipped.
+10. My own blocks are never a voice. The families, every support and every count of follows are the
+    same with `--ours` as without.
+11. Screen 5 has every candidate once, and nothing else.
+12. `a` never adds to the follows lost, and neither `a` nor `u` removes a bookmark that I made with
+    Space.
 
 ## Other rules
 - Near-identical means sharing at least 80% of the domains that either list names. A copy that drops
@@ -46,6 +49,8 @@
 - A hidden name is matched only if screen 4 calls it partly hidden, so not if its severity is `noop`.
   Capitals and a final dot don't matter in it, and a leading `*.` or `.` isn't part of it. With no
   dot, as in `t*`, it can fit a whole ending that a list blocks.
+- Hidden names are matched in Punycode. So `xn--ml**r-kva.de` and `mü**er.de` fit müller.de, and
+  `m*ller.de` doesn't.
 - The first row of the follows is a header if its second cell is anything but digits, and its first
   is made of the words domain, host, hostname, instance, name, remote and server. Any other header,
   such as `site,fans`, is refused as a bad row, with a hint.
@@ -53,6 +58,17 @@
 - Servers that are followed and on no list are in the tree too, to show where a block's cost is.
 - Any entry can be bookmarked, even a whole ending. A bookmark that a wider one covers is still
   printed, with a note.
+- My own blocks are read, or refused, as a list is, and may be given as a list too. Their skipped
+  rows come last on screen 4, under `(ours)`. They add nothing to the tree, and play no part in
+  matching hidden names.
+- The details name my widest row that suspends a domain, or if none does, my widest that silences it.
+- Candidates come by highest support, then fewest follows lost, then name. By follows lost, it's most
+  first, then highest support, then name. Screens 1 and 5 each keep their own order.
+- A change of order or minimum selects the first candidate. A `+` or `-` at its limit changes
+  nothing, not even the selection.
+- `a` passes over a candidate that has any follows, even if my bookmarks already cut them all. It
+  may bookmark a wider domain that covers one whose bookmark I've removed.
+- The printed shortlist has a bookmark even if I already suspend it, and doesn't say that I do.
 - Bookmarks aren't kept between runs, and an empty shortlist prints nothing.
 - A list goes by its file's name, or by its path if two have the same name.
 - The program doesn't start, and exits with 1, if a file can't be read or isn't UTF-8, CSV is
