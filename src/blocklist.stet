@@ -56,6 +56,11 @@ pub fn Blocklist.parse(name: Str, contents: Str) -> Blocklist {
   list
 }
 
+// Whether a row with this very name does more than silence it.
+pub fn Blocklist.has_suspension(self, name: Domain) -> Bool {
+  @blocks.get(name) is some(listings) and listings.any(each => not each.is_silence)
+}
+
 // A row of either format. Its verdict is the domain that it blocks, or the cause for skipping it.
 type Row { line: Size, name: Text, listing: Listing, verdict: Verdict }
   // A row blocks exactly the domain that it names, or is skipped.

@@ -2,6 +2,7 @@
 import ./domain { Domain, covers }
 import ./families { Families }
 import ./follows { Follows, cut_by }
+import ./own_blocks { OwnBlocks }
 
 // A position in `Catalog.entries`.
 pub type EntryId = Size
@@ -23,6 +24,7 @@ pub data Entry {
 pub type Catalog {
   pub readonly families: Families,
   pub readonly follows: Follows,
+  pub readonly ours: OwnBlocks,
   // A parent comes before its children.
   pub readonly entries: List<Entry> = [],
   top_level: List<EntryId> = [],
@@ -53,8 +55,13 @@ pub table Order | title: Str {
   name          | "name"
 }
 
-pub fn Catalog.new(take families: Families, take follows: Follows) -> Catalog {
+pub fn Catalog.new(
+  take families: Families,
+  take follows: Follows,
+  take ours: OwnBlocks,
+) -> Catalog {
   claim identical(result.families, old families) and identical(result.follows, old follows)
+  claim identical(result.ours, old ours)
 
   // No domain that's listed or followed is left out.
   claim every list in result.families.lists {
@@ -73,7 +80,7 @@ pub fn Catalog.new(take families: Families, take follows: Follows) -> Catalog {
   }
 
   followed = follows.rows.map(row => row.server)
-  var catalog = Catalog { families, follows }
+  var catalog = Catalog { families, follows, ours }
   for block in listed {
     invariant every name in listed { _rest.has(name) or catalog.ids.has(name) }
 

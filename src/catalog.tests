@@ -29,6 +29,17 @@ test "a block comes before a name that only has as much support inside it" {
   expect catalog.names("test", :support) == ["b.test", "a.test"]
 }
 
+test "my own blocks change no family and no entry" (seed: u64) {
+  world = World.from_seed(seed)
+  texts = world.list_texts()
+  lists = texts.map(text => ("list", text[..]))
+  alone = catalog_of(lists, world.follows_text(), world.similarity)
+  ours = each(world.ours_text(), texts[0], World.from_seed(seed +% 1).list_texts()[0])
+  with_ours = catalog_of(lists, world.follows_text(), world.similarity, ours)
+  expect with_ours.families.members() == alone.families.members()
+  expect with_ours.entries == alone.entries
+}
+
 type Lists = List<List<Labels>> where it.size <= 4
 
 fn plain_support(lists: [List<Labels>], families: [List<Size>], name: [Label]) -> Int {

@@ -6,12 +6,20 @@ import ./domain { Domain }
 import ./families { Mention }
 import ./shortlist { Shortlist }
 
+const done_already = Style { color: :green }
+
 pub fn show(catalog: Catalog, shortlist: Shortlist, entry: Entry) {
   name = entry.domain.name
   ui.panel("{name} (Tab to scroll)", height: :percent(40), () => {
     ui.text(summary(catalog, entry), style: Style { bold: true })
+    match catalog.ours.standing(entry.domain) {
+      :unblocked => {}
+      :silenced(row) => ui.text("Already silenced here, by {row.name}.", style: done_already)
+      :suspended(row) => ui.text("Already suspended here, by {row.name}.", style: done_already)
+    }
+
     if shortlist.wider_bookmark(entry.domain) is some(wider) {
-      ui.text("Already covered by your bookmark of {wider.name}.", style: Style { color: :green })
+      ui.text("Already covered by your bookmark of {wider.name}.", style: done_already)
     }
 
     // It's named after the domain, so that each one starts at the top.

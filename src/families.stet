@@ -303,16 +303,10 @@ pub fn Families.voices_only_silencing(self, server: Domain) -> Set<Size> {
   covering = server.covering_blocks()
   var voices = @voices_against(server)
   for at, list in @lists {
-    if has_suspension(list, covering) { voices.swap_remove(@family_of[at]) }
+    if covering.any(block => list.has_suspension(block)) { voices.swap_remove(@family_of[at]) }
   }
 
   voices
-}
-
-fn has_suspension(list: Blocklist, names: [Domain]) -> Bool {
-  names.any(
-    name => list.blocks.get(name) is some(listings) and listings.any(each => not each.is_silence)
-  )
 }
 
 // Words the support for blocking `server`, as in "2 of 3 families (1 only silences)".

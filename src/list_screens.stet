@@ -3,6 +3,7 @@ import extra/term_ui as ui
 import extra/tui { Style }
 import ./app { App }
 import ./blocklist { Blocklist }
+import ./catalog { Catalog }
 import ./families { Families }
 
 const family_columns = [
@@ -58,10 +59,12 @@ fn family_cell(grouped: Families, family: Int, list: Size, column: Size) {
   }
 }
 
-pub fn skipped_count(lists: [Blocklist]) -> Int { lists.sum(list => list.skipped.size) }
+pub fn skipped_count(catalog: Catalog) -> Int {
+  catalog.families.lists.sum(list => list.skipped.size) + catalog.ours.list.skipped.size
+}
 
-pub fn show_skipped(edit app: App, lists: [Blocklist]) {
-  count = skipped_count(lists)
+pub fn show_skipped(edit app: App, catalog: Catalog) {
+  count = skipped_count(catalog)
   ui.panel("Rows that count for nothing", height: :fill, () => if count == 0 {
     ui.text("Every row of every list was read as a block.")
   } else {
@@ -70,26 +73,28 @@ pub fn show_skipped(edit app: App, lists: [Blocklist]) {
       skipped_columns,
       count,
       app.selected_skipped,
-      (row, column) => { skipped_cell(lists, row, column) },
+      (row, column) => { skipped_cell(catalog, row, column) },
     )
   })
 }
 
-// `row` counts through the skipped rows of all the lists.
-fn skipped_cell(lists: [Blocklist], row: Size, column: Size) {
+// `row` counts through the skipped rows of all the lists, and then those of her own blocks.
+fn skipped_cell(catalog: Catalog, row: Size, column: Size) {
   var rest: Int = row
-  for list in lists {
-    if list.skipped.get(rest) is some(skipped) {
-      return match column {
-        0 => ui.label(list.name.text)
-        1 => ui.label("{skipped.line}", align: :right)
-        2 => ui.label(skipped.text.text)
-        else => ui.label(skipped.cause.message)
-      }
-    }
-
+  for list in catalog.families.lists {
+    if rest < list.skipped.size { return list_cell(list, rest, column) }
     rest -= list.skipped.size
   }
 
-  panic("the row is in one of the lists")
+  list_cell(catalog.ours.list, rest, column)
+}
+
+fn list_cell(list: Blocklist, row: Int, column: Size) {
+  skipped = list.skipped[row]
+  match column {
+    0 => ui.label(list.name.text)
+    1 => ui.label("{skipped.line}", align: :right)
+    2 => ui.label(skipped.text.text)
+    else => ui.label(skipped.cause.message)
+  }
 }

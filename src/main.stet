@@ -1,4 +1,4 @@
-// blocklists --follows FILE LIST...
+// blocklists --follows FILE [--ours FILE] LIST...
 //
 // Loads the blocklists and the follow counts, shows them until the moderator quits, and then prints
 // her shortlist.
@@ -13,6 +13,7 @@ import ./blocklist { Blocklist }
 import ./catalog { Catalog }
 import ./families { Families, Threshold }
 import ./follows { Follows }
+import ./own_blocks { OwnBlocks }
 import ./view
 
 // Browses blocklists, counting copied lists as one voice, and shows the follows each block would
@@ -20,13 +21,17 @@ import ./view
 data Options {
   lists: ListFiles,  // blocklists, as CSV with a domain column or as a domain on each line
   follows: cli.File,  // local follows, as rows of domain,count
+  ours: cli.File?,  // what this server blocks already, written as a list is
   similarity: Threshold = 80,  // the share of their domains that makes two lists copies
 }
 
 type ListFiles = List<cli.File> where it.size > 0
 
 Options is cli.Cli {
-  lists as "LIST", follows as "-f --follows FILE", similarity as "--similarity PERCENT"
+  lists as "LIST",
+  follows as "-f --follows FILE",
+  ours as "--ours FILE",
+  similarity as "--similarity PERCENT"
 }
 
 // How long the program has to finish after a signal such as SIGTERM.
@@ -53,20 +58,26 @@ fn list_name(file: cli.File, all: [cli.File]) -> Text {
 fn load(options: Options) -> Catalog {
   counts = read(options.follows)
   local_follows = Follows.parse(counts) catch e { fail bad_file(options.follows, "{e}") }
-  var lists = List<Blocklist>()
-  for file in options.lists {
-    text = read(file)
-    lists.push(Blocklist.parse(list_name(file, options.lists), text) catch e {
-      fail bad_file(file, "{e}")
-    })
-
-    // The follows can have a domain column too, and would vote to block every server in them.
-    if text == counts {
-      fail bad_file(file, "these are the follows, and not a blocklist")
-    }
+  lists = options.lists.map(file => read_list(file, list_name(file, options.lists), counts))
+  ours = if options.ours is some(file) {
+    OwnBlocks { list: read_list(file, own_blocks.list_name, counts) }
+  } else {
+    OwnBlocks.empty()
   }
 
-  Catalog.new(Families.of(lists, options.similarity), local_follows)
+  Catalog.new(Families.of(lists, options.similarity), local_follows, ours)
+}
+
+fn read_list(file: cli.File, name: Str, follow_counts: Str) -> Blocklist {
+  text = read(file)
+  list = Blocklist.parse(name, text) catch e { fail bad_file(file, "{e}") }
+
+  // The follows can have a domain column too, and would block every server in them.
+  if text == follow_counts {
+    fail bad_file(file, "these are the follows, and not a blocklist")
+  }
+
+  list
 }
 
 // Takes over the terminal, runs the view until it ends, and then puts the terminal back.

@@ -62,6 +62,10 @@ fn run_and_compare(world: World, keys: [Key], is_burst: Bool) -> List<List<Label
   Env.arguments = ["--follows", "follows.csv", "--similarity", "{world.similarity}"]
   Fs.files["follows.csv"] = world.follows_text().into_bytes()
   Env.arguments.append(write_lists(world))
+  if not world.ours.is_empty() {
+    Fs.files["ours.txt"] = world.ours_text().into_bytes()
+    Env.arguments.extend(["--ours", "ours.txt"])
+  }
 
   // The Space after q comes too late to count.
   typed = keys.map(key => Text(key.typed)) + ["q "]
@@ -137,7 +141,7 @@ test "a stranger's commands reach no screen, and add no line to the shortlist" {
   hostile = "from{commands.join("")}afar"
   Fs.files["{hostile}.txt"] = "bad.example # {hostile}\rok.org\n{hostile}".into_bytes()
   Fs.files["b.csv"] = "domain,reason\nbad.example,\"{hostile}\nok.org\"\n{hostile},".into_bytes()
-  Env.arguments.push("{hostile}.txt")
+  Env.arguments.extend(["{hostile}.txt", "--ours", "{hostile}.txt"])
   for at, key in ["\r", " ", "2", "3", "4", "q"] { Stdin.after(1s * (at + 1), key) }
   expect main() == 0 and Stdout.out.contains("from\u{fffd}]0;x")
   for command in commands { expect not Stdout.out.contains(command) }
@@ -176,6 +180,28 @@ test "a list that isn't UTF-8 is refused, and not read in part" {
 test "a list with no blocks is named" {
   Fs.files["b.csv"] = []
   expect error_message().starts_with("blocklists: b.csv: no blocks found")
+}
+
+test "my own blocks are refused as a list would be" {
+  (name, problem) = each(
+    ("gone.txt", `"gone.txt": no such file or folder`),
+    ("empty.txt", "empty.txt: no blocks found"),
+    ("follows.csv", "follows.csv: these are the follows"),
+    ("broken.csv", "broken.csv: a row has a different number of cells"),
+  )
+  Fs.files["empty.txt"] = []
+  Fs.files["broken.csv"] = copy "domain,reason\nbad.example,spam,bots".bytes
+  Env.arguments.extend(["--ours", name])
+  expect error_message().starts_with("blocklists: {problem}")
+}
+
+test "my own blocks may be a list too, and a bookmark that I suspend is still printed" {
+  run_as_written()
+  Env.arguments.extend(["--ours", "a.txt"])
+  Stdin.after(1s, "\r ")
+  Stdin.after(2s, "q")
+  expect main() == 0 and Stdout.out.contains("Already suspended here, by bad.example.")
+  expect printed().ends_with("\nbad.example  # 2 of 2 families, 7 follows lost: spam; threats\n")
 }
 
 test "a bad follow count is named, with its line" {

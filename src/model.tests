@@ -15,6 +15,8 @@ pub data World {
   hidden: List<List<Hidden>>,
   follows: List<(Labels, Int)>,
   similarity: Int,
+  // The moderator's own blocks, which may be none.
+  ours: List<Block>,
 }
 
 // A World isn't a test's parameter itself, since lists that are nested so deep are generated too
@@ -54,7 +56,13 @@ pub fn World.from_seed(seed: u64) -> World {
     follows.push((server, rng.below(2000) * rng.below(2) + rng.below(3)))
   }
 
-  World { lists, hidden, follows, similarity: 1 + rng.below(100) }
+  similarity = 1 + rng.below(100)
+  var ours = List<Block>()
+  for _ in 0..rng.below(5) {
+    ours.push(Block { name: drawn_name(edit rng), reason: :spam, is_silence: rng.below(3) > 0 })
+  }
+
+  World { lists, hidden, follows, similarity, ours }
 }
 
 pub fn drawn_name(edit rng: random.Rng) -> Labels {
@@ -78,6 +86,8 @@ fn drawn_hiding(edit rng: random.Rng, labels: Labels) -> Hidden {
 pub fn World.list_texts(self) -> List<Text> {
   List.filled_by(@lists.size, at => list_text(@lists[at], @hidden[at]))
 }
+
+pub fn World.ours_text(self) -> Text { list_text(@ours, []) }
 
 // It's plain text, unless it has a silence.
 fn list_text(blocks: [Block], hidden: [Hidden]) -> Text {
@@ -180,6 +190,16 @@ pub fn World.support_text(self, name: [Label]) -> Text {
   }
 
   "{@support(name)} of {@families().size.with_noun("family", "families")}{note}"
+}
+
+// The sentence in the details about her own blocks, if any covers the name.
+pub fn World.own_note(self, name: [Label]) -> Text? {
+  rows = @ours.filter(row => is_under(name, row.name)).sorted_by(row => row.name.size)
+  if rows.first_where(row => not row.is_silence) is some(widest) {
+    return "Already suspended here, by {spelled(widest.name)}."
+  }
+
+  rows.first().map(widest => "Already silenced here, by {spelled(widest.name)}.")
 }
 
 pub fn World.lost(self, blocks: [List<Label>]) -> Int {

@@ -35,8 +35,12 @@ pub type Keys = List<Key> where it.size <= 30
 // Returns the names that she has bookmarked when the keys run out.
 pub fn bookmarks_after(world: World, keys: [Key]) -> List<List<Label>> {
   texts = world.list_texts()
-  catalog =
-    catalog_of(texts.map(text => ("list", text[..])), world.follows_text(), world.similarity)
+  catalog = catalog_of(
+    texts.map(text => ("list", text[..])),
+    world.follows_text(),
+    world.similarity,
+    world.ours_text(),
+  )
   var app = App.new(catalog), session = ui.Session.new((100, 24)), bookmarks = List<List<Label>>()
   var frame = render(edit session, edit app, catalog)
   for key in keys {
@@ -95,6 +99,12 @@ fn check_screen(frame: tui.Frame, world: World, bookmarks: [List<Label>]) {
   expect screen.contains(
     "Blocked by {world.support_text(name)}. A block would cut {lost} of {world.total().with_noun("follow")}."
   )
+
+  if world.own_note(name) is some(note) {
+    expect screen.contains(note)
+  } else {
+    expect not screen.contains(" here, by ")
+  }
 
   // No row is highlighted while Tab has moved the keys to the reasons.
   row = squeezed(ui.highlighted_text(frame)).replace(" ›", "")

@@ -4,6 +4,7 @@ import ./catalog { Catalog }
 import ./domain { Domain }
 import ./families { Families, Threshold }
 import ./follows { Follows }
+import ./own_blocks { OwnBlocks }
 import ./shortlist { Shortlist }
 
 pub fn named(name: Str) -> Domain { Domain.parse(name) else panic("{name} isn't a domain") }
@@ -30,12 +31,66 @@ const small_lists = [
 
 const small_follows = "bad.example,5\neu.bad.example,2\nnotbad.example,40\nloud.test,1\nok.org,1000"
 
-pub fn catalog_of(lists: [(Str, Str)], follow_counts: Str, similarity: Threshold = 80) -> Catalog {
+// An empty text stands for no file.
+pub fn own_blocks_of(text: Str) -> OwnBlocks {
+  if text.is_empty() { return OwnBlocks.empty() }
+  OwnBlocks { list: Blocklist.parse(own_blocks.list_name, text) }
+}
+
+pub fn catalog_of(
+  lists: [(Str, Str)],
+  follow_counts: Str,
+  similarity: Threshold = 80,
+  ours: Str = "",
+) -> Catalog {
   parsed = lists.map(((name, text)) => Blocklist.parse(name, text))
-  Catalog.new(Families.of(parsed, similarity), Follows.parse(follow_counts))
+  Catalog.new(Families.of(parsed, similarity), Follows.parse(follow_counts), own_blocks_of(ours))
 }
 
 pub fn small_catalog() -> Catalog { catalog_of(small_lists, small_follows) }
+
+const list_a = """
+  domain,severity
+  bad.example,suspend
+  eu.bad.example,suspend
+  spam.test,suspend
+  loud.test,silence
+  big.social,suspend
+  tk,suspend
+  solo.example,suspend
+  """
+
+const list_b = """
+  domain,severity
+  bad.example,suspend
+  notbad.example,suspend
+  loud.test,silence
+  big.social,suspend
+  tk,suspend
+  """
+
+pub const own_rows = """
+  domain,severity
+  bad.example,suspend
+  loud.test,silence
+  spam.test,silence
+  h*d.example,suspend
+  mine.example,suspend
+  """
+
+// Three families, which agree on seven domains.
+pub fn trial_catalog(
+  ours: Str = "",
+  follow_counts: Str = "big.social,40\ngood.example,10",
+) -> Catalog {
+  lists: List<(Str, Str)> = [
+    ("A", list_a),
+    ("copy", list_a),
+    ("B", list_b),
+    ("C", "bad.example\nnotbad.example\nspam.test"),
+  ]
+  catalog_of(lists, follow_counts, ours: ours)
+}
 
 // Returns the line that's printed for a name, if it's the only bookmark.
 pub fn printed_line(known: Catalog, name: Str) -> Text {

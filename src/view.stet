@@ -10,12 +10,12 @@ const current_tab = Style { color: :cyan, bold: true, underline: true }
 
 // This runs again after every key, so change the state only inside a handler.
 pub fn show(edit app: App, catalog: Catalog) {
-  screen_tabs(edit app, list_screens.skipped_count(catalog.families.lists))
+  screen_tabs(edit app, list_screens.skipped_count(catalog))
   match app.screen {
     :domains => domain_screens.show_level(edit app, catalog)
     :shortlist => domain_screens.show_shortlist(edit app, catalog)
     :families => list_screens.show_families(edit app, catalog.families)
-    :skipped => list_screens.show_skipped(edit app, catalog.families.lists)
+    :skipped => list_screens.show_skipped(edit app, catalog)
   }
 
   ui.label(app.shortlist.summary(catalog.follows))

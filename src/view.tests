@@ -1,7 +1,7 @@
 // A Session runs the view with no terminal.
 import ./model { World }
 import ./moderator { Keys, bookmarks_after, render, squeezed }
-import ./samples { catalog_of, printed_line, small_catalog }
+import ./samples { catalog_of, own_rows, printed_line, small_catalog, trial_catalog }
 
 const down = "\x1b[B"
 const right = "\x1b[C"
@@ -233,6 +233,30 @@ test "each of several families has its own number, and its reason in the details
   session.send_keys("4")
   screen = render(edit session, edit app, catalog).text()
   expect screen.contains("Every row of every list was read") and not screen.contains("skipped")
+}
+
+test "the details say what I already block, in the tree and on the shortlist" {
+  catalog = trial_catalog(own_rows)
+  screen = screen_of(catalog, each("\r\r", "\r\r 2"))
+  expect screen.contains("eu.bad.example 3 0")
+  expect screen.contains("Already suspended here, by bad.example.")
+  expect screen_of(catalog, down + down + "\r").contains("Already silenced here, by loud.test.")
+  expect not screen_of(catalog, "").contains("Already")
+}
+
+test "my own blocks are in no family and not in the tree, but their skipped rows are shown" {
+  catalog = trial_catalog(own_rows)
+  expect screen_of(catalog, "\r").contains("solo.example")
+  expect not screen_of(catalog, "\r").contains("mine.example")
+  expect screen_of(catalog, "3").contains("4 lists in 3 families")
+  expect screen_of(catalog, "4").contains("(ours) 5 h*d.example the name is partly hidden")
+  expect screen_of(catalog, each("1", "2", "3", "4")).contains(" 1 skipped")
+}
+
+test "my skipped rows come after those of the lists" {
+  catalog = catalog_of([("a", "a.test\n?")], "domain,count", ours: "!\nb.test\n%")
+  expect screen_of(catalog, "4")
+    .contains("a 2 ? not a domain name (ours) 1 ! not a domain name (ours) 3 % not a domain name")
 }
 
 type Choices = List<u8> where it.size <= 40
