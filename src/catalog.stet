@@ -13,6 +13,8 @@ pub data Entry {
   parent: EntryId?,
   children: List<EntryId> = [],
   support: Size,
+  // The support, less the families that only silence it.
+  suspend: Int,
   lost: Int,
   // Whether a list has this very name, and not only one of its endings.
   is_listed: Bool = false,
@@ -33,6 +35,7 @@ pub type Catalog {
   // The numbers in the table are the proved ones, for that entry's own domain.
   claim every entry in @entries {
     entry.support == @families.voices_against(entry.domain).size
+      and entry.suspend == entry.support - @families.voices_only_silencing(entry.domain).size
       and entry.lost == cut_by(@follows.rows, entry.domain)
   }
   // Each entry is found by its name, so no name has two.
@@ -130,7 +133,8 @@ fn Catalog.add(edit self, name: Domain, parent: EntryId?) -> EntryId {
 
   id = @entries.size
   support = @families.voices_against(name).size
-  @entries.push(Entry { domain: name, parent, support, lost: @follows.lost_to(name) })
+  suspend = support - @families.voices_only_silencing(name).size
+  @entries.push(Entry { domain: name, parent, support, suspend, lost: @follows.lost_to(name) })
   @ids[name] = id
   if parent is some(outer) { @entries[outer].children.push(id) } else { @top_level.push(id) }
   id

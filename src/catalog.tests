@@ -29,6 +29,16 @@ test "a block comes before a name that only has as much support inside it" {
   expect catalog.names("test", :support) == ["b.test", "a.test"]
 }
 
+test "an entry counts the families that do more than silence it" (seed: u64) {
+  world = World.from_seed(seed)
+  texts = world.list_texts()
+  catalog =
+    catalog_of(texts.map(text => ("list", text[..])), world.follows_text(), world.similarity)
+  for name in world.names() {
+    expect catalog.entry(spelled(name)).suspend == world.suspend(name)
+  }
+}
+
 test "my own blocks change no family and no entry" (seed: u64) {
   world = World.from_seed(seed)
   texts = world.list_texts()

@@ -19,7 +19,10 @@ pub type Families {
   compared: ProofOnly<List<Set<Int>>>,
   // Row i compares list i with each list before it.
   similarities: List<List<Int>>,
+  // The lists that block each name by that very name, so that a question needn't visit them all.
+  lists_by_name: Map<Domain, List<Size>>,
 }
+  claim is_index(@lists_by_name, @lists)
   claim @family_of.size == @lists.size and is_triangle(@similarities, @lists.size)
   claim are_all_names(@blocked, @lists) and are_compared_names(@compared, @blocked, @lists)
   claim every i in 0..@lists.size {
@@ -33,6 +36,15 @@ pub type Families {
   claim every other: List<Size> {
     if keeps_copies_together(other, @compared, @threshold) { never_splits(other, @family_of) }
   }
+
+spec fn is_index(index: Map<Domain, List<Size>>, lists: [Blocklist]) -> Bool {
+  (every name, found in index {
+    every at in found { at < lists.size and lists[at].blocks.has(name) }
+  })
+    and every at, list in lists {
+      every name, _ in list.blocks { index.get(name) is some(found) and found.has(at) }
+    }
+}
 
 spec fn are_all_names(blocked: [Domain], lists: [Blocklist]) -> Bool {
   blocked.all_distinct(name => name) and every name: Domain {
@@ -129,6 +141,7 @@ pub fn Families.of(take lists: List<Blocklist>, threshold: Threshold) -> Familie
     i => List.filled_by(i, j => percent_shared(compared[i], compared[j])),
   )
   family_of = group(similarities, threshold)
+  lists_by_name = index_of(lists)
   Families {
     lists,
     threshold,
@@ -136,7 +149,19 @@ pub fn Families.of(take lists: List<Blocklist>, threshold: Threshold) -> Familie
     blocked: proof_only(blocked.keys()),
     compared: proof_only(compared),
     similarities,
+    lists_by_name,
   }
+}
+
+fn index_of(lists: [Blocklist]) -> Map<Domain, List<Size>> {
+  claim is_index(result, lists)
+
+  var index = Map<Domain, List<Size>>()
+  for at, list in lists {
+    for name, _ in list.blocks { index.get_or_insert(name, []).push(at) }
+  }
+
+  index
 }
 
 fn all_names(lists: [Blocklist]) -> Set<Domain> {
@@ -276,13 +301,21 @@ pub fn Families.voices_against(self, server: Domain) -> Set<Size> {
     result.has(family) == any i, list in @lists { @family_of[i] == family and blocks(list, server) }
   }
 
-  covering = server.covering_blocks()
-  var voices = Set<Size>()
-  for at, list in @lists {
-    if covering.any(block => list.blocks.has(block)) { voices.add(@family_of[at]) }
+  Set.of(@lists_naming(server.covering_blocks()).map(list => @family_of[list]))
+}
+
+// A list is there once for each of the names that it blocks.
+fn Families.lists_naming(self, names: [Domain]) -> List<Size> {
+  claim every at: Size {
+    result.has(at) == (at < @lists.size and any name in names { @lists[at].blocks.has(name) })
   }
 
-  voices
+  var lists = List<Size>()
+  for name in names {
+    if @lists_by_name.get(name) is some(found) { lists.extend(found) }
+  }
+
+  lists
 }
 
 spec fn suspends(list: Blocklist, server: Domain) -> Bool {
@@ -302,8 +335,10 @@ pub fn Families.voices_only_silencing(self, server: Domain) -> Set<Size> {
 
   covering = server.covering_blocks()
   var voices = @voices_against(server)
-  for at, list in @lists {
-    if covering.any(block => list.has_suspension(block)) { voices.swap_remove(@family_of[at]) }
+  for at in @lists_naming(covering) {
+    if covering.any(block => @lists[at].has_suspension(block)) {
+      voices.swap_remove(@family_of[at])
+    }
   }
 
   voices

@@ -177,12 +177,17 @@ pub fn World.support(self, name: [Label]) -> Int {
     .count(family => family.any(list => @lists[list].any(block => is_under(name, block.name))))
 }
 
-pub fn World.support_text(self, name: [Label]) -> Text {
-  silencing = @families().count(family => {
+pub fn World.suspend(self, name: [Label]) -> Int { @support(name) - @only_silencing(name) }
+
+fn World.only_silencing(self, name: [Label]) -> Int {
+  @families().count(family => {
     rows = family.flat_map(list => @lists[list].filter(block => is_under(name, block.name)))
     not rows.is_empty() and rows.all(row => row.is_silence)
   })
+}
 
+pub fn World.support_text(self, name: [Label]) -> Text {
+  silencing = @only_silencing(name)
   note: Text = match silencing {
     0 => ""
     1 => " (1 only silences)"
