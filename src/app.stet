@@ -1,5 +1,6 @@
 // Where the moderator is in the catalog, and what she has bookmarked. This module knows nothing
 // about the screen.
+import ./candidates { Candidates }
 import ./catalog { Catalog, EntryId, Order }
 import ./domain { Domain }
 import ./shortlist { Shortlist }
@@ -9,6 +10,7 @@ pub table Screen | key: Char | title: Str {
   shortlist      | '2'       | "Shortlist"
   families       | '3'       | "Families"
   skipped        | '4'       | "Skipped rows"
+  candidates     | '5'       | "Candidates"
 }
 
 // This is copied for each key, so the catalog is passed in and not kept here.
@@ -23,11 +25,14 @@ pub type App {
   pub selected_bookmark: Size = 0,
   pub selected_list: Size = 0,
   pub selected_skipped: Size = 0,
+  pub candidates: Candidates,
 }
   // Moving about and sorting never touch a bookmark.
   claim every method except [toggle_bookmark] { identical(@shortlist, old @shortlist) }
 
-pub fn App.new(catalog: Catalog) -> App { App { rows: Frozen.of(catalog.level(none, :support)) } }
+pub fn App.new(catalog: Catalog) -> App {
+  App { rows: Frozen.of(catalog.level(none, :support)), candidates: Candidates.new(catalog) }
+}
 
 pub fn App.current(self) -> EntryId? { @rows.value.get(@selected) }
 
@@ -56,7 +61,7 @@ pub fn App.go_to(edit self, catalog: Catalog, id: EntryId) {
 }
 
 pub fn App.next_order(edit self, catalog: Catalog) {
-  @order = Order.all[(Int(@order) + 1) % Order.all.size]
+  @order = @order.next()
   @open(catalog, @inside, none)
 }
 

@@ -58,6 +58,8 @@ pub table Order | title: Str {
   name          | "name"
 }
 
+pub fn Order.next(self) -> Order { Order.all[(Int(self) + 1) % Order.all.size] }
+
 pub fn Catalog.new(
   take families: Families,
   take follows: Follows,

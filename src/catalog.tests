@@ -1,4 +1,5 @@
 import ./model { World }
+import ./moderator { world_catalog }
 import ./samples {
   Label, Labels, ServerLabels, catalog_of, is_under, named, small_catalog, spelled,
 }
@@ -31,9 +32,7 @@ test "a block comes before a name that only has as much support inside it" {
 
 test "an entry counts the families that do more than silence it" (seed: u64) {
   world = World.from_seed(seed)
-  texts = world.list_texts()
-  catalog =
-    catalog_of(texts.map(text => ("list", text[..])), world.follows_text(), world.similarity)
+  catalog = world_catalog(world)
   for name in world.names() {
     expect catalog.entry(spelled(name)).suspend == world.suspend(name)
   }

@@ -1,4 +1,4 @@
-// The two screens that have a table of domains: a level of the tree, and the shortlist.
+// The screens that have a table of domains: a level of the tree, the shortlist and the candidates.
 import extra/term_ui as ui
 import extra/tui { Style }
 import ./app { App }
@@ -51,6 +51,54 @@ pub fn show_shortlist(edit app: App, catalog: Catalog) {
   details.show(catalog, app.shortlist, catalog.entries[id])
   if ui.is_pressed(:right, help: "go to") or ui.is_pressed(:enter) { app.go_to(catalog, id) }
   if ui.is_pressed(:char(' '), help: "remove") { app.toggle_bookmark(catalog, id) }
+}
+
+pub fn show_candidates(edit app: App, catalog: Catalog) {
+  count = app.candidates.rows.value.size.with_noun("candidate", "candidates")
+  title =
+    "{count} with support of {app.candidates.minimum} or more, by {app.candidates.order.title}"
+  ui.panel(title, () => ui.with_size((columns, _) => {
+    rows = app.candidates.rows
+    app.candidates.selected = ui.table_list(
+      "candidates",
+      candidate_columns(columns),
+      rows.value.size,
+      app.candidates.selected,
+      (row, column) => {
+        candidate_cell(catalog, app.shortlist, catalog.entries[rows.value[row]], column)
+      },
+    )
+  }))
+
+  if app.candidates.current() is some(id) {
+    details.show(catalog, app.shortlist, catalog.entries[id])
+    if ui.is_pressed(:right, help: "go to") or ui.is_pressed(:enter) { app.go_to(catalog, id) }
+    if ui.is_pressed(:char(' '), help: "bookmark") { app.toggle_bookmark(catalog, id) }
+  }
+
+  if ui.is_pressed(:char('s'), help: "sort") { app.candidates.next_order(catalog) }
+  if ui.is_pressed(:char('+'), help: "raise minimum") { app.candidates.move_minimum(catalog, 1) }
+  if ui.is_pressed(:char('-'), help: "lower") { app.candidates.move_minimum(catalog, -1) }
+}
+
+// Names and reasons share the room, but at 80 columns that wouldn't show a name of 30 characters.
+fn candidate_columns(width: Size) -> List<ui.TableColumn> {
+  [
+    ui.TableColumn { title: "", width: :fixed(1) },
+    ui.TableColumn { title: "Domain", width: if 70 <= width < 100 { :fixed(30) } else { :fill } },
+    ui.TableColumn { title: "Support", width: :fit, align: :right },
+    ui.TableColumn { title: "Suspend", width: :fit, align: :right },
+    ui.TableColumn { title: "Follows lost", width: :fit, align: :right },
+    ui.TableColumn { title: "Reasons", width: :fill },
+  ]
+}
+
+fn candidate_cell(catalog: Catalog, shortlist: Shortlist, entry: Entry, column: Size) {
+  match column {
+    1 => ui.label(entry.domain.name)
+    3 => number_cell(entry.suspend, Style {})
+    else => domain_cell(catalog, shortlist, entry, column)
+  }
 }
 
 // Returns the row that's now selected.

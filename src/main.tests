@@ -142,7 +142,7 @@ test "a stranger's commands reach no screen, and add no line to the shortlist" {
   Fs.files["{hostile}.txt"] = "bad.example # {hostile}\rok.org\n{hostile}".into_bytes()
   Fs.files["b.csv"] = "domain,reason\nbad.example,\"{hostile}\nok.org\"\n{hostile},".into_bytes()
   Env.arguments.extend(["{hostile}.txt", "--ours", "{hostile}.txt"])
-  for at, key in ["\r", " ", "2", "3", "4", "q"] { Stdin.after(1s * (at + 1), key) }
+  for at, key in ["\r", " ", "2", "3", "4", "5", "q"] { Stdin.after(1s * (at + 1), key) }
   expect main() == 0 and Stdout.out.contains("from\u{fffd}]0;x")
   for command in commands { expect not Stdout.out.contains(command) }
   expect printed().lines().map(line => line.cut(' ').0) == ["#", "bad.example"]

@@ -207,6 +207,24 @@ pub fn World.own_note(self, name: [Label]) -> Text? {
   rows.first().map(widest => "Already silenced here, by {spelled(widest.name)}.")
 }
 
+// `order` is the word after "by" in the title.
+pub fn World.candidates(self, minimum: Int, order: Str) -> List<List<Label>> {
+  var names = @names().filter(name => {
+    own_rows = @ours.filter(row => is_under(name, row.name))
+    @lists.flatten().any(block => block.name == name)
+      and @support(name) >= minimum
+      and own_rows.all(row => row.is_silence)
+      and (own_rows.is_empty() or @suspend(name) >= minimum)
+  })
+
+  // Each sort keeps the ties as the one before left them.
+  names.sort_by(name => spelled(name))
+  if order == "support" { names.sort_by(name => @lost([name])) }
+  if order != "name" { names.sort_by(name => -@support(name)) }
+  if order == "follows lost" { names.sort_by(name => -@lost([name])) }
+  names
+}
+
 pub fn World.lost(self, blocks: [List<Label>]) -> Int {
   @follows.sum(((server, count)) => if blocks.any(block => is_under(server, block)) {
     count

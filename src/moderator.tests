@@ -28,32 +28,53 @@ pub table Key   | typed: Str {
   shortlist     | "2"
   families      | "3"
   skipped       | "4"
+  candidates    | "5"
+  plus          | "+"
+  minus         | "-"
 }
 
 pub type Keys = List<Key> where it.size <= 30
 
-// Returns the names that she has bookmarked when the keys run out.
-pub fn bookmarks_after(world: World, keys: [Key]) -> List<List<Label>> {
-  texts = world.list_texts()
-  catalog = catalog_of(
-    texts.map(text => ("list", text[..])),
-    world.follows_text(),
-    world.similarity,
-    world.ours_text(),
-  )
-  var app = App.new(catalog), session = ui.Session.new((100, 24)), bookmarks = List<List<Label>>()
-  var frame = render(edit session, edit app, catalog)
-  for key in keys {
-    if key.typed == " " and shown_name(frame) is some(name) {
-      if bookmarks.find(name) is some(at) { bookmarks.remove(at) } else { bookmarks.push(name) }
-    }
+const orders = ["support", "follows lost", "name"]
 
-    session.send_keys(key.typed)
-    frame = render(edit session, edit app, catalog)
-    check_screen(frame, world, bookmarks)
+// What she remembers of her own keys.
+type Memory { minimum: Int, order: Size = 0, bookmarks: List<List<Label>> = [] }
+
+fn Memory.press(edit self, key: Key, frame: tui.Frame, world: World) {
+  if key.typed == " " and shown_name(frame) is some(name) {
+    if @bookmarks.find(name) is some(at) { @bookmarks.remove(at) } else { @bookmarks.push(name) }
   }
 
-  bookmarks
+  if not shows_candidates(frame) { return }
+  match key {
+    :sort => @order = (@order + 1) % orders.size
+    :plus => @minimum = min(@minimum + 1, world.families().size)
+    :minus => @minimum = max(@minimum - 1, 1)
+    else => {}
+  }
+}
+
+// Returns the names that she has bookmarked when the keys run out.
+pub fn bookmarks_after(world: World, keys: [Key]) -> List<List<Label>> {
+  catalog = world_catalog(world)
+  var app = App.new(catalog), session = ui.Session.new((100, 24))
+  var memory = Memory { minimum: if world.families().size == 1 { 1 } else { 2 } }
+  var frame = render(edit session, edit app, catalog)
+  for key in keys {
+    memory.press(key, frame, world)
+    session.send_keys(key.typed)
+    frame = render(edit session, edit app, catalog)
+    check_screen(frame, world, memory.bookmarks)
+    if shows_candidates(frame) { check_candidates(frame, world, memory) }
+  }
+
+  memory.bookmarks
+}
+
+pub fn world_catalog(world: World) -> Catalog {
+  texts = world.list_texts()
+  lists = texts.map(text => ("list", text[..]))
+  catalog_of(lists, world.follows_text(), world.similarity, world.ours_text())
 }
 
 // Returns the keys that bookmark everything inside an ending, when it's open and sorted by name.
@@ -118,4 +139,24 @@ fn check_screen(frame: tui.Frame, world: World, bookmarks: [List<Label>]) {
     expect row.ends_with(" {lost} on no list")
       or (row.contains(" {lost} ") and row.ends_with(" listed inside"))
   }
+}
+
+fn shows_candidates(frame: tui.Frame) -> Bool { frame.text().contains(" with support of ") }
+
+fn check_candidates(frame: tui.Frame, world: World, memory: Memory) {
+  screen = squeezed(frame.text())
+  names = world.candidates(memory.minimum, orders[memory.order])
+  expect screen.contains(
+    " {names.size.with_noun("candidate")} with support of {memory.minimum} or more, by {orders[memory.order]} "
+  )
+
+  name = shown_name(frame) else {
+    expect names.is_empty()
+    return
+  }
+
+  expect names.has(name)
+  expect screen.contains(
+    " {spelled(name)} {world.support(name)} {world.suspend(name)} {world.lost([name]).with_commas()} "
+  )
 }

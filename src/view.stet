@@ -16,6 +16,7 @@ pub fn show(edit app: App, catalog: Catalog) {
     :shortlist => domain_screens.show_shortlist(edit app, catalog)
     :families => list_screens.show_families(edit app, catalog.families)
     :skipped => list_screens.show_skipped(edit app, catalog)
+    :candidates => domain_screens.show_candidates(edit app, catalog)
   }
 
   ui.label(app.shortlist.summary(catalog.follows))
@@ -24,18 +25,24 @@ pub fn show(edit app: App, catalog: Catalog) {
 }
 
 fn screen_tabs(edit app: App, skipped_count: Int) {
-  ui.row(gap: 3, padding: (1, 0), () => {
-    for screen in Screen.all {
-      ui.label(
-        "{screen.key} {screen.title}",
-        style: if screen == app.screen { current_tab } else { Style {} },
-      )
-      if ui.is_pressed(:char(screen.key)) { app.screen = screen }
-    }
+  note: Text = if skipped_count > 0 { "{skipped_count.with_commas()} skipped" } else { "" }
+  titles = Screen.all.map(screen => "{screen.key} {screen.title}")
 
-    if skipped_count > 0 {
-      ui.spacer()
-      ui.label("{skipped_count.with_commas()} skipped", style: Style { color: :yellow })
-    }
+  // The tabs move closer together to leave room for the count, and after that they're cut short.
+  ui.with_size(height: :fixed(1), (columns, _) => {
+    spare = columns - 2 - titles.sum(title => title.size) - (1 + note.size)
+    ui.row(gap: 1, padding: (1, 0), () => {
+      ui.row(width: :fill, gap: (spare / (titles.size - 1)).clamp(1, 3), () => {
+        for at, screen in Screen.all {
+          ui.label(titles[at], style: if screen == app.screen { current_tab } else { Style {} })
+        }
+      })
+
+      ui.label(note, style: Style { color: :yellow })
+    })
   })
+
+  for screen in Screen.all {
+    if ui.is_pressed(:char(screen.key)) { app.screen = screen }
+  }
 }

@@ -174,7 +174,7 @@ test "a name that's only followed is no rival to the one that a hidden name fits
 }
 
 test "skipped rows are counted on every screen, and listed on their own" {
-  expect screen_after(each("1", "2", "3", "4")).contains("1 skipped")
+  expect screen_after(each("1", "2", "3", "4", "5")).contains("1 skipped")
   expect selection_after("4") == "cedar.csv 4 h**d.test the name is partly hidden"
 }
 
@@ -250,13 +250,115 @@ test "my own blocks are in no family and not in the tree, but their skipped rows
   expect not screen_of(catalog, "\r").contains("mine.example")
   expect screen_of(catalog, "3").contains("4 lists in 3 families")
   expect screen_of(catalog, "4").contains("(ours) 5 h*d.example the name is partly hidden")
-  expect screen_of(catalog, each("1", "2", "3", "4")).contains(" 1 skipped")
+  expect screen_of(catalog, each("1", "2", "3", "4", "5")).contains(" 1 skipped")
 }
 
 test "my skipped rows come after those of the lists" {
   catalog = catalog_of([("a", "a.test\n?")], "domain,count", ours: "!\nb.test\n%")
   expect screen_of(catalog, "4")
     .contains("a 2 ? not a domain name (ours) 1 ! not a domain name (ours) 3 % not a domain name")
+}
+
+// Returns the rows of the table on screen 5.
+fn candidates_of(catalog: Catalog, keys: Str) -> List<Text> {
+  lines = frame_of(catalog, keys).text().lines().map(squeezed)
+  expect lines[2] == "Domain Support Suspend Follows lost Reasons"
+  end = lines.find_where(line => line.starts_with("╰")) else panic("the table has a border")
+  lines[3..end].filter(line => not line.is_empty())
+}
+
+fn selection_of(catalog: Catalog, keys: Str) -> Text {
+  squeezed(ui.highlighted_text(frame_of(catalog, keys)))
+}
+
+const trial_candidates: List<Text> = [
+  "bad.example 3 3 0",
+  "eu.bad.example 3 3 0",
+  "loud.test 2 0 0",
+  "notbad.example 2 2 0",
+  "spam.test 2 2 0",
+  "tk 2 2 0",
+  "big.social 2 2 40",
+]
+
+test "the candidates come from all endings, and s goes through their orders" {
+  catalog = trial_catalog()
+  expect screen_of(catalog, "5").contains("7 candidates with support of 2 or more, by support")
+  expect candidates_of(catalog, each("5", "5sss", "s5")) == trial_candidates
+  expect screen_of(catalog, "5s").contains("or more, by follows lost")
+  expect candidates_of(catalog, "5s") == trial_candidates[6..] + trial_candidates[..6]
+  expect screen_of(catalog, "5ss").contains("or more, by name")
+  expect candidates_of(catalog, "5ss") == trial_candidates.sorted()
+}
+
+test "Right or Enter goes from a candidate to the tree, which keeps its own order" {
+  keys = "5s" + each(right, "\r")
+  expect screen_of(trial_catalog(), keys).contains("Inside social, by support")
+  expect selection_of(trial_catalog(), keys) == "big.social 2 40"
+}
+
+test "+ and - move the minimum, between 1 and the number of families" {
+  catalog = trial_catalog()
+  expect candidates_of(catalog, each("5+", "5++")) == trial_candidates[..2]
+  expect screen_of(catalog, "5++").contains("2 candidates with support of 3 or more")
+  expect candidates_of(catalog, each("5++--", "5++---"))
+    == trial_candidates + ["solo.example 1 1 0"]
+  expect screen_of(catalog, "5++---").contains("8 candidates with support of 1 or more")
+  expect candidates_of(catalog, "+5") == trial_candidates
+}
+
+test "a change of order or minimum selects the first candidate, and nothing else does" {
+  catalog = trial_catalog()
+  expect selection_of(catalog, "5" + down + each("+", "-", "sss")).starts_with("bad.example")
+  expect selection_of(catalog, each("5+{down}+", "5-{down}-", "5{down}15")).starts_with("eu.bad")
+}
+
+test "Space bookmarks a candidate, even after Tab, and the signs show it" {
+  expect candidates_of(trial_catalog(), each("5 ", "5\t "))[..3]
+    == ["★ bad.example 3 3 0", "☆ eu.bad.example 3 3 0", "loud.test 2 0 0"]
+}
+
+test "what I suspend is no candidate, and what I silence needs enough suspensions" {
+  catalog = trial_catalog(own_rows)
+  expect candidates_of(catalog, "5") == trial_candidates[3..]
+  expect screen_of(catalog, "5" + down).contains("Already silenced here, by spam.test.")
+  expect screen_of(catalog, "5+").contains("0 candidates with support of 3 or more")
+  expect screen_of(catalog, "5+" + each(" ", right, "\r", down)) == screen_of(catalog, "5+")
+}
+
+test "my block of a subdomain leaves its ending a candidate" {
+  catalog = trial_catalog("eu.bad.example")
+  expect screen_of(catalog, "5+").contains("1 candidate with support of 3 or more, by support")
+  expect candidates_of(catalog, "5+") == ["bad.example 3 3 0"]
+}
+
+test "my own blocks are no rival to a hidden name's fit, and one family's minimum stays at 1" {
+  lists: List<(Str, Str)> = [
+    ("A", "alpha.example\nbravo.example"),
+    ("B", "al**a.example\nbravo.example"),
+  ]
+  catalog = catalog_of(lists, "big.social,40\ngood.example,10", ours: "aloha.example")
+  expect screen_of(catalog, "3").contains("2 lists in 1 family")
+  expect screen_of(catalog, "3").contains("1 A 2 B 100%")
+  expect screen_of(catalog, each("5", "5+", "5-"))
+    .contains("2 candidates with support of 1 or more, by support")
+}
+
+test "from 80 columns up, a name of 30 characters is whole, and so is a long count of skipped rows" {
+  names = List.filled_by(40, n => "abcdefghijklmnopqrst{n + 10}.example")
+  text = names.map(name => "{name} # {"spam ".repeat(30)}\n").join("") + "?\n".repeat(10_000)
+  catalog = catalog_of([("a", text)], "{names[1]},1000000000000")
+  for width in 80..=120 {
+    var app = App.new(catalog), session = ui.Session.new((width, 24))
+    for key in ["1", "2", "3", "4", "5s"] {
+      session.send_keys(key)
+      tabs = squeezed(render(edit session, edit app, catalog).text().lines()[0])
+      expect tabs == "1 Domains 2 Shortlist 3 Families 4 Skipped rows 5 Candidates 10,000 skipped"
+    }
+
+    screen = squeezed(render(edit session, edit app, catalog).text())
+    expect screen.contains("{names[1]} 1 1 1,000,000,000,000 spam")
+  }
 }
 
 type Choices = List<u8> where it.size <= 40
@@ -268,7 +370,24 @@ test "any keys at any size keep the selection and the total right" (
 ) {
   catalog = small_catalog()
   var app = App.new(catalog), session = ui.Session.new((width % 100, height % 30))
-  keys = [down, "\x1b[A", right, left, " ", " ", "s", "\t", "\x1b[F", "1", "2", "3", "4"]
+  keys = [
+    down,
+    "\x1b[A",
+    right,
+    left,
+    " ",
+    " ",
+    "s",
+    "\t",
+    "\x1b[F",
+    "1",
+    "2",
+    "3",
+    "4",
+    "5",
+    "+",
+    "-",
+  ]
   for choice in choices {
     session.send_keys(keys[choice % keys.size])
     _ = render(edit session, edit app, catalog)
