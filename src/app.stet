@@ -28,7 +28,9 @@ pub type App {
   pub candidates: Candidates,
 }
   // Moving about and sorting never touch a bookmark.
-  claim every method except [toggle_bookmark] { identical(@shortlist, old @shortlist) }
+  claim every method except [toggle_bookmark, bookmark_in_bulk, undo_bulk] {
+    identical(@shortlist, old @shortlist)
+  }
 
 pub fn App.new(catalog: Catalog) -> App {
   App { rows: Frozen.of(catalog.level(none, :support)), candidates: Candidates.new(catalog) }
@@ -44,6 +46,12 @@ pub fn App.toggle_bookmark(edit self, catalog: Catalog, id: EntryId) {
 
   @shortlist.toggle(catalog.entries[id].domain, catalog.follows)
 }
+
+pub fn App.bookmark_in_bulk(edit self, catalog: Catalog) {
+  @shortlist.add_in_bulk(catalog, @candidates.rows.value, @candidates.minimum)
+}
+
+pub fn App.undo_bulk(edit self, catalog: Catalog) { @shortlist.undo_bulk(catalog.follows) }
 
 pub fn App.descend(edit self, catalog: Catalog) {
   id = @current() else return

@@ -79,6 +79,8 @@ pub fn show_candidates(edit app: App, catalog: Catalog) {
   if ui.is_pressed(:char('s'), help: "sort") { app.candidates.next_order(catalog) }
   if ui.is_pressed(:char('+'), help: "raise minimum") { app.candidates.move_minimum(catalog, 1) }
   if ui.is_pressed(:char('-'), help: "lower") { app.candidates.move_minimum(catalog, -1) }
+  if ui.is_pressed(:char('a'), help: "bookmark in bulk") { app.bookmark_in_bulk(catalog) }
+  if ui.is_pressed(:char('u'), help: "undo bulk") { app.undo_bulk(catalog) }
 }
 
 // Names and reasons share the room, but at 80 columns that wouldn't show a name of 30 characters.

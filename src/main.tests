@@ -1,4 +1,5 @@
 // These tests run the real main on a fake terminal. Time is simulated, so waiting takes no time.
+import random
 import sockets { FakeSignals }
 import system { FakeDisk, FakeEnv, FakeLog, FakeStdin, FakeStdout }
 import unix { FakeTerminal }
@@ -83,6 +84,27 @@ fn run_and_compare(world: World, keys: [Key], is_burst: Bool) -> List<List<Label
 
 test "what's printed is exactly what the keys bookmarked" (seed: u64, keys: Keys, is_burst: Bool) {
   _ = run_and_compare(World.from_seed(seed), keys, is_burst)
+}
+
+// Random keys seldom stay on screen 5 for long enough to mix these.
+const bulk_keys: List<Key> = [
+  :add_in_bulk,
+  :add_in_bulk,
+  :undo,
+  :space,
+  :space,
+  :down,
+  :up,
+  :sort,
+  :plus,
+  :minus,
+]
+
+test "and so it is after bookmarking in bulk, by hand and undoing" (seed: u64, is_burst: Bool) {
+  set_time_limit(120s)
+  var rng = random.new(seed)
+  keys = List.filled_by(20, _ => bulk_keys[rng.below(bulk_keys.size)])
+  _ = run_and_compare(World.from_seed(seed), [Key.candidates, :minus] + keys, is_burst)
 }
 
 // Random keys seldom get this deep, or make so long a shortlist.

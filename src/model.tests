@@ -225,6 +225,23 @@ pub fn World.candidates(self, minimum: Int, order: Str) -> List<List<Label>> {
   names
 }
 
+// What `a` should bookmark. `removed` has the names whose bookmarks she has removed with Space.
+pub fn World.added_in_bulk(
+  self,
+  minimum: Int,
+  bookmarks: [List<Label>],
+  removed: [List<Label>],
+) -> List<List<Label>> {
+  wanted = @candidates(minimum, "name").filter(name => {
+    @suspend(name) >= minimum and @lost([name]) == 0 and name.size > 1 and not removed.has(name)
+  })
+
+  wanted.filter(name => {
+    not bookmarks.any(block => is_under(name, block))
+      and not wanted.any(block => block != name and is_under(name, block))
+  })
+}
+
 pub fn World.lost(self, blocks: [List<Label>]) -> Int {
   @follows.sum(((server, count)) => if blocks.any(block => is_under(server, block)) {
     count

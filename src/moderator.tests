@@ -31,6 +31,8 @@ pub table Key   | typed: Str {
   candidates    | "5"
   plus          | "+"
   minus         | "-"
+  add_in_bulk   | "a"
+  undo          | "u"
 }
 
 pub type Keys = List<Key> where it.size <= 30
@@ -38,11 +40,23 @@ pub type Keys = List<Key> where it.size <= 30
 const orders = ["support", "follows lost", "name"]
 
 // What she remembers of her own keys.
-type Memory { minimum: Int, order: Size = 0, bookmarks: List<List<Label>> = [] }
+type Memory {
+  minimum: Int,
+  order: Size = 0,
+  bookmarks: List<List<Label>> = [],
+  removed: List<List<Label>> = [],
+  to_undo: List<List<Label>> = [],
+}
 
 fn Memory.press(edit self, key: Key, frame: tui.Frame, world: World) {
   if key.typed == " " and shown_name(frame) is some(name) {
-    if @bookmarks.find(name) is some(at) { @bookmarks.remove(at) } else { @bookmarks.push(name) }
+    if @bookmarks.find(name) is some(at) {
+      @removed.push(@bookmarks.remove(at))
+    } else {
+      @bookmarks.push(name)
+    }
+
+    @to_undo.retain(other => other != name)
   }
 
   if not shows_candidates(frame) { return }
@@ -50,6 +64,15 @@ fn Memory.press(edit self, key: Key, frame: tui.Frame, world: World) {
     :sort => @order = (@order + 1) % orders.size
     :plus => @minimum = min(@minimum + 1, world.families().size)
     :minus => @minimum = max(@minimum - 1, 1)
+    :add_in_bulk => {
+      added = world.added_in_bulk(@minimum, @bookmarks, @removed)
+      if not added.is_empty() { @to_undo = added }
+      @bookmarks += added
+    }
+    :undo => {
+      undone = replace(edit @to_undo, [])
+      @bookmarks.retain(name => not undone.has(name))
+    }
     else => {}
   }
 }

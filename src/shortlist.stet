@@ -1,10 +1,22 @@
 // The bookmarked domains, and what blocking all of them would cost.
-import ./catalog { Catalog }
-import ./domain { Domain }
+import ./catalog { Catalog, Entry, EntryId }
+import ./domain { Domain, covers }
 import ./follows { Follows }
 import ./printable { Printable, is_safe }
 
-pub type Shortlist { pub readonly bookmarks: Set<Domain> = Set(), pub readonly lost: Int = 0 }
+pub type Shortlist {
+  pub readonly bookmarks: Set<Domain> = Set(),
+  pub readonly lost: Int = 0,
+  // Every domain that she has pressed Space on, whether that left it bookmarked or not.
+  pub readonly by_hand: Set<Domain> = Set(),
+  // The bookmarks from the latest bulk addition that added any, until it's undone.
+  pub readonly latest_bulk: List<Domain> = [],
+}
+  // The harm that must never happen: a bulk key overrules what she decided with Space.
+  claim every method except [toggle] {
+    identical(@by_hand, old @by_hand)
+      and every name in @by_hand { @bookmarks.has(name) == (old @bookmarks).has(name) }
+  }
 
 pub fn Shortlist.new() -> Shortlist { Shortlist {} }
 
@@ -15,8 +27,59 @@ pub fn Shortlist.toggle(edit self, name: Domain, local: Follows) {
   }
 
   claim @lost == follows.cut_by_any(local.rows, @bookmarks)
+  claim every other: Domain {
+    @by_hand.has(other) == (other == name or (old @by_hand).has(other))
+  }
 
+  @by_hand.add(name)
   if @bookmarks.has(name) { @bookmarks.swap_remove(name) } else { @bookmarks.add(name) }
+  @lost = local.lost_to_all(@bookmarks)
+}
+
+// Bookmarks the candidates that are safe to block unseen, unless a bookmark covers them.
+pub fn Shortlist.add_in_bulk(edit self, known: Catalog, candidates: [EntryId], minimum: Int) {
+  // It cuts no more follows, and removes nothing.
+  claim @lost == old @lost
+  claim follows.cut_by_any(known.follows.rows, @bookmarks)
+    == follows.cut_by_any(known.follows.rows, old @bookmarks)
+  claim every name in old @bookmarks { @bookmarks.has(name) }
+
+  // An ending's id is below its subdomains', so a new bookmark is in time to cover them.
+  var added = List<Domain>()
+  for id in candidates.sorted() {
+    entry = known.entries[id]
+    if is_safe_in_bulk(entry, minimum)
+        and not @by_hand.has(entry.domain)
+        and not @is_covered(entry.domain) {
+      @bookmarks.add(entry.domain)
+      added.push(entry.domain)
+    }
+  }
+
+  if not added.is_empty() { @latest_bulk = added }
+}
+
+fn is_safe_in_bulk(entry: Entry, minimum: Int) -> Bool {
+  entry.suspend >= minimum and entry.lost == 0 and entry.domain.name.has('.')
+}
+
+fn Shortlist.is_covered(self, name: Domain) -> Bool {
+  name.covering_blocks().any(block => @bookmarks.has(block))
+}
+
+pub fn Shortlist.undo_bulk(edit self, local: Follows) {
+  claim every name: Domain {
+    @bookmarks.has(name)
+      == ((old @bookmarks).has(name) and (@by_hand.has(name) or not (old @latest_bulk).has(name)))
+  }
+
+  claim @latest_bulk.is_empty()
+  claim @lost == follows.cut_by_any(local.rows, @bookmarks)
+
+  for name in replace(edit @latest_bulk, []) {
+    if not @by_hand.has(name) { @bookmarks.swap_remove(name) }
+  }
+
   @lost = local.lost_to_all(@bookmarks)
 }
 

@@ -323,7 +323,8 @@ test "what I suspend is no candidate, and what I silence needs enough suspension
   expect candidates_of(catalog, "5") == trial_candidates[3..]
   expect screen_of(catalog, "5" + down).contains("Already silenced here, by spam.test.")
   expect screen_of(catalog, "5+").contains("0 candidates with support of 3 or more")
-  expect screen_of(catalog, "5+" + each(" ", right, "\r", down)) == screen_of(catalog, "5+")
+  expect screen_of(catalog, "5+" + each(" ", right, "\r", down, "a", "u"))
+    == screen_of(catalog, "5+")
 }
 
 test "my block of a subdomain leaves its ending a candidate" {
@@ -342,6 +343,61 @@ test "my own blocks are no rival to a hidden name's fit, and one family's minimu
   expect screen_of(catalog, "3").contains("1 A 2 B 100%")
   expect screen_of(catalog, each("5", "5+", "5-"))
     .contains("2 candidates with support of 1 or more, by support")
+}
+
+fn app_after(catalog: Catalog, keys: Str) -> App {
+  var app = App.new(catalog), session = ui.Session.new((80, 24))
+  session.send_keys(keys)
+  _ = render(edit session, edit app, catalog)
+  app
+}
+
+fn bookmarks_of(catalog: Catalog, keys: Str) -> Text {
+  app_after(catalog, keys).shortlist.bookmarks.map(each => each.name).sorted().join(" ")
+}
+
+test "a bookmarks the candidates that are suspended widely enough and cost nothing" {
+  catalog = trial_catalog()
+  expect candidates_of(catalog, "5a")[1] == "☆ eu.bad.example 3 3 0"
+  expect app_after(catalog, each("5a", "5sa", "5ssa")).shortlist.report(catalog).lines() == [
+    "# Shortlist: 3 domains, which would cut 0 of 50 follows.",
+    "bad.example     # 3 of 3 families, 0 follows lost",
+    "notbad.example  # 2 of 3 families, 0 follows lost",
+    "spam.test       # 2 of 3 families, 0 follows lost",
+  ]
+  expect bookmarks_of(trial_catalog(follow_counts: "bad.example,3"), "5a")
+    == "big.social eu.bad.example notbad.example spam.test"
+}
+
+test "a wider bookmark from the same press covers a subdomain that has more support" {
+  lists: List<(Str, Str)> = [("a", "eu.bad.example\nbad.example"), ("b", "eu.bad.example")]
+  expect bookmarks_of(catalog_of(lists, "domain,count"), "5-a") == "bad.example"
+}
+
+test "u undoes the latest a that added any, except where I've pressed Space" {
+  keys = "5" + down.repeat(4) + " aa\x1b[A  "
+  expect bookmarks_of(trial_catalog(), keys) == "bad.example notbad.example spam.test"
+  expect bookmarks_of(trial_catalog(), keys + each("u", "uu")) == "notbad.example spam.test"
+}
+
+test "a doesn't bring back what I removed, on any screen, and u goes back only once" {
+  keys = each("5a a", "5a2 5a", "5a\r 5a")
+  expect bookmarks_of(trial_catalog(), keys) == "eu.bad.example notbad.example spam.test"
+  expect bookmarks_of(trial_catalog(), keys + each("u", "uu")) == "notbad.example spam.test"
+}
+
+test "a brings back what u removed, and u works with no candidates" {
+  expect bookmarks_of(trial_catalog(own_rows), "5aua") == "notbad.example spam.test"
+  expect bookmarks_of(trial_catalog(own_rows), "5a+u") == ""
+}
+
+test "a and u work only on screen 5, whose help names its keys" {
+  screen = each("1", "2", "3", "4")
+  expect bookmarks_of(trial_catalog(), screen + "a") == ""
+  expect bookmarks_of(trial_catalog(), "5+a{screen}u") == "bad.example"
+  expect screen_of(trial_catalog(), "5").contains(
+    "s sort + raise minimum - lower a bookmark in bulk u undo bulk q print shortlist and quit"
+  )
 }
 
 test "from 80 columns up, a name of 30 characters is whole, and so is a long count of skipped rows" {
@@ -387,6 +443,8 @@ test "any keys at any size keep the selection and the total right" (
     "5",
     "+",
     "-",
+    "a",
+    "u",
   ]
   for choice in choices {
     session.send_keys(keys[choice % keys.size])
