@@ -13,7 +13,7 @@ pub table Screen | key: Char | title: Str {
   candidates     | '5'       | "Candidates"
 }
 
-// This is copied for each key, so the catalog is passed in and not kept here.
+// This is copied for each key, so what's large is frozen, and the catalog is passed in.
 pub type App {
   pub screen: Screen = :domains,
   // The ending that's open, or none at the top.
@@ -21,7 +21,9 @@ pub type App {
   pub readonly order: Order = :support,
   pub readonly rows: Frozen<List<EntryId>>,
   pub selected: Size = 0,
-  pub readonly shortlist: Shortlist = Shortlist.new(),
+  pub readonly shortlist: Frozen<Shortlist> = Frozen.of(Shortlist.new()),
+  // The bookmarks in order, since there can be too many to sort for each frame.
+  pub readonly bookmark_rows: Frozen<List<EntryId>> = Frozen.of([]),
   pub selected_bookmark: Size = 0,
   pub selected_list: Size = 0,
   pub selected_skipped: Size = 0,
@@ -44,14 +46,25 @@ pub fn App.toggle_bookmark(edit self, catalog: Catalog, id: EntryId) {
       == (name == catalog.entries[id].domain)
   }
 
-  @shortlist.toggle(catalog.entries[id].domain, catalog.follows)
+  @shortlist.edit_value(shortlist => shortlist.toggle(catalog.entries[id].domain, catalog.follows))
+  @sort_bookmarks(catalog)
 }
 
 pub fn App.bookmark_in_bulk(edit self, catalog: Catalog) {
-  @shortlist.add_in_bulk(catalog, @candidates.rows.value, @candidates.minimum)
+  @shortlist.edit_value(
+    shortlist => shortlist.add_in_bulk(catalog, @candidates.rows.value, @candidates.minimum)
+  )
+  @sort_bookmarks(catalog)
 }
 
-pub fn App.undo_bulk(edit self, catalog: Catalog) { @shortlist.undo_bulk(catalog.follows) }
+pub fn App.undo_bulk(edit self, catalog: Catalog) {
+  @shortlist.edit_value(shortlist => shortlist.undo_bulk(catalog.follows))
+  @sort_bookmarks(catalog)
+}
+
+fn App.sort_bookmarks(edit self, catalog: Catalog) {
+  @bookmark_rows = Frozen.of(@shortlist.sorted(catalog))
+}
 
 pub fn App.descend(edit self, catalog: Catalog) {
   id = @current() else return

@@ -69,7 +69,7 @@ fn find(catalog: Catalog, minimum: Int, order: Order) -> List<EntryId> {
     if qualifies(catalog, entry, minimum) { ids.push(id) }
   }
 
-  ids.sorted_by(id => (rank(catalog.entries[id], order), catalog.entries[id].domain.name[..]))
+  catalog.sorted_by_name(ids).sorted_by(id => rank(catalog.entries[id], order))
 }
 
 fn qualifies(catalog: Catalog, entry: Entry, minimum: Int) -> Bool {
@@ -81,7 +81,7 @@ fn qualifies(catalog: Catalog, entry: Entry, minimum: Int) -> Bool {
   }
 }
 
-// The lowest comes first.
+// The lowest comes first, and ties stay in order.
 fn rank(entry: Entry, order: Order) -> (Int, Int) {
   match order {
     :support => (-entry.support, entry.lost)

@@ -31,6 +31,10 @@ pub type Catalog {
   pub readonly entries: List<Entry> = [],
   top_level: List<EntryId> = [],
   ids: Map<Domain, EntryId> = Map(),
+  // Each entry's place among them all, in two orders. Comparing names at each key would be too
+  // slow.
+  place_by_name: List<Int> = [],
+  place_by_ending: List<Int> = [],
 }
   // The numbers in the table are the proved ones, for that entry's own domain.
   claim every entry in @entries {
@@ -99,6 +103,8 @@ pub fn Catalog.new(
   }
 
   catalog.sum_up_subdomains()
+  catalog.place_by_name = places(catalog.entries.map(entry => entry.domain.name))
+  catalog.place_by_ending = places(catalog.entries.map(entry => ending_first(entry.domain)))
   catalog
 }
 
@@ -154,6 +160,34 @@ fn Catalog.sum_up_subdomains(edit self) {
   }
 }
 
+// Returns the position that each key would have if they were sorted.
+fn places(keys: [Text]) -> List<Int> {
+  var found = List.filled(keys.size, 0)
+  for place, at in List.filled_by(keys.size, at => at).sorted_by(at => keys[at][..]) {
+    found[at] = place
+  }
+
+  found
+}
+
+// A space sorts before anything in a name, so these compare a label at a time.
+fn ending_first(server: Domain) -> Text { server.name.split('.').list().reversed().join(" ") }
+
+pub fn Catalog.sorted_by_name(self, take ids: List<EntryId>) -> List<EntryId> {
+  claim is_permutation(result, old ids)
+
+  ids.sort_by_int(id => @place_by_name[id])
+  ids
+}
+
+// A subdomain comes just after the names that cover it.
+pub fn Catalog.sorted_by_ending(self, take ids: List<EntryId>) -> List<EntryId> {
+  claim is_permutation(result, old ids)
+
+  ids.sort_by_int(id => @place_by_ending[id])
+  ids
+}
+
 pub fn Catalog.id_of(self, name: Domain) -> EntryId {
   claim @entries[result].domain == name
 
@@ -167,10 +201,11 @@ pub fn Catalog.level(self, parent: EntryId?, order: Order) -> List<EntryId> {
   }
 
   ids = if parent is some(id) { @entries[id].children[..] } else { @top_level[..] }
-  ids.sorted_by(id => (rank(@entries[id], order), @entries[id].domain.name[..]))
+  @sorted_by_name(ids).sorted_by(id => rank(@entries[id], order))
 }
 
-// The lowest comes first. An ending ranks with the best-supported block inside it.
+// The lowest comes first, and ties stay in order. An ending ranks with the best-supported block
+// inside it.
 fn rank(entry: Entry, order: Order) -> (Int, Int, Int) {
   match order {
     :support =>

@@ -39,15 +39,15 @@ pub fn show_level(edit app: App, catalog: Catalog) {
 }
 
 pub fn show_shortlist(edit app: App, catalog: Catalog) {
-  rows = app.shortlist.sorted().map(name => catalog.id_of(name))
-  ui.panel("Shortlist", height: :fill, () => if rows.is_empty() {
+  rows = app.bookmark_rows
+  ui.panel("Shortlist", height: :fill, () => if rows.value.is_empty() {
     ui.text("Nothing is bookmarked. Press 1, and then Space on a domain.")
   } else {
     app.selected_bookmark =
-      domain_table("shortlist", catalog, app.shortlist, rows, app.selected_bookmark)
+      domain_table("shortlist", catalog, app.shortlist, rows.value, app.selected_bookmark)
   })
 
-  id = rows.get(app.selected_bookmark) else return
+  id = rows.value.get(app.selected_bookmark) else return
   details.show(catalog, app.shortlist, catalog.entries[id])
   if ui.is_pressed(:right, help: "go to") or ui.is_pressed(:enter) { app.go_to(catalog, id) }
   if ui.is_pressed(:char(' '), help: "remove") { app.toggle_bookmark(catalog, id) }

@@ -89,10 +89,14 @@ pub fn Shortlist.wider_bookmark(self, name: Domain) -> Domain? {
 }
 
 // Sorts by ending, so that a subdomain comes just after the bookmark that covers it.
-pub fn Shortlist.sorted(self) -> List<Domain> {
-  claim is_permutation(result, @bookmarks.keys())
+pub fn Shortlist.sorted(self, known: Catalog) -> List<EntryId> {
+  claim is_permutation(names_of(result, known), @bookmarks.keys())
 
-  @bookmarks.keys().sorted_by(each => each.name.split('.').list().reversed())
+  known.sorted_by_ending(@bookmarks.map(name => known.id_of(name)))
+}
+
+fn names_of(ids: [EntryId], known: Catalog) -> List<Domain> {
+  ids.map(id => known.entries[id].domain)
 }
 
 pub fn Shortlist.summary(self, local: Follows) -> Text {
@@ -106,13 +110,13 @@ pub fn Shortlist.report(self, known: Catalog) -> Text {
   claim if @bookmarks.is_empty() {
     result == ""
   } else {
-    lists_exactly(result.bytes.parts('\n'), @sorted())
+    lists_exactly(result.bytes.parts('\n'), names_of(@sorted(known), known))
   }
 
   claim has_safe_lines(result)
 
   if @bookmarks.is_empty() { return "" }
-  names = @sorted()
+  names = names_of(@sorted(known), known)
   width = names.map(name => list_spelling(name).size).max() else panic("there's a bookmark")
   var report = ""
   add_line(edit report, "", Printable.of(@summary(known.follows)))

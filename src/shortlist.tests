@@ -23,6 +23,15 @@ test "removing the wider bookmark leaves the narrower one's cost" {
   expect report.starts_with("# Shortlist: 1 domain, which would cut 2 of 1,048 follows.\n")
 }
 
+test "the report goes by whole labels from the ending, and a level by the whole name" {
+  names: List<Text> = ["a.test", "x.a.test", "a-b.test", "a.test-b"]
+  known = catalog_of([("list", names.reversed().join("\n"))], "domain,count")
+  expect report_after(names.sorted(), known).lines()[1..].map(line => Text(line.cut(' ').0))
+    == names
+  expect known.level(known.id_of(named("test")), :name).map(id => known.entries[id].domain.name)
+    == ["a-b.test", "a.test"]
+}
+
 test "a reason can't add a line to the report" {
   known = catalog_of(
     [("a.csv", "domain,reason\nbad.example,\"spam\nok.org\u{2028}ok.net\"")],
@@ -35,7 +44,9 @@ test "a reason can't add a line to the report" {
 test "the report reads back as exactly the bookmarked domains" (toggled: List<Labels>) {
   names = toggled.map(labels => spelled(labels))
   bookmarked = Set.of(names.filter(name => names.count(each => each == name) % 2 == 1))
-  report = report_after(names, small_catalog())
+  known =
+    catalog_of([("list", "z.test\n" + names.map(name => "*.{name}\n").join(""))], "domain,count")
+  report = report_after(names, known)
   if bookmarked.is_empty() {
     expect report == ""
   } else {
