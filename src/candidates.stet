@@ -14,7 +14,7 @@ pub type Candidates {
 pub fn Candidates.new(catalog: Catalog) -> Candidates {
   claim result.is_complete(catalog)
 
-  minimum = min(2, catalog.families.members().size)
+  minimum = min(2, catalog.family_count)
   Candidates { minimum, rows: Frozen.of(find(catalog, minimum, :support)) }
 }
 
@@ -25,7 +25,7 @@ pub fn Candidates.move_minimum(edit self, catalog: Catalog, step: Int) {
   claim @is_complete(catalog) or identical(self, old self)
 
   minimum = @minimum + step
-  if 1 <= minimum <= catalog.families.members().size { @show(catalog, minimum, @order) }
+  if 1 <= minimum <= catalog.family_count { @show(catalog, minimum, @order) }
 }
 
 pub fn Candidates.next_order(edit self, catalog: Catalog) {

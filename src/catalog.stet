@@ -27,6 +27,7 @@ pub type Catalog {
   pub readonly families: Families,
   pub readonly follows: Follows,
   pub readonly ours: OwnBlocks,
+  pub readonly family_count: Size,
   // A parent comes before its children.
   pub readonly entries: List<Entry> = [],
   top_level: List<EntryId> = [],
@@ -36,6 +37,7 @@ pub type Catalog {
   place_by_name: List<Int> = [],
   place_by_ending: List<Int> = [],
 }
+  claim @family_count == @families.members().size
   // The numbers in the table are the proved ones, for that entry's own domain.
   claim every entry in @entries {
     entry.support == @families.voices_against(entry.domain).size
@@ -89,7 +91,8 @@ pub fn Catalog.new(
   }
 
   followed = follows.rows.map(row => row.server)
-  var catalog = Catalog { families, follows, ours }
+  family_count = families.members().size
+  var catalog = Catalog { families, follows, ours, family_count }
   for block in listed {
     invariant every name in listed { _rest.has(name) or catalog.ids.has(name) }
 
@@ -192,6 +195,14 @@ pub fn Catalog.id_of(self, name: Domain) -> EntryId {
   claim @entries[result].domain == name
 
   @ids.get(name) else panic("the domain came from this catalog")
+}
+
+// Words the support for a block, as in "2 of 3 families (1 only silences)".
+pub fn Catalog.support_text(self, entry: Entry) -> Text {
+  count = "{entry.support} of {@family_count.with_noun("family", "families")}"
+  silencing = entry.support - entry.suspend
+  if silencing == 0 { return count }
+  "{count} ({silencing.with_noun("only silences", "only silence")})"
 }
 
 // Returns the entries directly inside `parent`, or the last endings if that's none.

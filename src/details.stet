@@ -32,7 +32,7 @@ pub fn show(catalog: Catalog, shortlist: Shortlist, entry: Entry) {
 }
 
 fn summary(catalog: Catalog, entry: Entry) -> Text {
-  support = catalog.families.support_text(entry.domain)
+  support = catalog.support_text(entry)
   follows = catalog.follows.total.with_noun("follow", "follows")
   "Blocked by {support}. A block would cut {entry.lost.with_commas()} of {follows}."
 }

@@ -344,14 +344,6 @@ pub fn Families.voices_only_silencing(self, server: Domain) -> Set<Size> {
   voices
 }
 
-// Words the support for blocking `server`, as in "2 of 3 families (1 only silences)".
-pub fn Families.support_text(self, server: Domain) -> Text {
-  count = "{@voices_against(server).size} of {@members().size.with_noun("family", "families")}"
-  silencing = @voices_only_silencing(server).size
-  if silencing == 0 { return count }
-  "{count} ({silencing.with_noun("only silences", "only silence")})"
-}
-
 // One row of a list, which blocks a server by naming `block`.
 pub data Mention { list: Size, block: Domain, listing: Listing }
 
@@ -371,14 +363,18 @@ fn Families.mentions_in(self, list: Size, covering: [Domain]) -> List<Mention> {
   mentions
 }
 
-// Returns each different reason for blocking `server` once.
+// Returns each different reason for blocking `server` once, in the same order as `mentions_of`.
 pub fn Families.reasons_for(self, server: Domain) -> List<Printable> {
+  covering = server.covering_blocks()
+  var lists = @lists_naming(covering)
+  lists.sort_by(list => (@family_of.find(@family_of[list]) else list, list))
+  lists.dedup()
   var reasons = Set<Printable>()
-  for family in @mentions_of(server) {
-    for mention in family {
+  for list in lists {
+    for mention in @mentions_in(list, covering) {
       if not mention.listing.reason.text.is_empty() { reasons.add(mention.listing.reason) }
     }
   }
 
-  reasons.keys()
+  reasons.into_list()
 }

@@ -1,4 +1,5 @@
 // The bookmarked domains, and what blocking all of them would cost.
+import parallel
 import ./catalog { Catalog, Entry, EntryId }
 import ./domain { Domain, covers }
 import ./follows { Follows }
@@ -116,7 +117,9 @@ pub fn Shortlist.report(self, known: Catalog) -> Text {
   claim has_safe_lines(result)
 
   if @bookmarks.is_empty() { return "" }
-  names = names_of(@sorted(known), known)
+  ids = @sorted(known)
+  names = names_of(ids, known)
+  comments = parallel.map(ids, id => Printable.of(@evidence(known, known.entries[id])))
   width = names.map(name => list_spelling(name).size).max() else panic("there's a bookmark")
   var report = ""
   add_line(edit report, "", Printable.of(@summary(known.follows)))
@@ -125,7 +128,7 @@ pub fn Shortlist.report(self, known: Catalog) -> Text {
     invariant has_safe_lines(report) and report.ends_with("\n")
 
     column = name_column(name, width + 2)
-    add_line(edit report, column, Printable.of(@evidence(known, name)))
+    add_line(edit report, column, comments[at])
   }
 
   report
@@ -180,9 +183,10 @@ fn list_spelling(block: Domain) -> Text {
   if block.name.has('.') { block.name } else { "*.{block.name}" }
 }
 
-fn Shortlist.evidence(self, known: Catalog, name: Domain) -> Text {
-  lost = known.follows.lost_to(name).with_noun("follow", "follows")
-  var text = "{known.families.support_text(name)}, {lost} lost"
+fn Shortlist.evidence(self, known: Catalog, entry: Entry) -> Text {
+  name = entry.domain
+  lost = entry.lost.with_noun("follow", "follows")
+  var text = "{known.support_text(entry)}, {lost} lost"
   if @wider_bookmark(name) is some(wider) { text.add(" (already covered by {wider.name})") }
   reasons = known.families.reasons_for(name).map(reason => reason.text)
   if not reasons.is_empty() { text.add(": {reasons.join("; ")}") }
