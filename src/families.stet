@@ -333,11 +333,11 @@ pub fn Families.voices_only_silencing(self, server: Domain) -> Set<Size> {
       })
   }
 
-  covering = server.covering_blocks()
   var voices = @voices_against(server)
-  for at in @lists_naming(covering) {
-    if covering.any(block => @lists[at].has_suspension(block)) {
-      voices.swap_remove(@family_of[at])
+  for block in server.covering_blocks() {
+    naming = @lists_by_name.get(block) else continue
+    for at in naming {
+      if @lists[at].has_suspension(block) { voices.swap_remove(@family_of[at]) }
     }
   }
 
@@ -366,13 +366,18 @@ fn Families.mentions_in(self, list: Size, covering: [Domain]) -> List<Mention> {
 // Returns each different reason for blocking `server` once, in the same order as `mentions_of`.
 pub fn Families.reasons_for(self, server: Domain) -> List<Printable> {
   covering = server.covering_blocks()
+
+  // They go by family, and a family by its first list.
   var lists = @lists_naming(covering)
-  lists.sort_by(list => (@family_of.find(@family_of[list]) else list, list))
+  lists.sort_by(list => (@family_of.find(@family_of[list]) else panic("it's there"), list))
   lists.dedup()
   var reasons = Set<Printable>()
   for list in lists {
-    for mention in @mentions_in(list, covering) {
-      if not mention.listing.reason.text.is_empty() { reasons.add(mention.listing.reason) }
+    for block in covering {
+      listings = @lists[list].blocks.get(block) else continue
+      for listing in listings {
+        if not listing.reason.text.is_empty() { reasons.add(listing.reason) }
+      }
     }
   }
 
