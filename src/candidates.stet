@@ -1,6 +1,5 @@
 // The domains that enough families block, and that the moderator's own server doesn't yet.
 import ./catalog { Catalog, Entry, EntryId, Order }
-import ./domain { Domain }
 
 // The table on screen 5.
 pub type Candidates {
@@ -46,33 +45,37 @@ spec fn Candidates.is_complete(self, catalog: Catalog) -> Bool {
 spec fn are_all_candidates(rows: [EntryId], catalog: Catalog, minimum: Int) -> Bool {
   rows.all_distinct(id => id)
     and (every id in rows { id < catalog.entries.size })
-    and every id, entry in catalog.entries {
-      rows.has(id) == is_candidate(catalog, entry.domain, minimum)
-    }
+    and every id, entry in catalog.entries { rows.has(id) == is_candidate(catalog, entry, minimum) }
 }
 
 // The rule for a candidate, in terms of the lists and of her own rows.
-spec fn is_candidate(catalog: Catalog, name: Domain, minimum: Int) -> Bool {
-  support = catalog.families.voices_against(name).size
-  suspend = support - catalog.families.voices_only_silencing(name).size
-  (any list in catalog.families.lists { list.blocks.has(name) })
-    and support >= minimum
-    and not catalog.ours.suspends(name)
-    and (suspend >= minimum or not catalog.ours.blocks(name))
+spec fn is_candidate(catalog: Catalog, entry: Entry, minimum: Int) -> Bool {
+  (any list in catalog.families.lists { list.blocks.has(entry.domain) })
+    and entry.support >= minimum
+    and not catalog.ours.suspends(entry.domain)
+    and (entry.suspend >= minimum or not catalog.ours.blocks(entry.domain))
 }
 
 fn find(catalog: Catalog, minimum: Int, order: Order) -> List<EntryId> {
   claim are_all_candidates(result, catalog, minimum)
 
   var ids = List<EntryId>()
-  for id, entry in catalog.entries {
-    if qualifies(catalog, entry, minimum) { ids.push(id) }
+  for id in 0..catalog.entries.size {
+    invariant ids.all_distinct(each => each) and every each in ids { each < id }
+    invariant every earlier in 0..id {
+      ids.has(earlier) == is_candidate(catalog, catalog.entries[earlier], minimum)
+    }
+
+    if qualifies(catalog, id, minimum) { ids.push(id) }
   }
 
   catalog.sorted_by_name(ids).sorted_by(id => rank(catalog.entries[id], order))
 }
 
-fn qualifies(catalog: Catalog, entry: Entry, minimum: Int) -> Bool {
+fn qualifies(catalog: Catalog, id: EntryId, minimum: Int) -> Bool {
+  claim result == is_candidate(catalog, catalog.entries[id], minimum)
+
+  entry = catalog.entries[id]
   if not entry.is_listed or entry.support < minimum { return false }
   match catalog.ours.standing(entry.domain) {
     :unblocked => true

@@ -17,7 +17,7 @@ pub data Entry {
   suspend: Int,
   lost: Int,
   // Whether a list has this very name, and not only one of its endings.
-  is_listed: Bool = false,
+  is_listed: Bool,
   // These describe the subdomains at any depth, so that an ending shows whether it's worth opening.
   listed_inside: Size = 0,
   best_support_inside: Size = 0,
@@ -42,6 +42,7 @@ pub type Catalog {
   claim every entry in @entries {
     entry.support == @families.voices_against(entry.domain).size
       and entry.suspend == entry.support - @families.voices_only_silencing(entry.domain).size
+      and entry.is_listed == @families.is_listed(entry.domain)
       and entry.lost == cut_by(@follows.rows, entry.domain)
   }
   // Each entry is found by its name, so no name has two.
@@ -96,7 +97,7 @@ pub fn Catalog.new(
   for block in listed {
     invariant every name in listed { _rest.has(name) or catalog.ids.has(name) }
 
-    catalog.add_listed(block)
+    _ = catalog.find_or_add(block)
   }
 
   for server in followed {
@@ -109,11 +110,6 @@ pub fn Catalog.new(
   catalog.place_by_name = places(catalog.entries.map(entry => entry.domain.name))
   catalog.place_by_ending = places(catalog.entries.map(entry => ending_first(entry.domain)))
   catalog
-}
-
-fn Catalog.add_listed(edit self, block: Domain) {
-  id = @find_or_add(block)
-  @entries[id].is_listed = true
 }
 
 // Adds an entry for each of the domain's endings too.
@@ -145,7 +141,15 @@ fn Catalog.add(edit self, name: Domain, parent: EntryId?) -> EntryId {
   id = @entries.size
   support = @families.voices_against(name).size
   suspend = support - @families.voices_only_silencing(name).size
-  @entries.push(Entry { domain: name, parent, support, suspend, lost: @follows.lost_to(name) })
+  @entries.push(Entry {
+    domain: name,
+    parent,
+    support,
+    suspend,
+    lost: @follows.lost_to(name),
+    is_listed: @families.is_listed(name),
+  })
+
   @ids[name] = id
   if parent is some(outer) { @entries[outer].children.push(id) } else { @top_level.push(id) }
   id
@@ -176,19 +180,21 @@ fn places(keys: [Text]) -> List<Int> {
 // A space sorts before anything in a name, so these compare a label at a time.
 fn ending_first(server: Domain) -> Text { server.name.split('.').list().reversed().join(" ") }
 
-pub fn Catalog.sorted_by_name(self, take ids: List<EntryId>) -> List<EntryId> {
-  claim is_permutation(result, old ids)
+pub fn Catalog.sorted_by_name(self, ids: [EntryId]) -> List<EntryId> {
+  claim is_permutation(result, ids)
 
-  ids.sort_by_int(id => @place_by_name[id])
-  ids
+  var sorted = copy ids
+  sorted.sort_by_int(id => @place_by_name[id])
+  sorted
 }
 
 // A subdomain comes just after the names that cover it.
-pub fn Catalog.sorted_by_ending(self, take ids: List<EntryId>) -> List<EntryId> {
-  claim is_permutation(result, old ids)
+pub fn Catalog.sorted_by_ending(self, ids: [EntryId]) -> List<EntryId> {
+  claim is_permutation(result, ids)
 
-  ids.sort_by_int(id => @place_by_ending[id])
-  ids
+  var sorted = copy ids
+  sorted.sort_by_int(id => @place_by_ending[id])
+  sorted
 }
 
 pub fn Catalog.id_of(self, name: Domain) -> EntryId {

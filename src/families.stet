@@ -304,6 +304,13 @@ pub fn Families.voices_against(self, server: Domain) -> Set<Size> {
   Set.of(@lists_naming(server.covering_blocks()).map(list => @family_of[list]))
 }
 
+// Whether a list blocks it by this very name.
+pub fn Families.is_listed(self, name: Domain) -> Bool {
+  claim result == any list in @lists { list.blocks.has(name) }
+
+  @lists_by_name.get(name) is some(found) and not found.is_empty()
+}
+
 // A list is there once for each of the names that it blocks.
 fn Families.lists_naming(self, names: [Domain]) -> List<Size> {
   claim every at: Size {
@@ -334,14 +341,33 @@ pub fn Families.voices_only_silencing(self, server: Domain) -> Set<Size> {
   }
 
   var voices = @voices_against(server)
-  for block in server.covering_blocks() {
-    naming = @lists_by_name.get(block) else continue
-    for at in naming {
-      if @lists[at].has_suspension(block) { voices.swap_remove(@family_of[at]) }
+  spec against = voices
+  suspending = @lists_suspending(server.covering_blocks())
+  prove every i, list in @lists { suspending.has(i) == suspends(list, server) }
+  for done, at in suspending {
+    invariant every family: Size {
+      voices.has(family)
+        == (against.has(family) and every i in suspending[..done] { @family_of[i] != family })
     }
+
+    voices.swap_remove(@family_of[at])
   }
 
   voices
+}
+
+fn Families.lists_suspending(self, names: [Domain]) -> List<Size> {
+  claim every at: Size {
+    result.has(at) == (at < @lists.size and any name in names { @lists[at].has_suspension(name) })
+  }
+
+  var lists = List<Size>()
+  for name in names {
+    found = @lists_by_name.get(name) else continue
+    lists.append(found.filter(at => @lists[at].has_suspension(name)))
+  }
+
+  lists
 }
 
 // One row of a list, which blocks a server by naming `block`.

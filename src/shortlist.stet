@@ -45,9 +45,31 @@ pub fn Shortlist.add_in_bulk(edit self, known: Catalog, candidates: [EntryId], m
     == follows.cut_by_any(known.follows.rows, old @bookmarks)
   claim every name in old @bookmarks { @bookmarks.has(name) }
 
+  // It adds only the safe candidates, and leaves none of those uncovered.
+  claim every name in @bookmarks {
+    (old @bookmarks).has(name) or any id in candidates {
+      known.entries.get(id) is some(entry)
+        and entry.domain == name
+        and is_safe_in_bulk(entry, minimum)
+    }
+  }
+
+  claim every id in candidates {
+    if known.entries.get(id) is some(entry) and is_safe_in_bulk(entry, minimum) {
+      @by_hand.has(entry.domain) or any block in @bookmarks { covers(block, entry.domain) }
+    }
+  }
+
   // An ending's id is below its subdomains', so a new bookmark is in time to cover them.
   var added = List<Domain>()
-  for id in candidates.sorted() {
+  ids = candidates.sorted()
+  for at, id in ids {
+    invariant every done in ids[..at] {
+      if known.entries.get(done) is some(earlier) and is_safe_in_bulk(earlier, minimum) {
+        @by_hand.has(earlier.domain) or any block in @bookmarks { covers(block, earlier.domain) }
+      }
+    }
+
     entry = known.entries[id]
     if is_safe_in_bulk(entry, minimum)
         and not @by_hand.has(entry.domain)
@@ -65,6 +87,8 @@ fn is_safe_in_bulk(entry: Entry, minimum: Int) -> Bool {
 }
 
 fn Shortlist.is_covered(self, name: Domain) -> Bool {
+  claim result == any block in @bookmarks { covers(block, name) }
+
   name.covering_blocks().any(block => @bookmarks.has(block))
 }
 
@@ -91,7 +115,15 @@ pub fn Shortlist.wider_bookmark(self, name: Domain) -> Domain? {
 
 // Sorts by ending, so that a subdomain comes just after the bookmark that covers it.
 pub fn Shortlist.sorted(self, known: Catalog) -> List<EntryId> {
-  claim is_permutation(names_of(result, known), @bookmarks.keys())
+  // Each bookmark is there once, and nothing else.
+  claim result.all_distinct(id => id)
+  claim every id in result {
+    id < known.entries.size and @bookmarks.has(known.entries[id].domain)
+  }
+
+  claim every name in @bookmarks {
+    any id in result { known.entries[id].domain == name }
+  }
 
   known.sorted_by_ending(@bookmarks.map(name => known.id_of(name)))
 }
