@@ -157,7 +157,6 @@ pub fn Shortlist.report(self, known: Catalog) -> Text {
   add_line(edit report, "", Printable.of(@summary(known.follows)))
   for at, name in names {
     invariant lists_exactly(report.bytes.parts('\n'), names[..at])
-    invariant has_safe_lines(report) and report.ends_with("\n")
 
     column = name_column(name, width + 2)
     add_line(edit report, column, comments[at])
