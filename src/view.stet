@@ -30,9 +30,9 @@ fn screen_tabs(edit app: App, skipped_count: Int) {
 
   // The tabs move closer together to leave room for the count, and after that they're cut short.
   ui.with_size(height: :fixed(1), (columns, _) => {
-    spare = columns - 2 - titles.sum(title => title.size) - (1 + note.size)
+    spare = columns - 2 - titles.sum(title => title.size) - note.size
     ui.row(gap: 1, padding: (1, 0), () => {
-      ui.row(width: :fill, gap: (spare / (titles.size - 1)).clamp(1, 3), () => {
+      ui.row(width: :fill, gap: (spare / titles.size).clamp(1, 3), () => {
         for at, screen in Screen.all {
           ui.label(titles[at], style: if screen == app.screen { current_tab } else { Style {} })
         }

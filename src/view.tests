@@ -82,6 +82,7 @@ test "long reasons scroll after Tab, and start at the top for the next entry" {
   reason = "first " + "word ".repeat(400) + "last"
   catalog = catalog_of([("a.txt", "*.a # {reason}\n*.b # {reason}")], "domain,count")
   var app = App.new(catalog), session = ui.Session.new((80, 24))
+  session.send_keys(each("1", "5"))
   expect not render(edit session, edit app, catalog).text().contains("last")
   session.send_keys("\t\x1b[F")
   expect render(edit session, edit app, catalog).text().contains("last")
@@ -174,7 +175,7 @@ test "a name that's only followed is no rival to the one that a hidden name fits
 }
 
 test "skipped rows are counted on every screen, and listed on their own" {
-  expect screen_after(each("1", "2", "3", "4", "5")).contains("1 skipped")
+  expect frame_after(each("1", "2", "3", "4", "5")).text().contains("   1 skipped")
   expect selection_after("4") == "cedar.csv 4 h**d.test the name is partly hidden"
 }
 
