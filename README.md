@@ -22,7 +22,9 @@ Press Down, Right, Space and q, and shortlist.txt holds this:
 | Space | Add or remove a bookmark (★). What a bookmark covers is marked ☆ |
 | s | Sort by support, by follows lost or by name |
 | Tab | Move between the table and the reasons, to scroll them |
-| 1, 2, 3, 4 | Show the domains, the shortlist, the families or the skipped rows |
+| 1, 2, 3, 4, 5 | Show the domains, the shortlist, the families, the skipped rows or the candidates |
+| +, - | On screen 5, raise or lower the minimum support |
+| a, u | On screen 5, bookmark in bulk, and undo that |
 | q | Quit and print the shortlist. Ctrl-C quits without printing |
 
 **Support** is the number of families that block a domain, by its own name or by one of its endings.
@@ -38,10 +40,26 @@ When lists are compared, **a partly hidden name** such as `al**a.example` is rea
 that it fits, among all that the lists block. Each `*` stands for one character other than a dot. The
 row is still skipped: it gives no support or reason, and isn't counted under Domains.
 
+## Candidates
+Give your own server's blocks with `--ours FILE`. They're never a voice. You suspend a domain if one
+of your rows covers it and isn't a silence, and only silence it if all those that cover it are. The
+details say which, by your widest such row.
+
+Screen 5 is one table of the **candidates**: the domains that some list blocks by that very name,
+whose support reaches the minimum, and that you don't suspend. The minimum starts at 2, or at 1 with
+one family. **Suspend** is the support less the families that only silence. If you only silence a
+domain, its Suspend has to reach the minimum too. Right or Enter goes to a candidate in the tree.
+
+`a` bookmarks every candidate whose Suspend reaches the minimum and that loses no follows. It leaves
+out one-word endings, domains whose bookmarks you've removed with Space, and those that a bookmark
+covers, even one that it has just added. `u` removes what the latest `a` that added any did, except
+where you've since pressed Space. It goes back no further.
+
 ## The files
 - **A list** is CSV with a `domain` column, as Mastodon exports it, or plain text with lines such as
   `bad.example # reason`. A printed shortlist is such a list too. Rows that can't be used, such as
   the partly hidden `b*d.example`, are counted on every screen and shown on screen 4.
+- **Your own blocks** are optional, and are read as a list is. Screen 4 calls them `(ours)`.
 - **The follows** are rows of `domain,count`, with or without a header such as that or
   `instance,connections`. If you have none, give the header alone, since an empty file is refused.
   So is a row whose name is one word, such as `total` or `localhost`.
@@ -57,6 +75,8 @@ row is still skipped: it gives no support or reason, and isn't counted under Dom
   families. The one name that fits may also not be the one that was hidden. International names are
   matched in Punycode, so a `*` doesn't stand for a letter such as ü. A leading `*.` is never taken
   for a hidden letter.
+- **A shortlist of a million domains** takes about 1 GB, and a little over a second to print on four
+  cores. It takes about twice as long if every list also blocks the ending that most are under.
 - **Some odd files get no warning.** A stray pair of quotes in valid CSV takes the rows between them
   into one reason. A severity under another heading, such as `action`, is ignored, so its silences
   and `noop` rows are suspensions. An older export of the follows is read as a list if it's given as
@@ -83,9 +103,20 @@ Each proof is about calls that return, and stops where its entry says.
 - **Follows lost.** The follows lost to a block, or to all the bookmarks together, are exactly the
   follows that they cover, each counted once.
 - **The tree.** Every domain that's listed or followed has one entry, under endings that cover it,
-  and no level leaves out one of its entries. An entry's support and follows lost are the numbers
-  above. That an entry is under its nearest ending and on no other level is only tested, and so are
-  "Best inside", the count of names listed inside and the order.
+  and no level leaves out one of its entries. An entry's support, Suspend and follows lost are the
+  numbers above, whatever your own blocks are. That an entry is under its nearest ending and on no
+  other level is only tested, and so are "Best inside", the count of names listed inside and the
+  order.
+- **Your own blocks.** Whether you suspend a domain or only silence it, and by which widest row,
+  follow the rule above. That loading keeps your file out of the lists, and that it adds nothing to
+  the tree, are only tested.
+- **The candidates.** The table that's made for a minimum has every candidate once, and nothing else.
+  Its order, and where the minimum starts and stops, are only tested.
+- **Bookmarking in bulk.** `a` cuts no more follows, and removes no bookmark. It adds only those of
+  the candidates that it's given whose Suspend reaches the minimum, that lose no follows and that
+  aren't one word. Each of those is covered afterward, unless you've pressed Space on it. Neither `a`
+  nor `u` changes a domain that you've pressed Space on, and `u` leaves the total right. That `a` adds
+  nothing that's already covered, and which bookmarks it remembers for `u`, are only tested.
 - **No row of a list is dropped in silence.** Each line of plain text that has something before its
   `#` makes a row, and CSV makes as many rows as it has records after the header. Each row becomes a
   block with its reason, or is kept as skipped with its line. Telling the formats apart, splitting
@@ -116,7 +147,8 @@ that Space bookmarks the row that you see.
   compared with a plain model that uses none of the program's code (src/model.tests). One test
   visits and bookmarks every name in the tree.
 - Lists with terminal commands in their reasons, rows and file names go through every screen.
-- test/large.py runs 40 lists of 20,000 domains, which load in under 3 s and take about 200 MB.
+- test/large.py runs 40 lists of 20,000 domains, which load in about 3 s and take about 250 MB.
+  test/candidates.py bookmarks in bulk from 60 such lists that hardly overlap, and times the keys.
   test/growth.py times lists with 300,000 domains, reasons, columns, skipped rows or hidden names.
   test/hidden.py times large lists that hide a quarter of their names, in several ways.
 
