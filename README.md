@@ -147,7 +147,7 @@ that Space bookmarks the row that you see.
   compared with a plain model that uses none of the program's code (src/model.tests). One test
   visits and bookmarks every name in the tree.
 - Lists with terminal commands in their reasons, rows and file names go through every screen.
-- test/large.py runs 40 lists of 20,000 domains, which load in about 3 s and take about 250 MB.
+- test/large.py runs 40 lists of 20,000 domains, which load in under 3 s and take about 230 MB.
   test/candidates.py bookmarks in bulk from 60 such lists that hardly overlap, and times the keys.
   test/growth.py times lists with 300,000 domains, reasons, columns, skipped rows or hidden names.
   test/hidden.py times large lists that hide a quarter of their names, in several ways.
