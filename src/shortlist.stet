@@ -48,14 +48,12 @@ pub fn Shortlist.add_in_bulk(edit self, known: Catalog, candidates: [EntryId], m
   // It adds only the safe candidates, and leaves none of those uncovered.
   claim every name in @bookmarks {
     (old @bookmarks).has(name) or any id in candidates {
-      known.entries.get(id) is some(entry)
-        and entry.domain == name
-        and is_safe_in_bulk(entry, minimum)
+      known.entries.get(id) is some(entry) and entry.domain == name and may_be_added(entry, minimum)
     }
   }
 
   claim every id in candidates {
-    if known.entries.get(id) is some(entry) and is_safe_in_bulk(entry, minimum) {
+    if known.entries.get(id) is some(entry) and may_be_added(entry, minimum) {
       @by_hand.has(entry.domain) or any block in @bookmarks { covers(block, entry.domain) }
     }
   }
@@ -65,7 +63,7 @@ pub fn Shortlist.add_in_bulk(edit self, known: Catalog, candidates: [EntryId], m
   ids = candidates.sorted()
   for at, id in ids {
     invariant every done in ids[..at] {
-      if known.entries.get(done) is some(earlier) and is_safe_in_bulk(earlier, minimum) {
+      if known.entries.get(done) is some(earlier) and may_be_added(earlier, minimum) {
         @by_hand.has(earlier.domain) or any block in @bookmarks { covers(block, earlier.domain) }
       }
     }
@@ -82,7 +80,16 @@ pub fn Shortlist.add_in_bulk(edit self, known: Catalog, candidates: [EntryId], m
   if not added.is_empty() { @latest_bulk = added }
 }
 
+// The rule for `a`: enough families suspend it, it loses no follows, and it isn't one word.
+spec fn may_be_added(entry: Entry, minimum: Int) -> Bool {
+  minimum <= entry.suspend
+    and entry.lost == 0
+    and any byte in entry.domain.name.bytes { byte == '.' }
+}
+
 fn is_safe_in_bulk(entry: Entry, minimum: Int) -> Bool {
+  claim result == may_be_added(entry, minimum)
+
   entry.suspend >= minimum and entry.lost == 0 and entry.domain.name.has('.')
 }
 
@@ -129,6 +136,11 @@ pub fn Shortlist.sorted(self, known: Catalog) -> List<EntryId> {
 }
 
 fn names_of(ids: [EntryId], known: Catalog) -> List<Domain> {
+  claim result.size == ids.size
+  claim every at, id in ids {
+    id < known.entries.size and result[at] == known.entries[id].domain
+  }
+
   ids.map(id => known.entries[id].domain)
 }
 
