@@ -1,7 +1,11 @@
 # Notes
 
 ## Open questions
-None.
+- **Should `--csv` keep a reason's control characters and line breaks?** The ticket asks for each
+  reason character for character, but those could send commands to my terminal or add a line to my
+  shortlist, which rule 7 forbids. Rule 7 wins, for just the characters that are never printed
+  elsewhere, tabs and direction marks among them. So such a reason isn't an exact quotation, and
+  nothing but a � shows that it was changed. The first rule on `--csv` below says how.
 
 ## Rules that must always hold
 1. Lists in one family count as a single voice, in the count of silences too.
@@ -10,7 +14,7 @@ None.
 3. Blocking a domain covers its subdomains, and never an unrelated name that merely ends in the
    same letters.
 4. Overlapping blocks count each lost follow once, and no lost follow goes uncounted.
-5. The shortlist that's printed has exactly the domains that I bookmarked.
+5. The shortlist that's printed has exactly the domains that I bookmarked, as CSV too.
 6. No row of my files is dropped without my being told.
 7. A stranger's list can't send commands to my terminal, or add a line to my shortlist.
 8. A partly hidden name never counts as a block.
@@ -20,6 +24,7 @@ None.
 11. Screen 5 has every candidate once, and nothing else.
 12. `a` never adds to the follows lost, and neither `a` nor `u` removes a bookmark that I made with
     Space.
+13. Given back as a list, the CSV blocks exactly the domains that I bookmarked, and no row is skipped.
 
 ## Other rules
 - Near-identical means sharing at least 80% of the domains that either list names. A copy that drops
@@ -69,6 +74,11 @@ None.
 - `a` passes over a candidate that has any follows, even if my bookmarks already cut them all. It
   may bookmark a wider domain that covers one whose bookmark I've removed.
 - The printed shortlist has a bookmark even if I already suspend it, and doesn't say that I do.
+- With `--csv`, each tab or line break inside a reason becomes one space, and CR LF is one break. Any
+  other control character, or mark that changes the direction of text, becomes �. The rest is kept.
+- With `--csv`, the spaces dropped around a reason are any of Unicode's. A row with several reason
+  columns gives them as one reason, each without the spaces around it, joined by `; `.
+- With `--csv`, a comment is quoted if it has a comma or a quote, or begins with a byte-order mark.
 - Bookmarks aren't kept between runs, and an empty shortlist prints nothing.
 - A list goes by its file's name, or by its path if two have the same name.
 - The program doesn't start, and exits with 1, if a file can't be read or isn't UTF-8, CSV is
