@@ -6,7 +6,22 @@ import ./hidden { HiddenName }
 import ./printable { Printable }
 
 // What a list says about a domain. A silence hides a server's posts without suspending it.
-pub data Listing { reason: Printable, is_silence: Bool = false }
+pub data Listing {
+  reason: Printable,
+  // The reason as it was written. Most need no tidying, and those aren't stored twice.
+  untidied: Printable? = none,
+  is_silence: Bool = false,
+}
+
+fn Listing.of(text: Str, is_silence: Bool) -> Listing {
+  written = unicode.trim(text)
+  reason = Printable.of(written)
+  if reason.text == written { return Listing { reason, is_silence } }
+  Listing { reason, untidied: Printable.as_written(written), is_silence }
+}
+
+// The reason in its list's own words and spacing, for quoting.
+pub fn Listing.wording(self) -> Printable { @untidied else @reason }
 
 pub table SkipCause | message: Str {
   partly_hidden     | "the name is partly hidden"
@@ -172,7 +187,7 @@ fn csv_row(reader: csv.Reader) -> Row {
 
   name = unicode.trim(reader.get("domain") else fail NoBlocks {})
   reasons = reason_columns.filter_map(column => reader.get(column).map(unicode.trim))
-  reason = Printable.of(reasons.filter(each => not each.is_empty()).join("; "))
+  reason = reasons.filter(each => not each.is_empty()).join("; ")
   severity = (reader.get("severity") else "").trim().lower_ascii()
   verdict: Verdict = match severity {
     "" => verdict_without_severity(name)
@@ -181,7 +196,7 @@ fn csv_row(reader: csv.Reader) -> Row {
     else => :skip(:unknown_severity)
   }
 
-  listing = Listing { reason, is_silence: severity is "silence" | "limit" }
+  listing = Listing.of(reason, is_silence: severity is "silence" | "limit")
   Row { line: reader.line, name, listing, verdict }
 }
 
@@ -203,7 +218,7 @@ fn plain_rows(lines: [Str]) -> List<Row> {
     (before, comment) = line.cut('#')
     name = unicode.trim(before)
     if name.is_empty() { continue }
-    listing = Listing { reason: Printable.of(comment else "") }
+    listing = Listing.of(comment else "", is_silence: false)
     rows.push(Row { line: index + 1, name, listing, verdict: verdict_without_severity(name) })
   }
 

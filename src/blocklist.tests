@@ -20,8 +20,8 @@ const mastodon_export = """
 test "Mastodon's export is read, and each row that isn't a block is reported" {
   list = Blocklist.parse("a.csv", mastodon_export)
   expect names(list) == ["bad.example", "loud.example", "tk"]
-  expect list.blocks[named("bad.example")].keys()
-    == [Listing { reason: Printable.of("spam, and more spam") }]
+  reason = Printable.of("spam, and more spam")
+  expect list.blocks[named("bad.example")].keys() == [Listing { reason, untidied: reason }]
   expect list.blocks[named("loud.example")].keys()
     == [Listing { reason: Printable.of(""), is_silence: true }]
   expect skips(list) == [(5, :no_action), (6, :partly_hidden), (7, :unknown_severity)]
@@ -45,6 +45,21 @@ test "reasons come from four columns, and a private comment isn't one" {
   text = "domain,reasons,private_comment,reason,comment,public_comment\nbad.example,4,x,3,\" \",1"
   expect Blocklist.parse("a.csv", text).blocks[named("bad.example")].keys()[0].reason.text
     == "1; 3; 4"
+}
+
+test "a reason's wording is kept too, less the spaces around it" {
+  (text, wording) = each(
+    ("bad.example #  a  b\u{a0}c \u{3000}\r\n", "a  b\u{a0}c"),
+    ("bad.example # a b c ", "a b c"),
+    ("domain,reason\nbad.example,\"\n a  b\r\nc\t\"", "a  b c"),
+  )
+  [listing] = Blocklist.parse("a", text).blocks[named("bad.example")].keys() else panic("one row")
+  expect listing.reason.text == "a b c" and listing.wording().text == wording
+}
+
+test "each reason column keeps its own wording" {
+  list = Blocklist.parse("a.csv", "domain,reason,comment\nbad.example, c  d , a  b ")
+  expect list.blocks[named("bad.example")].map(each => each.wording().text) == ["a  b; c  d"]
 }
 
 const plain_text = """
@@ -245,6 +260,7 @@ test "a stranger's text keeps no control characters or line breaks" (noise: Text
   for text in [
     list.name,
     list.blocks[named("bad.example")].keys()[0].reason,
+    list.blocks[named("bad.example")].keys()[0].wording(),
     list.skipped[0].text,
   ] {
     expect not text.text.char_list().any(char => char.is_unsafe_to_print() or char == '\n')
@@ -256,8 +272,9 @@ test "nor does a plain-text list's, in a reason or in a skipped row" (noise: Tex
   list = Blocklist.parse(hostile, "bad.example # {hostile}\n{hostile}")
   expect list.blocks[named("bad.example")].keys()[0].reason.text.contains("]0;title")
   expect list.skipped.any(row => row.text.text.contains("]0;title"))
-  reasons =
-    list.blocks.values().flat_map(listings => listings.keys()).map(listing => listing.reason)
+  reasons = list.blocks.values()
+    .flat_map(listings => listings.keys())
+    .flat_map(listing => [listing.reason, listing.wording()])
   for each in reasons + list.skipped.map(row => row.text) + [list.name] {
     expect not each.text.char_list().any(char => char.is_unsafe_to_print())
   }

@@ -4,6 +4,7 @@ import extra/tui { Run, Style }
 import ./catalog { Catalog, Entry }
 import ./domain { Domain }
 import ./families { Mention }
+import ./printable { Printable }
 import ./shortlist { Shortlist }
 
 const done_already = Style { color: :green }
@@ -37,13 +38,14 @@ fn summary(catalog: Catalog, entry: Entry) -> Text {
   "Blocked by {support}. A block would cut {entry.lost.with_commas()} of {follows}."
 }
 
-// Lists that say the same thing share a line.
+// Lists that say the same thing share a line, however they spaced it.
 fn family_reasons(catalog: Catalog, family: Int, mentions: [Mention], server: Domain) {
   ui.row(gap: 2, () => {
     ui.label("Family {family + 1}", style: Style { color: :cyan })
     ui.column(width: :fill, () => {
-      for _, alike in mentions.group_by(mention => (mention.block, mention.listing)) {
-        names = alike.map(mention => catalog.families.lists[mention.list].name.text).join(", ")
+      for _, alike in mentions.group_by(as_shown) {
+        lists = Set.of(alike.map(mention => mention.list))
+        names = lists.map(list => catalog.families.lists[list].name.text).join(", ")
         reason = alike[0].listing.reason.text
         ui.styled_text([
           Run { text: "{names}{qualifiers(alike[0], server)}: ", style: Style { dim: true } },
@@ -55,6 +57,10 @@ fn family_reasons(catalog: Catalog, family: Int, mentions: [Mention], server: Do
       }
     })
   })
+}
+
+fn as_shown(mention: Mention) -> (Domain, Printable, Bool) {
+  (mention.block, mention.listing.reason, mention.listing.is_silence)
 }
 
 fn qualifiers(mention: Mention, server: Domain) -> Text {

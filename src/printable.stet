@@ -17,6 +17,16 @@ pub fn Printable.of(text: Str) -> Printable {
   Printable { text: printf.replace_control_chars(unicode.words(text).join(" ")) }
 }
 
+// Changes only what's unsafe. Each tab or line break becomes one space.
+pub fn Printable.as_written(text: Str) -> Printable {
+  var spaced = ""
+  for char in text.replace("\r\n", "\n").chars {
+    spaced.push_char(if char.is_space() and char.is_unsafe_to_print() { ' ' } else { char })
+  }
+
+  Printable { text: printf.replace_control_chars(spaced) }
+}
+
 fn cleaned(text: Str) -> Text { Printable.of(text).text }
 
 test cleaned {
@@ -24,4 +34,22 @@ test cleaned {
   " a\r\n\tb\u{2028}c\u{85} " => "a b c"
   "\x1b[2J\x07\x7f"           => "\u{fffd}[2J\u{fffd}\u{fffd}"
   "\u{9b}2J\u{202e}"          => "\u{fffd}2J\u{fffd}"
+}
+
+fn kept(text: Str) -> Text { Printable.as_written(text).text }
+
+test kept {
+  "a  b\u{a0}c\u{3000}差別 👩\u{200d}💻" => "a  b\u{a0}c\u{3000}差別 👩\u{200d}💻"
+  "a\r\nb\n\nc\td\re\u{2028}f\u{85}g"    => "a b  c d e f g"
+  "\x1b[2J  \x07\x7f"                    => "\u{fffd}[2J  \u{fffd}\u{fffd}"
+  "\u{9b}2J\u{202e}"                     => "\u{fffd}2J\u{fffd}"
+}
+
+test "every safe character is kept as it was written" (text: Text) {
+  var safe = ""
+  for char in text.chars {
+    if not char.is_unsafe_to_print() { safe.push_char(char) }
+  }
+
+  expect kept(safe) == safe
 }

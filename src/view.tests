@@ -52,6 +52,14 @@ test "the details give each family's reasons, with copies on one line" {
   expect not screen.contains("Family 3")
 }
 
+test "reasons that differ only in their spacing show as one" {
+  spaced = catalog_of([("a", "*.bad # x  y\n*.bad # x y"), ("b", "*.bad # x\ty")], "domain,count")
+  tidy = catalog_of([("a", "*.bad # x y"), ("b", "*.bad # x y")], "domain,count")
+  keys = each("", " 2", "3", "5")
+  expect frame_of(spaced, keys).text() == frame_of(tidy, keys).text()
+  expect screen_of(spaced, "").contains("Family 1 a, b: x y")
+}
+
 test "the details mark a block of an ending, a silence and a missing reason" {
   expect screen_after("\r\r").contains("Family 2 cedar.csv (via bad.example): threats")
   expect screen_after(down + right).contains("cedar.csv (silence only): no reason given")
