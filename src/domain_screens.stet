@@ -124,7 +124,7 @@ fn domain_cell(catalog: Catalog, shortlist: Shortlist, entry: Entry, column: Siz
     3 => if entry.listed_inside > 0 { number_cell(entry.best_support_inside, Style {}) }
     4 => number_cell(entry.lost, Style { color: :yellow })
     _ if entry.support > 0 =>
-      ui.label(catalog.families.reasons_for(entry.domain).map(each => each.text).join("; "))
+      ui.label(catalog.families.reasons_for(entry.domain).map(each => each.reason.text).join("; "))
     else => ui.label(unblocked_note(entry), style: muted)
   }
 }

@@ -389,23 +389,24 @@ fn Families.mentions_in(self, list: Size, covering: [Domain]) -> List<Mention> {
   mentions
 }
 
-// Returns each different reason for blocking `server` once, in the same order as `mentions_of`.
-pub fn Families.reasons_for(self, server: Domain) -> List<Printable> {
+// Returns the first listing to give each different reason for blocking `server`, in the same order
+// as `mentions_of`. Reasons that show alike are the same.
+pub fn Families.reasons_for(self, server: Domain) -> List<read Listing> {
   covering = server.covering_blocks()
 
   // They go by family, and a family by its first list.
   var lists = @lists_naming(covering)
   lists.sort_by(list => (@family_of.find(@family_of[list]) else panic("it's there"), list))
   lists.dedup()
-  var reasons = Set<Printable>()
+  var seen = Set<Printable>(), firsts = List<read Listing>()
   for list in lists {
     for block in covering {
       listings = @lists[list].blocks.get(block) else continue
       for listing in listings {
-        if not listing.reason.text.is_empty() { reasons.add(listing.reason) }
+        if not listing.reason.text.is_empty() and seen.add(listing.reason) { firsts.push(listing) }
       }
     }
   }
 
-  reasons.into_list()
+  firsts
 }

@@ -1,4 +1,4 @@
-// blocklists --follows FILE [--ours FILE] LIST...
+// blocklists --follows FILE [--ours FILE] [--csv] LIST...
 //
 // Loads the blocklists and the follow counts, shows them until the moderator quits, and then prints
 // her shortlist.
@@ -14,6 +14,7 @@ import ./catalog { Catalog }
 import ./families { Families, Threshold }
 import ./follows { Follows }
 import ./own_blocks { OwnBlocks }
+import ./shortlist_csv
 import ./view
 
 // Browses blocklists, counting copied lists as one voice, and shows the follows each block would
@@ -23,6 +24,7 @@ data Options {
   follows: cli.File,  // local follows, as rows of domain,count
   ours: cli.File?,  // what this server blocks already, written as a list is
   similarity: Threshold = 80,  // the share of their domains that makes two lists copies
+  csv: Bool,  // print the shortlist as CSV that Mastodon imports, with every domain suspended
 }
 
 type ListFiles = List<cli.File> where it.size > 0
@@ -106,7 +108,13 @@ fn main() -> u8 {
   // A shortlist that was abandoned mustn't reach a script that would act on it.
   if ending is :interrupted { return 130 }  // as a shell reports Ctrl-C
 
-  io.write_stdout(app.shortlist.report(catalog)) catch e {
+  report = if options.csv {
+    shortlist_csv.report(app.shortlist, catalog)
+  } else {
+    app.shortlist.report(catalog)
+  }
+
+  io.write_stdout(report) catch e {
     return io.report(1, "blocklists: can't print the shortlist: {e}")
   }
 

@@ -58,7 +58,12 @@ fn write_lists(world: World) -> List<Text> {
 }
 
 // Runs main, checks what it prints against the model, and returns what the keys bookmarked.
-fn run_and_compare(world: World, keys: [Key], is_burst: Bool) -> List<List<Label>> {
+fn run_and_compare(
+  world: World,
+  keys: [Key],
+  is_burst: Bool,
+  is_csv: Bool = false,
+) -> List<List<Label>> {
   run_as_written()
   Env.arguments = ["--follows", "follows.csv", "--similarity", "{world.similarity}"]
   Fs.files["follows.csv"] = world.follows_text().into_bytes()
@@ -67,6 +72,8 @@ fn run_and_compare(world: World, keys: [Key], is_burst: Bool) -> List<List<Label
     Fs.files["ours.txt"] = world.ours_text().into_bytes()
     Env.arguments.extend(["--ours", "ours.txt"])
   }
+
+  if is_csv { Env.arguments.push("--csv") }
 
   // The Space after q comes too late to count.
   typed = keys.map(key => Text(key.typed)) + ["q "]
@@ -78,7 +85,12 @@ fn run_and_compare(world: World, keys: [Key], is_burst: Bool) -> List<List<Label
 
   expect main() == 0
   bookmarks = bookmarks_after(world, keys)
-  expect printed().lines().map(squeezed) == world.report(bookmarks)
+  if is_csv {
+    expect printed() == world.csv_report(bookmarks)
+  } else {
+    expect printed().lines().map(squeezed) == world.report(bookmarks)
+  }
+
   bookmarks
 }
 
@@ -116,6 +128,83 @@ test "every name can be reached and bookmarked, and any one removed" (seed: u64,
   removal = [Key.shortlist] + List.filled(removed, Key.down) + [Key.space]
   bookmarks = run_and_compare(world, [Key.sort, :sort] + tour(names, []) + removal, is_burst: true)
   expect bookmarks == names[..removed] + names[removed + 1..]
+}
+
+test "with --csv, there's a row for each bookmark, and for no other name" (seed: u64, keys: Keys) {
+  set_time_limit(120s)
+  world = World.from_seed(seed)
+  all_keys = [Key.sort, :sort] + tour(world.names(), []) + keys
+  _ = run_and_compare(world, all_keys, is_burst: true, is_csv: true)
+}
+
+const csv_header = "#domain,#severity,#reject_media,#reject_reports,#public_comment,#obfuscate\n"
+
+const five_rows = """
+  xn--mller-kva.de,suspend,false,false,差別,false
+  bad.example,suspend,false,false,"Spam.  Lots of it,  daily",false
+  eu.bad.example,suspend,false,false,"Spam.  Lots of it,  daily; raids",false
+  loud.test,suspend,false,false,"the ""bots""",false
+  tk,suspend,false,false,,false
+
+  """
+
+const bookmark_five = "5- \x1b[B \x1b[B \x1b[B \x1b[B "
+
+// Writes two lists whose reasons have odd spacing, and types each of `keys` a second apart.
+fn prepare_quoted_lists(arguments: Str, keys: [Str]) {
+  run_as_written()
+  Fs.files["A"] = copy """
+    domain,severity,public_comment
+    bad.example,suspend,"Spam.  Lots of it,  daily"
+    loud.test,silence,"the ""bots"""
+    tk,suspend,
+    """.bytes
+  Fs.files["B"] =
+    copy "bad.example # Spam. Lots of it, daily\neu.bad.example #   raids\nmüller.de # 差別".bytes
+  Fs.files["follows.csv"] = copy "big.social,40\nbad.example,3".bytes
+  Env.arguments = "--follows follows.csv {arguments}".words().map(word => Text(word))
+  for at, key in keys { Stdin.after(1s * (at + 1), key) }
+}
+
+test "--csv quotes each reason as its list wrote it" {
+  prepare_quoted_lists("--csv A B", [bookmark_five, "q"])
+  expect main() == 0 and printed() == csv_header + five_rows
+}
+
+test "of reasons that show as one, --csv has the first list's wording" {
+  prepare_quoted_lists("--csv B A", [bookmark_five, "q"])
+  expect main() == 0
+  expect printed() == csv_header + """
+    xn--mller-kva.de,suspend,false,false,差別,false
+    bad.example,suspend,false,false,"Spam. Lots of it, daily",false
+    eu.bad.example,suspend,false,false,"raids; Spam. Lots of it, daily",false
+    loud.test,suspend,false,false,"the ""bots""",false
+    tk,suspend,false,false,,false
+
+    """
+}
+
+test "without --csv, the screens are the same and the reasons are tidied" {
+  prepare_quoted_lists("--csv A B", [bookmark_five, "2", "q"])
+  expect main() == 0
+  screens = Stdout.out[..Stdout.out.size - printed().size]
+  Stdout.out.clear()
+  prepare_quoted_lists("A B", [bookmark_five, "2", "q"])
+  expect main() == 0 and Stdout.out == screens + printed().bytes
+  expect printed().lines()[2]
+    == "bad.example       # 2 of 2 families, 3 follows lost: Spam. Lots of it, daily"
+}
+
+test "--csv never publishes my own reason" {
+  prepare_quoted_lists("--csv --ours ours.txt A B", ["s\r ", "q"])
+  Fs.files["ours.txt"] = copy "big.social # my own reason".bytes
+  expect main() == 0 and printed() == csv_header + "big.social,suspend,false,false,,false\n"
+}
+
+test "--csv prints nothing with no bookmark, or after Ctrl-C" {
+  (keys, exit_code) = each(("q", 0), (" \x03", 130))
+  prepare_quoted_lists("--csv A B", [keys])
+  expect main() == exit_code and printed() == ""
 }
 
 test "--similarity decides which lists are copies" {
@@ -168,6 +257,18 @@ test "a stranger's commands reach no screen, and add no line to the shortlist" {
   expect main() == 0 and Stdout.out.contains("from\u{fffd}]0;x")
   for command in commands { expect not Stdout.out.contains(command) }
   expect printed().lines().map(line => line.cut(' ').0) == ["#", "bad.example"]
+}
+
+test "nor do they reach the CSV, or add a line to it" {
+  run_as_written()
+  hostile = "from{commands.join("")}afar"
+  Fs.files["a.txt"] = "bad.example # {hostile}".into_bytes()
+  Fs.files["b.csv"] = "domain,reason\nbad.example,\"{hostile}\nok.org\"".into_bytes()
+  Env.arguments.push("--csv")
+  Stdin.after(1s, "\r q")
+  expect main() == 0 and printed().contains("from\u{fffd}]0;x")
+  for command in commands { expect not Stdout.out.contains(command) }
+  expect printed().lines().map(line => line.cut(',').0) == ["#domain", "bad.example"]
 }
 
 test "nor do they reach the message about a list that's refused" {

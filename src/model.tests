@@ -3,7 +3,15 @@
 import random
 import ./samples { Label, Labels, is_under, spelled }
 
-pub type Reason = absent | spam | bots
+// How a list writes a reason, and how the screen shows it.
+pub table Reason | written: Str | shown: Str {
+  absent         | ""           | ""
+  spam           | "spam"       | "spam"
+  quote          | `a "b"`      | `a "b"`
+  spaced_quote   | `a  "b"`     | `a "b"`
+  comma          | "c,  d"      | "c, d"
+}
+
 pub data Block { name: Labels, reason: Reason, is_silence: Bool }
 
 // A name with a * for some of its letters, and how its row writes it.
@@ -29,7 +37,11 @@ pub fn World.from_seed(seed: u64) -> World {
     var blocks: List<Block> = if rng.below(2) == 0 { rng.choice(lists) else [] } else { [] }
     for _ in 0..rng.below(4) + Int(blocks.is_empty()) {
       name = drawn_name(edit rng)
-      blocks.push(Block { name, reason: Reason.all[rng.below(3)], is_silence: rng.below(2) == 0 })
+      blocks.push(Block {
+        name,
+        reason: Reason.all[rng.below(Reason.all.size)],
+        is_silence: rng.below(2) == 0,
+      })
     }
 
     // Lists of one family may disagree about a severity.
@@ -94,8 +106,7 @@ fn list_text(blocks: [Block], hidden: [Hidden]) -> Text {
   is_csv = blocks.any(block => block.is_silence)
   var text = if is_csv { Text("domain,severity,reason\n") } else { "" }
   for block in blocks {
-    reason = if block.reason is :absent { "" } else { block.reason.name }
-    text.add(row_text("*.{spelled(block.name)}", block.is_silence, reason, is_csv))
+    text.add(row_text("*.{spelled(block.name)}", block.is_silence, block.reason.written, is_csv))
   }
 
   for each in hidden { text.add(row_text(each.written, false, "secret", is_csv)) }
@@ -104,10 +115,15 @@ fn list_text(blocks: [Block], hidden: [Hidden]) -> Text {
 
 fn row_text(name: Str, is_silence: Bool, reason: Str, is_csv: Bool) -> Text {
   if is_csv {
-    return "{name},{if is_silence { "silence" } else { "suspend" }},{reason}\n"
+    return "{name},{if is_silence { "silence" } else { "suspend" }},{csv_cell(reason)}\n"
   }
 
   if reason.is_empty() { "{name}\n" } else { "{name} # {reason}\n" }
+}
+
+fn csv_cell(text: Str) -> Text {
+  if not text.has(',') and not text.has('"') { return text }
+  `"` + text.replace(`"`, `""`) + `"`
 }
 
 // There has to be a header or a row.
@@ -253,17 +269,34 @@ pub fn World.lost(self, blocks: [List<Label>]) -> Int {
 pub fn World.total(self) -> Int { @follows.sum(((_, count)) => count) }
 
 // They come by family and by list, and in a list the narrowest block's come first.
-pub fn World.reasons(self, name: [Label]) -> Text {
-  var reasons = List<Text>()
+fn World.first_reasons(self, name: [Label]) -> List<Reason> {
+  var reasons = List<Reason>()
   for list in @families().flatten() {
     for block in @lists[list].sorted_by(each => -each.name.size) {
-      if is_under(name, block.name) and block.reason is not :absent {
-        reasons.push_unique(block.reason.name)
+      is_new = not reasons.any(earlier => earlier.shown == block.reason.shown)
+      if is_under(name, block.name) and block.reason is not :absent and is_new {
+        reasons.push(block.reason)
       }
     }
   }
 
-  reasons.join("; ")
+  reasons
+}
+
+pub fn World.reasons(self, name: [Label]) -> Text {
+  @first_reasons(name).map(reason => reason.shown).join("; ")
+}
+
+// All that should be printed for these bookmarks with --csv.
+pub fn World.csv_report(self, bookmarks: [List<Label>]) -> Text {
+  if bookmarks.is_empty() { return "" }
+  var text = "#domain,#severity,#reject_media,#reject_reports,#public_comment,#obfuscate\n"
+  for name in by_ending(bookmarks) {
+    comment = @first_reasons(name).map(reason => reason.written).join("; ")
+    text.add("{spelled(name)},suspend,false,false,{csv_cell(comment)},false\n")
+  }
+
+  text
 }
 
 // The lines that should be printed for these bookmarks, with single spaces between their words.

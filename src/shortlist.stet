@@ -135,7 +135,7 @@ pub fn Shortlist.sorted(self, known: Catalog) -> List<EntryId> {
   known.sorted_by_ending(@bookmarks.map(name => known.id_of(name)))
 }
 
-fn names_of(ids: [EntryId], known: Catalog) -> List<Domain> {
+pub fn names_of(ids: [EntryId], known: Catalog) -> List<Domain> {
   claim result.size == ids.size
   claim every at, id in ids {
     id < known.entries.size and result[at] == known.entries[id].domain
@@ -231,7 +231,7 @@ fn Shortlist.evidence(self, known: Catalog, entry: Entry) -> Text {
   lost = entry.lost.with_noun("follow", "follows")
   var text = "{known.support_text(entry)}, {lost} lost"
   if @wider_bookmark(name) is some(wider) { text.add(" (already covered by {wider.name})") }
-  reasons = known.families.reasons_for(name).map(reason => reason.text)
+  reasons = known.families.reasons_for(name).map(each => each.reason.text)
   if not reasons.is_empty() { text.add(": {reasons.join("; ")}") }
   text
 }

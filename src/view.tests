@@ -60,6 +60,24 @@ test "reasons that differ only in their spacing show as one" {
   expect screen_of(spaced, "").contains("Family 1 a, b: x y")
 }
 
+const exported = """
+  #domain,#severity,#reject_media,#reject_reports,#public_comment,#obfuscate
+  xn--mller-kva.de,suspend,false,false,差別,false
+  bad.example,suspend,false,false,"Spam.  Lots of it,  daily",false
+  eu.bad.example,suspend,false,false,"Spam.  Lots of it,  daily; raids",false
+  loud.test,suspend,false,false,"the ""bots""",false
+  tk,suspend,false,false,,false
+
+  """
+
+test "what --csv printed loads as a list that suspends just those domains" {
+  screen = screen_of(catalog_of([("a.csv", exported)], "big.social,40\nbad.example,3"), "5")
+  expect screen.contains(" 5 candidates with ") and not screen.contains(" skipped")
+  for name in ["xn--mller-kva.de", "bad.example", "eu.bad.example", "loud.test", "tk"] {
+    expect screen.contains(" {name} 1 1 ")
+  }
+}
+
 test "the details mark a block of an ending, a silence and a missing reason" {
   expect screen_after("\r\r").contains("Family 2 cedar.csv (via bad.example): threats")
   expect screen_after(down + right).contains("cedar.csv (silence only): no reason given")

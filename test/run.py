@@ -1,6 +1,7 @@
 #!/usr/bin/env python3
 """Starts the built program on real files, bookmarks a domain, and checks what it prints."""
 import os
+import subprocess
 from pathlib import Path
 
 from session import Session
@@ -25,3 +26,5 @@ session = Session(["--follows", "follows.csv", "list.txt"], output=writer)
 session.press("", "endings")
 session.press(" ", "★")
 assert session.finish() == 1
+
+assert b"--csv" in subprocess.check_output([os.environ["PROGRAM"], "--help"])
