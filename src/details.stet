@@ -4,7 +4,6 @@ import extra/tui { Run, Style }
 import ./catalog { Catalog, Entry }
 import ./domain { Domain }
 import ./families { Mention }
-import ./printable { Printable }
 import ./shortlist { Shortlist }
 
 const done_already = Style { color: :green }
@@ -44,7 +43,8 @@ fn family_reasons(catalog: Catalog, family: Int, mentions: [Mention], server: Do
     ui.label("Family {family + 1}", style: Style { color: :cyan })
     ui.column(width: :fill, () => {
       for _, alike in mentions.group_by(as_shown) {
-        lists = Set.of(alike.map(mention => mention.list))
+        var lists = alike.map(mention => mention.list)
+        lists.dedup()
         names = lists.map(list => catalog.families.lists[list].name.text).join(", ")
         reason = alike[0].listing.reason.text
         ui.styled_text([
@@ -59,8 +59,8 @@ fn family_reasons(catalog: Catalog, family: Int, mentions: [Mention], server: Do
   })
 }
 
-fn as_shown(mention: Mention) -> (Domain, Printable, Bool) {
-  (mention.block, mention.listing.reason, mention.listing.is_silence)
+fn as_shown(mention: Mention) -> (Str, Str, Bool) {
+  (mention.block.name, mention.listing.reason.text, mention.listing.is_silence)
 }
 
 fn qualifiers(mention: Mention, server: Domain) -> Text {
