@@ -55,10 +55,24 @@ out one-word endings, domains whose bookmarks you've removed with Space, and tho
 covers, even one that it has just added. `u` removes what the latest `a` that added any did, except
 where you've since pressed Space. It goes back no further.
 
+## CSV for your server
+With `--csv`, `q` prints the shortlist as the CSV that Mastodon imports, or nothing if it's empty:
+
+    #domain,#severity,#reject_media,#reject_reports,#public_comment,#obfuscate
+    trollpit.example,suspend,false,false,harassment; brigaded our users in March; admin joins in the harassment,false
+
+**The severity is always `suspend`,** even if the lists only silence the domain, since that's the
+block whose cost you were shown. A whole ending is written as `tk`.
+
+The public comment has the usual shortlist's reasons, each as its list wrote it, less the spaces
+around it. Of several that show as one, it has the first. **The exception is what's unsafe to
+print:** a tab or a line break becomes a space, and any other control character or direction mark
+becomes �. A reason that begins with `=` is kept too, so a spreadsheet would run it as a formula.
+
 ## The files
 - **A list** is CSV with a `domain` column, as Mastodon exports it, or plain text with lines such as
-  `bad.example # reason`. A printed shortlist is such a list too. Rows that can't be used, such as
-  the partly hidden `b*d.example`, are counted on every screen and shown on screen 4.
+  `bad.example # reason`. A printed shortlist is a list too, in either form. Rows that can't be
+  used, such as the partly hidden `b*d.example`, are counted on every screen and shown on screen 4.
 - **Your own blocks** are optional, and are read as a list is. Screen 4 calls them `(ours)`.
 - **The follows** are rows of `domain,count`, with or without a header such as that or
   `instance,connections`. If you have none, give the header alone, since an empty file is refused.
@@ -137,6 +151,11 @@ Each proof is about calls that return, and stops where its entry says.
   moving between levels or sorting changes none. The text to be printed has one comment, then one
   line for each bookmark with just that name before its `#`, and nothing else. It has no unsafe
   character. What the comments say is only tested.
+- **The CSV.** The text to be printed is valid CSV, with a header, then a row that suspends each
+  bookmark by just its name, and nothing else. Each comment reads back unchanged, and is safe to
+  print, as above. The text has one line feed for each row and the header, and no other ASCII
+  control character. Which reasons a comment has, their wording, the `false` cells, the last four
+  headings, and that this program loads the CSV with no row skipped are only tested.
 
 ## What's only tested
 Besides the jobs named above, that's loading the files, collecting the reasons, the keys, drawing the
@@ -149,6 +168,7 @@ that Space bookmarks the row that you see.
 - Lists with terminal commands in their reasons, rows and file names go through every screen.
 - test/large.py runs 40 lists of 20,000 domains, which load in under 3 s and take about 230 MB.
   test/candidates.py bookmarks in bulk from 60 such lists that hardly overlap, and times the keys.
+  test/export.py prints nearly a million rows of CSV, and loads them again as a list.
   test/growth.py times lists with 300,000 domains, reasons, columns, skipped rows or hidden names.
   test/hidden.py times large lists that hide a quarter of their names, in several ways.
 
