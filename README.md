@@ -97,70 +97,77 @@ becomes �. A reason that begins with `=` is kept too, so a spreadsheet would r
   one. An emoji is read as part of a name, as in `✅bad.example`.
 
 ## What's proved
-Each proof is about calls that return, and stops where its entry says.
+The proofs say that an answer is right, and not that the program always gives one. They all leave out
+these jobs, which are only tested:
+
+- **Loading:** reading the options and files, handing each file whole to the right reader, and
+  passing on all the rows that it finds.
+- **International names:** their spelling in Punycode. A misspelled one counts as another domain, so
+  its support and follows lost would be wrong too.
+- **The keys and screens:** that a key does its job on the row or table that you see, and that a
+  number is drawn in the right cell.
+- **Reasons and words:** collecting a domain's reasons, putting numbers into words, and writing the
+  finished shortlist out.
+
+Each rule below is proved, apart from what it calls only tested.
 
 - **What a block covers.** It covers its own name and its subdomains at any depth, and nothing else.
   Blocking bad.example never reaches notbad.example or eu.notbad.example. Reading an ASCII name
-  changes only its capitals and a final dot. Which names are accepted, and how international ones
-  are spelled, is only tested.
+  changes only its capitals and a final dot. Which names are accepted is only tested.
 - **Families.** Two lists that share enough of their domains are in one family, whichever is given
-  first, and lists are in one family only if a chain of such pairs links them. A list is compared
-  by the names that it blocks, and by each name that's the only fit for one of its hidden names. So
-  lists with the same names and hidden names are always one family. So are a list that hides nothing
-  and a copy that hides any number of its names, if each has just one fit. A list that shares no name
-  with the others, hidden or not, is always its own. Taking a hidden name from its row is only
-  tested.
-- **Support.** In "2 of 3 families", the 3 counts each family once, with every list in exactly one,
-  and the 2 counts those of them that have a list which covers the domain. "1 only silences" counts
-  those of the 2, each once, in which no list has a row that suspends it. Reading a row's severity
-  and putting these numbers into words are only tested.
+  first. Lists are in one family only if a chain of such pairs links them. A hidden name counts in
+  this only if it fits just one name that the lists block. So a copy of a list that hides nothing
+  stays in its family however many names it hides, if each has just one fit. A list that shares no
+  name with the others, hidden or not, is always a family of its own. Taking a hidden name from its
+  row is only tested.
+- **Support.** In "2 of 3 families", the 3 counts each family once, and every list is in exactly one.
+  The 2 counts the families with a list that covers the domain. "1 only silences" counts those of the
+  2 in which no row suspends it. Reading a row's severity is only tested.
 - **Follows lost.** The follows lost to a block, or to all the bookmarks together, are exactly the
   follows that they cover, each counted once.
-- **The tree.** Every domain that's listed or followed has one entry, under endings that cover it,
-  and no level leaves out one of its entries. An entry's support, Suspend and follows lost are the
-  numbers above, whatever your own blocks are. That an entry is under its nearest ending and on no
-  other level is only tested, and so are "Best inside", the count of names listed inside and the
-  order.
+- **The tree.** Every domain that's listed or followed has one entry, which you can reach through
+  endings that cover it. Its support, Suspend and follows lost are the numbers above, whatever your
+  own blocks are. That it shows only under its nearest ending is only tested, and so are "Best
+  inside", the count of names listed inside and the order.
 - **Your own blocks.** Whether you suspend a domain or only silence it, and by which widest row,
-  follow the rule above. That loading keeps your file out of the lists, and that it adds nothing to
-  the tree, are only tested.
-- **The candidates.** The table that's made for a minimum has every candidate once, and nothing else.
-  Its order, and where the minimum starts and stops, are only tested.
-- **Bookmarking in bulk.** `a` cuts no more follows, and removes no bookmark. It adds only those of
-  the candidates that it's given whose Suspend reaches the minimum, that lose no follows and that
-  aren't one word. Each of those is covered afterward, unless you've pressed Space on it. Neither `a`
-  nor `u` changes a domain that you've pressed Space on, and `u` leaves the total right. That `a` adds
-  nothing that's already covered, and which bookmarks it remembers for `u`, are only tested.
-- **No row of a list is dropped in silence.** Each line of plain text that has something before its
-  `#` makes a row, and CSV makes as many rows as it has records after the header. Each row becomes a
-  block with its reason, or is kept as skipped with its line. Telling the formats apart, splitting
-  plain text into lines, picking out a row's reason and choosing between a block and a skip are only
-  tested. A quoted CSV cell may span lines, and those lines aren't rows.
-- **Nor is a row of the follows.** If the file is accepted, every record after any header is counted
-  under its own domain, with its own count. The file isn't empty, and no name in it is one word.
-  Which first row is a header, and that a good file is accepted, are only tested.
-- **A row blocks just the domain that it names.** Every block of a list is some row's whole name,
-  less any `*.` or `.` before it, so `www.bad.example` never blocks bad.example. A partly hidden
-  ASCII name is never a block. A row's name is all that its line has before any `#`, or one whole
-  cell of its record, less the spaces around it. That the file's text reaches these readers
-  unchanged, which column is the domain's, and international names are only tested.
+  follow the rule under Candidates. That your file is kept out of the lists and the tree is only
+  tested.
+- **The candidates.** For any minimum, the table has every candidate once, and nothing else. Its
+  order, and where the minimum starts and stops, are only tested.
+- **Bookmarking in bulk.** `a` cuts no more follows, and removes no bookmark. What it adds has a
+  Suspend that reaches the minimum, loses no follows and isn't one word. Every such candidate is
+  covered afterward, unless you've pressed Space on it. `u` leaves the total of follows lost right.
+  Three things are only tested: that `a` keeps to screen 5's candidates and minimum, that it adds
+  nothing that's already covered, and which bookmarks `u` removes.
+- **Space has the last word on a bookmark.** Once you've pressed Space on a domain, neither `a` nor
+  `u` adds or removes its bookmark. But `a` can still block it, by bookmarking a wider domain.
+- **No row of a list is dropped in silence.** Each row becomes a block with its reason, or is kept as
+  skipped. A row is a line of plain text with something before its `#`, or a CSV record after the
+  header. Lines inside a quoted cell aren't rows, so a stray pair of quotes can still hide some.
+  Telling the formats apart, splitting plain text into lines, numbering CSV's lines, picking out a
+  reason and choosing between a block and a skip are only tested.
+- **Nor is a row of the follows.** If the file is accepted, every row after any header is counted
+  under its own domain, with its own count. An empty file, or one with a one-word name, is never
+  accepted. Which first row is a header, and that a good file is accepted, are only tested.
+- **A row blocks just the domain that it names.** Every block is some row's whole name, less any `*.`
+  or `.` before it, so `www.bad.example` never blocks bad.example. An ASCII name with a `*` anywhere
+  else is never a block. The name is all that a line has before any `#`, or one whole CSV cell, less
+  the spaces around it. That it's the cell in the `domain` column is only tested.
 - **A stranger's text is safe to print.** A list's name, its domains, its reasons and its skipped
   rows hold no control character, line break or mark that changes the direction of text. That the
   rest of a reason is kept, and that error messages are safe too, is only tested.
-- **The shortlist.** Adding or removing a bookmark changes no other and leaves the total right, and
-  moving between levels or sorting changes none. The text to be printed has one comment, then one
-  line for each bookmark with just that name before its `#`, and nothing else. It has no unsafe
-  character. What the comments say is only tested.
-- **The CSV.** The text to be printed is valid CSV, with a header, then a row that suspends each
-  bookmark by just its name, and nothing else. Each comment reads back unchanged, and is safe to
-  print, as above. The text has one line feed for each row and the header, and no other ASCII
-  control character. Which reasons a comment has, their wording, the `false` cells, the last four
-  headings, and that this program loads the CSV with no row skipped are only tested.
+- **The shortlist.** Adding or removing a bookmark changes no other, and leaves the total of follows
+  lost right. Moving between levels or sorting changes none. The shortlist has one opening comment,
+  then a line for each bookmark with just that name before its `#`, and nothing else. It's safe to
+  print. What its comments say, their numbers included, is only tested.
+- **The CSV.** It's valid CSV, with a header, then a row that suspends each bookmark by just its
+  name, and nothing else. No reason can spill out of its cell, add a line or send a command to your
+  terminal. That a comment quotes the lists in their own words is only tested. So are the `false`
+  cells, the last four headings, and that this program loads the CSV with no row skipped. An import
+  into Mastodon hasn't been tried.
 
 ## What's only tested
-Besides the jobs named above, that's loading the files, collecting the reasons, the keys, drawing the
-screens and writing the shortlist out. So no proof says that a number is drawn in the right cell, or
-that Space bookmarks the row that you see.
+These tests cover the jobs named above.
 
 - Generated files and keys go through the screens and through the real `main`, and the results are
   compared with a plain model that uses none of the program's code (src/model.tests). One test
