@@ -75,3 +75,60 @@ And those that README.md or NOTES.md gives:
 - **With `--csv`,** a reason of `=1+1` stays a formula, and the direction marks in a Hebrew reason are
   published as �.
 - **A new server's export, with just its header, is refused as `--ours`.**
+
+## 2027-01-08, a second look, at fc6500e
+I found no new bug in a count or in either shortlist, and one small fault in drawing. The code hasn't
+changed since the review above, so its three bugs are still open. A slash separates a file's lines.
+
+### What I tried
+All of it was on the built program, in a terminal, and mostly where the review above didn't look.
+- 3,000 random keys, clicks, drags, wheel turns and resizes over all five screens. The highlighted row
+  was always the one in the details, the printed summary matched the screen's, and nothing panicked.
+- About 133,000 characters, each inside a reason and at both its ends, with `--csv`. Only those that
+  NOTES.md names were changed. Loaded again, the 266,300 rows printed the same, with none skipped.
+- Wide, combining and invisible text in the details, scrolling to the end of 70,000 reasons, other
+  terminals' key codes, `NO_COLOR` and `TERM=dumb`.
+- Files from pipes, the program piped into itself, no terminal, a closed output, a file name that
+  isn't UTF-8, and bad values for the options.
+- Some 40 odd lists and follows: repeated or blank headings, bullets, one format inside the other, line
+  numbers after a cell of several lines, and counts with signs, commas or 19 digits.
+- The time for each key. 2,000 overlapping lists of about 500 load in 14 s, take under 0.1 s a key,
+  and print 30,000 rows in 2 s. 100,000 names with 80% of their letters hidden load in under 1 s.
+
+### Bugs
+1. **Small: screen 4 can't tell apart two lists that have the same file name.**
+   - Input: `Downloads/blocklists/alder/domain_blocks.csv` is `domain` / `a.example` / `b*d.example`,
+     and `Downloads/blocklists/birch/domain_blocks.csv` is `domain` / `c.example` / `w*rse.example`.
+     Give both by those paths, and press 4.
+   - Right: each skipped row shows which list it's from. NOTES.md says that such a list goes by its
+     path, and a line number is of no use without its file.
+   - Seen: both rows are line 3 of `Downloads/blocklist…`, even at 200 columns with most of the row
+     empty. No key shows the rest.
+
+### For the owner to decide
+I saw each of these, and the review above has none of them. Those that can end in an unwanted block
+come first.
+- **A copy that has only the names turns a silence into a suspension.** With just `domain,severity` /
+  `a.example,silence`, `a` adds nothing. Add its plain copy, `a.example`, and there's still one family,
+  but Suspend is 1, `a` bookmarks it and `--csv` suspends it. No list said `suspend`.
+- **A `noop` row is never an exception, even in my own blocks.** With `a.example,noop` in `--ours`,
+  a.example is still a candidate, and `a` bookmarks it. With `host.example,suspend` /
+  `good.host.example,noop`, a list supports blocking good.host.example, and as `--ours` the details call
+  it `Already suspended here`. The row is reported as skipped. I recall that Mastodon obeys the
+  narrowest row, but couldn't check.
+- **`a` bookmarks a public ending of two words.** If two families list `*.co.uk` and I follow nobody
+  there, it suspends all of co.uk, though it would pass over `*.uk`.
+- **A copy that drops only redundant subdomains is a second voice.** `bad.example` / `www.bad.example`
+  and `bad.example` block the very same servers, but give `2 of 2 families`, which is enough for `a`.
+- **A comment above a CSV header can turn a reason into a block.** `# Exported today` /
+  `domain,reason` / `bad.example,"raided` / `good.example` / `in May"` is read as plain text. Three
+  lines are reported as skipped, and the one block is good.example.
+- **`--ours ours-*` makes my second file a voice,** since the shell's other matches are taken as lists.
+- **Some marks become part of a name, with no row skipped.** `-bad.example`, `_bad.example_` and
+  `bad.example¹` (read as bad.example1) give bad.example no support. Each loses 0 follows, so `a`
+  bookmarks it. So it does `b__d.example`, which may be a partly hidden name (rule 8).
+- **`--csv` publishes what a list may have kept back.** A row with `#obfuscate` true comes out false.
+  A `comment` beside a `public_comment` is published too, as in `spam; reported by Ann`.
+- **It won't start unless standard input is the terminal, and blames the terminal.**
+  `cat list | tmp/main -f follows /dev/stdin`, or any run with `< /dev/null`, exits with 1 and
+  `can't use the terminal: the path or the operation is invalid`. `<(cat list)` works.
