@@ -380,6 +380,26 @@ test "it needs the follows, a list, and a similarity that's a percentage" {
   expect main() == 2
 }
 
+test "a second --follows or --ours is a wrong option, in any spelling" {
+  run_as_written()
+  (words, option) = each(
+    ("--follows f1 --follows f2 list", "--follows"),
+    ("-f f1 --follows=f2 list", "--follows"),
+    ("-ff1 list -f f2", "--follows"),
+    ("--follows f1 --follows f1 list", "--follows"),
+    ("--follows gone --follows f2 list", "--follows"),
+    ("--follows f1 --ours o1 --ours o2 list", "--ours"),
+    ("--ours=o1 list --follows f1 --ours=o1", "--ours"),
+  )
+  Fs.files["f1"] = copy "big.social,40".bytes
+  Fs.files["f2"] = copy "other.example,3".bytes
+  for name in ["list", "o1", "o2"] { Fs.files[name] = copy "big.social # spam".bytes }
+  Env.arguments = words.words().map(word => Text(word))
+  Stdin.after(1s, "5aq")
+  expect main() == 2 and Stdout.out.is_empty()
+  expect Log.lines.join("\n") == "blocklists: {option} was given twice (see --help)"
+}
+
 test "broken CSV is named, with its line" {
   Fs.files["b.csv"] = copy "domain,reason\nbad.example,spam,bots".bytes
   expect error_message()
