@@ -15,7 +15,7 @@
    same letters.
 4. Overlapping blocks count each lost follow once, and no lost follow goes uncounted.
 5. The shortlist that's printed has exactly the domains that I bookmarked, as CSV too.
-6. No row of my files is dropped without my being told.
+6. No file that I name, and no row of one, is dropped without my being told.
 7. A stranger's list can't send commands to my terminal, or add a line to my shortlist.
 8. A partly hidden name never counts as a block.
 9. A row blocks exactly the domain that it names, or I'm told that it was skipped.
@@ -81,6 +81,7 @@
 - With `--csv`, a comment is quoted if it has a comma or a quote, or begins with a byte-order mark.
 - Bookmarks aren't kept between runs, and an empty shortlist prints nothing.
 - A list goes by its file's name, or by its path if two have the same name.
+- Giving `--follows` or `--ours` twice is a wrong option. Of several `--similarity`, the last counts.
 - The program doesn't start, and exits with 1, if a file can't be read or isn't UTF-8, CSV is
   malformed, a list has no blocks, a list is the follows file or an exact copy of it, or the
   follows are empty or have a bad row. A wrong option exits with 2, and Ctrl-C with 130.

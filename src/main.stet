@@ -23,7 +23,7 @@ data Options {
   lists: ListFiles,  // blocklists, as CSV with a domain column or as a domain on each line
   follows: cli.File,  // local follows, as rows of domain,count
   ours: cli.File?,  // what this server blocks already, written as a list is
-  similarity: Threshold = 80,  // the share of their domains that makes two lists copies
+  similarity: List<Threshold>,  // the share of domains that makes two lists copies (80 by default)
   csv: Bool,  // print the shortlist as CSV that Mastodon imports, with every domain suspended
 }
 
@@ -35,6 +35,8 @@ Options is cli.Cli {
   ours as "--ours FILE",
   similarity as "--similarity PERCENT"
 }
+
+const default_similarity: Threshold = 80
 
 // How long the program has to finish after a signal such as SIGTERM.
 const time_to_stop = 5s
@@ -67,7 +69,8 @@ fn load(options: Options) -> Catalog {
     OwnBlocks.empty()
   }
 
-  Catalog.new(Families.of(lists, options.similarity), local_follows, ours)
+  similarity = options.similarity.last() else default_similarity
+  Catalog.new(Families.of(lists, similarity), local_follows, ours)
 }
 
 fn read_list(file: cli.File, name: Str, follow_counts: Str) -> Blocklist {
@@ -96,7 +99,8 @@ fn run_on_screen(edit app: App, catalog: Catalog) -> ui.Ending {
 }
 
 fn main() -> u8 {
-  options = cli.read<Options>("blocklists") catch e { return cli.report(e) }
+  // Otherwise a second --follows or --ours would drop the first file.
+  options = cli.read<Options>("blocklists", reject_repeats: true) catch e { return cli.report(e) }
   catalog = load(options) catch failure { return io.report(1, "blocklists: {failure.message}") }
   var app = App.new(catalog)
 

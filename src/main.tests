@@ -214,6 +214,16 @@ test "--similarity decides which lists are copies" {
   expect main() == 0 and Stdout.out.contains("bad.example  # 1 of 1 family")
 }
 
+test "the last --similarity counts, and --csv may be given twice" {
+  run_as_written()
+  Env.arguments.extend(["--similarity", "90", "--similarity=50"])
+  Stdin.after(1s, "\r q")
+  expect main() == 0 and printed().contains("bad.example  # 1 of 1 family")
+  Env.arguments.extend(["--csv", "--csv"])
+  Stdin.after(1s, "\r q")
+  expect main() == 0 and printed().starts_with(csv_header)
+}
+
 test "without --similarity, copies have to share 80%" {
   run_as_written()
   (shared, families) = each((80, "1 of 1 family"), (79, "2 of 2 families"))
