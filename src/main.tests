@@ -201,6 +201,36 @@ test "--csv never publishes my own reason" {
   expect main() == 0 and printed() == csv_header + "big.social,suspend,false,false,,false\n"
 }
 
+// Runs main on one list, types the keys, and returns what it printed.
+fn printed_from(list: Str, options: Str, keys: Str, follows: Str = "other.example,3") -> Text {
+  run_as_written()
+  Fs.files["list"] = copy list.bytes
+  Fs.files["follows.csv"] = copy follows.bytes
+  Env.arguments = "--follows follows.csv {options} list".words().map(word => Text(word))
+  Stdin.after(1s, keys)
+  expect main() == 0
+  printed()
+}
+
+const last_shortlist = """
+  # Shortlist: 4 domains, which would cut 1,453 of 1,453 follows.
+  bad.example     # 1 of 2 families (1 only silences), 1,413 follows lost: spam: lots
+  eu.bad.example  # 1 of 2 families (1 only silences), 1 follow lost (already covered by bad.example): spam: lots
+  z.example       # 1 of 2 families, 0 follows lost
+  big.social      # 0 of 2 families, 40 follows lost
+  """
+
+test "--csv publishes none of the counts in a shortlist that's given as a list" {
+  list = last_shortlist.lines()[each(0, 1)..].join("\n")
+  expect printed_from(list, "--csv", "5 \x1b[B \x1b[B \x1b[B q") == csv_header + """
+    bad.example,suspend,false,false,spam: lots,false
+    eu.bad.example,suspend,false,false,spam: lots,false
+    z.example,suspend,false,false,,false
+    big.social,suspend,false,false,,false
+
+    """
+}
+
 test "--csv prints nothing with no bookmark, or after Ctrl-C" {
   (keys, exit_code) = each(("q", 0), (" \x03", 130))
   prepare_quoted_lists("--csv A B", [keys])

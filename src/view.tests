@@ -9,8 +9,8 @@ const left = "\x1b[D"
 
 fn frame_after(keys: Str) -> tui.Frame { frame_of(small_catalog(), keys) }
 
-fn frame_of(catalog: Catalog, keys: Str) -> tui.Frame {
-  var app = App.new(catalog), session = ui.Session.new((80, 24))
+fn frame_of(catalog: Catalog, keys: Str, width: u8 = 80) -> tui.Frame {
+  var app = App.new(catalog), session = ui.Session.new((width, 24))
   session.send_keys(keys)
   render(edit session, edit app, catalog)
 }
@@ -316,6 +316,19 @@ test "the candidates come from all endings, and s goes through their orders" {
   expect candidates_of(catalog, "5s") == trial_candidates[6..] + trial_candidates[..6]
   expect screen_of(catalog, "5ss").contains("or more, by name")
   expect candidates_of(catalog, "5ss") == trial_candidates.sorted()
+}
+
+const noted = """
+  a.example # 3 of 3 families (2 only silence), 7 follows lost: bots
+  b.example # 1 of 1 family, 0 follows lost: raids
+  c.example # 2 of 3 families left: spam
+  """
+
+test "the note in a printed shortlist's comment isn't shown as a reason" {
+  frame = frame_of(catalog_of([("list", noted)], "other.example,3"), "5", width: 120)
+  expect squeezed(frame.text()).contains(
+    "a.example 1 1 0 bots b.example 1 1 0 raids c.example 1 1 0 2 of 3 families left: spam"
+  )
 }
 
 test "Right or Enter goes from a candidate to the tree, which keeps its own order" {
