@@ -1,11 +1,16 @@
+import random
 import ./blocklist { Blocklist }
-import ./samples { Labels, catalog_of, named, spelled }
+import ./model { World }
+import ./moderator { world_catalog }
+import ./samples { Label, Labels, catalog_of, is_under, named, spelled }
 
-fn report_of(names: [Text], known: Catalog) -> Text {
+fn shortlist_of(names: [Text], known: Catalog) -> Shortlist {
   var bookmarked = Shortlist.new()
   for name in names { bookmarked.toggle(named(name), known.follows) }
-  report(bookmarked, known)
+  bookmarked
 }
+
+fn report_of(names: [Text], known: Catalog) -> Text { report(shortlist_of(names, known), known) }
 
 // Returns what's printed after the header, if bad.example is the only bookmark.
 fn row_from(list: Str) -> Text {
@@ -53,4 +58,52 @@ test "it reads back as exactly the bookmarked domains, whatever their reasons" (
   expect again.blocks.all((block, _) => again.has_suspension(block))
   expect text.char_list().filter(char => char.is_unsafe_to_print())
     == List.filled(names.size + 1, Char('\n'))
+}
+
+// There's at least one, and they're in the shortlist's order.
+fn drawn_bookmarks(world: World, seed: u64) -> List<List<Label>> {
+  var rng = random.new(seed), names = world.names()
+  for _ in 0..rng.below(names.size) { names.remove(rng.below(names.size)) }
+  names
+}
+
+fn plain_report_of(names: [Text], known: Catalog) -> Text {
+  shortlist_of(names, known).report(known)
+}
+
+fn public_comments(names: [Text], list: Str) -> List<Text> {
+  text = report_of(names, catalog_of([("list", list)], "domain,count"))
+  csv.rows(text, ',')[1..].map(row => row[4])
+}
+
+test "a printed shortlist passes on its lists' reasons, and nothing else" (seed: u64, choice: u64) {
+  world = World.from_seed(seed)
+  bookmarks = drawn_bookmarks(world, choice)
+  names = bookmarks.map(name => spelled(name))
+  expected = bookmarks.map(name => {
+    covering = bookmarks.filter(block => is_under(name, block)).reversed()
+    reasons = covering.map(block => world.reasons(block)).filter(reason => not reason.is_empty())
+    Set.of(reasons).keys().join("; ")
+  })
+
+  expect public_comments(names, plain_report_of(names, world_catalog(world))) == expected
+}
+
+// A World has no digit in a name or a reason, so any digit here would be from a count.
+test "nor does it pass on the counts of an earlier shortlist that its reasons quote" (
+  seed: u64,
+  choice: u64,
+) {
+  world = World.from_seed(seed)
+  names = drawn_bookmarks(world, choice).map(name => spelled(name))
+  var quoting = "domain,reason\n"
+  for line in plain_report_of(names, world_catalog(world)).lines()[1..] {
+    (name, comment) = line.cut('#')
+    csv.add_exact_row(edit quoting, [name, comment else panic("there's a note")], ',')
+  }
+
+  printed = plain_report_of(names, catalog_of([("list", quoting)], world.follows_text()))
+  for comment in public_comments(names, printed) {
+    expect not comment.bytes.any(byte => byte.is_digit())
+  }
 }
