@@ -1,11 +1,10 @@
 # Notes
 
 ## Open questions
-- **Should `--csv` keep a reason's control characters and line breaks?** The ticket asks for each
-  reason character for character, but those could send commands to my terminal or add a line to my
-  shortlist, which rule 7 forbids. Rule 7 wins, for just the characters that are never printed
-  elsewhere, tabs and direction marks among them. So such a reason isn't an exact quotation, and
-  nothing but a � shows that it was changed. The first rule on `--csv` below says how.
+- **Should a note inside a shortlist's reasons be dropped too?** A shortlist that an older version
+  made from an earlier one has comments like `NOTE: spam; NOTE: bots`. Dropping only the first note
+  would publish the second's counts, which rule 14 forbids. So on a line that begins with a note,
+  any note at the start of one of its reasons goes too, and that comment's reason is `spam; bots`.
 
 ## Rules that must always hold
 1. Lists in one family count as a single voice, in the count of silences too.
@@ -25,6 +24,7 @@
 12. `a` never adds to the follows lost, and neither `a` nor `u` removes a bookmark that I made with
     Space.
 13. Given back as a list, the CSV blocks exactly the domains that I bookmarked, and no row is skipped.
+14. When I load a printed shortlist as a list, none of its counts reaches the CSV.
 
 ## Other rules
 - Near-identical means sharing at least 80% of the domains that either list names. A copy that drops
@@ -47,6 +47,8 @@
 - A line of plain text ends at any of Unicode's line breaks, such as a bare carriage return. In CSV,
   a bare carriage return outside quotes is malformed.
 - Reasons come from the columns `public_comment`, `comment`, `reason` and `reasons`.
+- A shortlist's note is dropped only from plain text, and only if it's followed by `: `, a final `:`
+  or nothing. So it stays in `2 of 3 families, 7 follows lost in May`, and in any cell of CSV.
 - A row whose `severity` is `silence` or `limit` is a silence. "Follows lost" is still the cost of a
   full block, and the table's Support column doesn't mark silences.
 - A row whose `severity` is `noop`, or is unknown, is skipped.

@@ -71,8 +71,12 @@ becomes �. A reason that begins with `=` is kept too, so a spreadsheet would r
 
 ## The files
 - **A list** is CSV with a `domain` column, as Mastodon exports it, or plain text with lines such as
-  `bad.example # reason`. A printed shortlist is a list too, in either form. Rows that can't be
-  used, such as the partly hidden `b*d.example`, are counted on every screen and shown on screen 4.
+  `bad.example # reason`. Rows that can't be used, such as the partly hidden `b*d.example`, are
+  counted on every screen and shown on screen 4.
+- **A printed shortlist** is a list too, in either form. The note that begins a comment, such as
+  `3 of 3 families, 4 follows lost`, isn't part of the reason, so `--csv` doesn't publish your
+  counts. **It's still a voice, and one that suspends** every domain on it, even those that its lists
+  only silenced. So it can add to the support of the very lists that it came from.
 - **Your own blocks** are optional, and are read as a list is. Screen 4 calls them `(ours)`.
 - **The follows** are rows of `domain,count`, with or without a header such as that or
   `instance,connections`. If you have none, give the header alone, since an empty file is refused.
@@ -106,8 +110,8 @@ these jobs, which are only tested:
   its support and follows lost would be wrong too.
 - **The keys and screens:** that a key does its job on the row or table that you see, and that a
   number is drawn in the right cell.
-- **Reasons and words:** collecting a domain's reasons, putting numbers into words, and writing the
-  finished shortlist out.
+- **Reasons and words:** collecting a domain's reasons, keeping a loaded shortlist's counts out of
+  them, putting numbers into words, and writing the finished shortlist out.
 
 Each rule below is proved, apart from what it calls only tested.
 
@@ -172,6 +176,8 @@ These tests cover the jobs named above.
 - Generated files and keys go through the screens and through the real `main`, and the results are
   compared with a plain model that uses none of the program's code (src/model.tests). One test
   visits and bookmarks every name in the tree.
+- Generated shortlists are printed and loaded again, and their CSV has to have just the model's
+  reasons.
 - Lists with terminal commands in their reasons, rows and file names go through every screen.
 - test/large.py runs 40 lists of 20,000 domains, which load in under 3 s and take about 230 MB.
   test/candidates.py bookmarks in bulk from 60 such lists that hardly overlap, and times the keys.

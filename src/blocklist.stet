@@ -3,6 +3,7 @@ import csv
 import unicode
 import ./domain { Domain }
 import ./hidden { HiddenName }
+import ./note
 import ./printable { Printable }
 
 // What a list says about a domain. A silence hides a server's posts without suspending it.
@@ -218,7 +219,7 @@ fn plain_rows(lines: [Str]) -> List<Row> {
     (before, comment) = line.cut('#')
     name = unicode.trim(before)
     if name.is_empty() { continue }
-    listing = Listing.of(comment else "", is_silence: false)
+    listing = Listing.of(note.reason_in(comment else ""), is_silence: false)
     rows.push(Row { line: index + 1, name, listing, verdict: verdict_without_severity(name) })
   }
 

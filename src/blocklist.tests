@@ -62,6 +62,14 @@ test "each reason column keeps its own wording" {
   expect list.blocks[named("bad.example")].map(each => each.wording().text) == ["a  b; c  d"]
 }
 
+test "a shortlist's note is dropped from a plain line's reason, and not from one in CSV" {
+  comment = "1 of 2 families (1 only silences), 7 follows lost: a  b"
+  plain = Blocklist.parse("a.txt", "bad.example # {comment}").blocks[named("bad.example")]
+  expect plain.map(each => (each.wording().text, each.is_silence)) == [("a  b", false)]
+  list = Blocklist.parse("a.csv", "domain,reason\nbad.example,\"{comment}\"")
+  expect list.blocks[named("bad.example")].map(each => each.wording().text) == [comment]
+}
+
 const plain_text = """
   # Columns: reason, domain
   Social

@@ -226,6 +226,7 @@ fn list_spelling(block: Domain) -> Text {
   if block.name.has('.') { block.name } else { "*.{block.name}" }
 }
 
+// The note before the reasons has private counts, so note.stet has to know each of its forms.
 fn Shortlist.evidence(self, known: Catalog, entry: Entry) -> Text {
   name = entry.domain
   lost = entry.lost.with_noun("follow", "follows")
