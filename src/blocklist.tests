@@ -222,6 +222,16 @@ test "a first comment with the word domain doesn't make plain text into CSV" {
   expect names(list) == ["bad.example", "odd.example"] and skips(list) == [(2, :bare_word)]
 }
 
+test "comments and blank lines above a header are passed over" {
+  list = Blocklist.parse("a.csv", "# Exported today\ndomain,severity\nbad.example,suspend")
+  expect names(list) == ["bad.example"] and list.skipped.is_empty()
+}
+
+test "a comment that names columns leaves plain text as it is" {
+  list = Blocklist.parse("a", "# My list\n# domain, reason\nbad.example # spam, bots\nz.example")
+  expect names(list) == ["bad.example", "z.example"] and list.skipped.is_empty()
+}
+
 test "a dot in a column's name doesn't make CSV into plain text" {
   list = Blocklist.parse("a.csv", "domain,no. of reports\nbad.example,3")
   expect names(list) == ["bad.example"] and list.skipped.is_empty()

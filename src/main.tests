@@ -231,6 +231,13 @@ test "--csv publishes none of the counts in a shortlist that's given as a list" 
     """
 }
 
+test "a comment above a CSV header doesn't make a word in a reason into a block" {
+  list = "# Exported today\ndomain,reason\nbad.example,\"raided\ngood.example\nin May\""
+  expect printed_from(list, "", "5aq").lines()[1..]
+    == ["bad.example  # 1 of 1 family, 0 follows lost: raided good.example in May"]
+  expect not Stdout.out.contains(" skipped")
+}
+
 test "--csv prints nothing with no bookmark, or after Ctrl-C" {
   (keys, exit_code) = each(("q", 0), (" \x03", 130))
   prepare_quoted_lists("--csv A B", [keys])
@@ -405,6 +412,11 @@ test "the follows load whatever their header calls the count" {
 test "a first row that's neither a header nor a server's is refused" {
   header = each("domain,5", "localhost,many", "site,fans")
   Fs.files["follows.csv"] = "{header}\nbad.example,3".into_bytes()
+  expect error_message().starts_with("blocklists: follows.csv: line 1: ")
+}
+
+test "the follows can't have a comment above their header" {
+  Fs.files["follows.csv"] = copy "# Exported today\ndomain,count\nbad.example,3".bytes
   expect error_message().starts_with("blocklists: follows.csv: line 1: ")
 }
 

@@ -318,6 +318,27 @@ test "the candidates come from all endings, and s goes through their orders" {
   expect candidates_of(catalog, "5ss") == trial_candidates.sorted()
 }
 
+const commented_export = """
+  # Exported "today
+  #by Ann
+
+  #domain,#severity,#public_comment
+  bad.example,silence,spam
+  b*d.example,suspend,
+  """
+
+test "under comments, CSV keeps its severities, and its lines count from the top" {
+  catalog = catalog_of([("list", commented_export)], "other.example,3")
+  expect candidates_of(catalog, "5") == ["bad.example 1 0 0 spam"]
+  expect screen_of(catalog, "4").contains("Why list 6 b*d.example the name is partly hidden ╰")
+}
+
+test "and so do my own blocks" {
+  catalog = catalog_of([("list", "bad.example")], "other.example,3", ours: commented_export)
+  expect screen_of(catalog, "5").contains("Already silenced here, by bad.example.")
+  expect selection_of(catalog, "4") == "(ours) 6 b*d.example the name is partly hidden"
+}
+
 const noted = """
   a.example # 3 of 3 families (2 only silence), 7 follows lost: bots
   b.example # 1 of 1 family, 0 follows lost: raids
