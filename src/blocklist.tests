@@ -399,3 +399,74 @@ test "every row of CSV is a block or is skipped, whatever its other columns are 
   meanings = rows.map(row => if row is :blank | :comment { Meaning.url(:absent) } else { row })
   expect_read_as(Blocklist.parse("a.csv", writer.take_text()), meanings, 3)
 }
+
+// A line that may come above a header. A comment may also look like a header, or be one.
+type Opening = empty | spaces | comment(Phrase) | indented(Phrase) | quote(Phrase) | name(Phrase)
+
+fn Opening.text(self) -> Text {
+  match self {
+    :empty => ""
+    :spaces => " \t"
+    :comment(phrase) => "#{text_of(phrase)}"
+    :indented(phrase) => "  #{text_of(phrase)}"
+    :quote(phrase) => "#\"{text_of(phrase)}"
+    :name(phrase) => "#{text_of(phrase)} ref.no"
+  }
+}
+
+const bodies = [
+  "domain,reason\nbad.example,\"raided\ngood.example\n#1\"\nb*d.example,",
+  "#domain,#severity\r\nbad.example,silence\r\n\r\n#x,\r\n",
+  "\u{feff}severity,domain\nnoop,a.example",
+  "domain,reason\na.example,spam,bots",
+  "domain,ref.no\na.example,1",
+  "domain\nbad.example",
+  "domain\nbad.example # spam",
+  "bad.example\nz.example",
+  "bad.example # spam, bots\nAds, spam",
+  "Title\ndomain,reason\nbad.example,spam",
+]
+
+// Whether a file of just these lines has its header on the first, by the rule in NOTES.md.
+fn starts_with_header(lines: [Text]) -> Bool {
+  first = lines[0].trim_prefix("\u{feff}").trim_start()
+  columns = first.split(',').map(cell => Text(cell.trim().trim_chars("\"").trim_prefix("#")))
+  if not columns.has("domain") or first.starts_with("# ") { return false }
+  if first.contains("ref.no") or first.contains(".example") { return false }
+  if columns.size == 1 { return lines[1..].all(line => not line.has('#')) }
+  outside_comments = lines.map(line => Text(line.cut('#').0)).join("\n")
+  outside_comments.has(',') or not outside_comments.has('.')
+}
+
+// Tries each line in turn, as if the file began there.
+fn first_header(lines: [Text]) -> Int? {
+  for at, line in lines {
+    if starts_with_header(lines[at..]) { return at }
+    if not line.is_blank() and not line.trim().starts_with("#") { break }
+  }
+
+  none
+}
+
+test "a list is CSV from its first header on, whatever is above that, or else is plain text" (
+  openings: List<Opening>,
+  end: LineEnd,
+) {
+  above = openings.map(opening => opening.text())
+  for body in bodies {
+    text = above.map(line => line + end.text).join("") + body
+    lines = above + body.lines().map(line => Text(line))
+    header = first_header(lines) else {
+      expect rows_of(text) == plain_rows(lines.map(line => line[..]))
+      continue
+    }
+
+    rest = above[header..].map(line => line + end.text).join("") + body
+    rows = csv_rows(rest) catch csv.ParseError(error) {
+      expect rows_of(text) fails csv.ParseError { line: error.line + header, kind: error.kind }
+      continue
+    }
+
+    expect rows_of(text) == rows.map(row => Row { ..row, line: row.line + header })
+  }
+}
