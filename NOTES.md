@@ -41,11 +41,14 @@
 - `*.bad.example` and `.bad.example` are read as a block of bad.example itself.
 - A whole ending has to be written as `*.tk` or `.tk`, so that a heading isn't taken for a block. A
   bare `tk` will do only in a CSV row that gives a severity. Otherwise it's skipped and reported.
-- A list is CSV if its first line names a `domain` column. But it's plain text if that line begins
-  with `#` and a space, has a word like `bad.example`, or is a lone `domain` or `#domain` with a `#`
-  further down. So is a list of domains whose commas are all in comments.
-- A line of plain text ends at any of Unicode's line breaks, such as a bare carriage return. In CSV,
-  a bare carriage return outside quotes is malformed.
+- A line can be a list's header if it names a `domain` column. But it can't if it begins with `#` and
+  a space, has a word like `bad.example`, or is a lone `domain` or `#domain` with a `#` further down.
+  Nor can it in a list of domains whose commas are all in comments.
+- The header is the first line that can be one, even a comment such as `#Columns,domain`. Only blank
+  lines and those that begin with `#`, after any spaces, may come before it. With no header, the
+  list is plain text.
+- A line of plain text, or one above a header, ends at any of Unicode's line breaks, such as a bare
+  carriage return. In CSV, a bare carriage return outside quotes is malformed.
 - Reasons come from the columns `public_comment`, `comment`, `reason` and `reasons`.
 - A shortlist's note is dropped only from plain text, and only if it's followed by `: `, a final `:`
   or nothing. So it stays in `2 of 3 families, 7 follows lost in May`, and in any cell of CSV.

@@ -72,7 +72,8 @@ becomes �. A reason that begins with `=` is kept too, so a spreadsheet would r
 ## The files
 - **A list** is CSV with a `domain` column, as Mastodon exports it, or plain text with lines such as
   `bad.example # reason`. Rows that can't be used, such as the partly hidden `b*d.example`, are
-  counted on every screen and shown on screen 4.
+  counted on every screen and shown on screen 4. Blank lines and lines that begin with `#` may come
+  above a CSV header.
 - **A printed shortlist** is a list too, in either form. The note that begins a comment, such as
   `3 of 3 families, 4 follows lost`, isn't part of the reason, so `--csv` doesn't publish your
   counts. **It's still a voice, and one that suspends** every domain on it, even those that its lists
@@ -80,7 +81,7 @@ becomes �. A reason that begins with `=` is kept too, so a spreadsheet would r
 - **Your own blocks** are optional, and are read as a list is. Screen 4 calls them `(ours)`.
 - **The follows** are rows of `domain,count`, with or without a header such as that or
   `instance,connections`. If you have none, give the header alone, since an empty file is refused.
-  So is a row whose name is one word, such as `total` or `localhost`.
+  So is a comment, or a row whose name is one word, such as `total` or `localhost`.
 
 ## Limits
 - **A copy that has drifted is a second voice.** If it drops or adds more than 80% allows, it's a
@@ -93,6 +94,8 @@ becomes �. A reason that begins with `=` is kept too, so a spreadsheet would r
   families. The one name that fits may also not be the one that was hidden. International names are
   matched in Punycode, so a `*` doesn't stand for a letter such as ü. A leading `*.` is never taken
   for a hidden letter.
+- **A heading with a dot inside a word,** such as `ref.no`, looks like a domain, and so rules a CSV
+  header out. The list is then read as plain text, so rename that column.
 - **A shortlist of a million domains** takes about 1 GB, and a little over a second to print on four
   cores. It takes about twice as long if every list also blocks the ending that most are under.
 - **Some odd files get no warning.** A stray pair of quotes in valid CSV takes the rows between them
@@ -148,8 +151,9 @@ Each rule below is proved, apart from what it calls only tested.
 - **No row of a list is dropped in silence.** Each row becomes a block with its reason, or is kept as
   skipped. A row is a line of plain text with something before its `#`, or a CSV record after the
   header. Lines inside a quoted cell aren't rows, so a stray pair of quotes can still hide some.
-  Telling the formats apart, splitting plain text into lines, numbering CSV's lines, picking out a
-  reason and choosing between a block and a skip are only tested.
+  Only blank lines and comments come above the line that's taken for a header. Which line that is,
+  and that the CSV is read from there, are only tested. So are splitting plain text into lines,
+  numbering CSV's lines, picking out a reason and choosing between a block and a skip.
 - **Nor is a row of the follows.** If the file is accepted, every row after any header is counted
   under its own domain, with its own count. An empty file, or one with a one-word name, is never
   accepted. Which first row is a header, and that a good file is accepted, are only tested.
@@ -182,7 +186,8 @@ These tests cover the jobs named above.
 - test/large.py runs 40 lists of 20,000 domains, which load in under 3 s and take about 230 MB.
   test/candidates.py bookmarks in bulk from 60 such lists that hardly overlap, and times the keys.
   test/export.py prints nearly a million rows of CSV, and loads them again as a list.
-  test/growth.py times lists with 300,000 domains, reasons, columns, skipped rows or hidden names.
+  test/growth.py times lists with 300,000 domains, reasons, notes, comments, columns, skipped rows or
+  hidden names.
   test/hidden.py times large lists that hide a quarter of their names, in several ways.
 
 ## What's checked as it runs

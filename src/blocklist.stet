@@ -132,25 +132,58 @@ fn Blocklist.of(name: Str, rows: [Row]) -> Blocklist {
   list
 }
 
+const byte_order_mark = "\u{feff}"
+
 fn rows_of(contents: Str) -> List<Row> {
-  text = contents.trim_prefix("\u{feff}")
+  text = contents.trim_prefix(byte_order_mark)
   plain = with_line_feeds(text)
-  if is_csv(plain.trim_start()) { csv_rows(text) } else { plain_rows(plain.lines()) }
+  lines = plain.lines()
+  header = find_header(lines) else return plain_rows(lines)
+  csv_rows(blanked(text, lines[..header]))
 }
 
 // CSV begins by naming a domain column. Since a comment can look like that too, as #domain does,
 // the rest has to agree.
-fn is_csv(text: Str) -> Bool {
-  (first, rest) = text.cut('\n')
-  headings = first.split(',').map(column_name)
-  if not headings.has("domain") or first.starts_with("# ") or headings.any(has_name) {
-    return false
+fn find_header(lines: [Str]) -> Size? {
+  // No row is passed over on the way.
+  claim if result is some(header) {
+    header < lines.size and every line in lines[..header] { unicode.trim(line.cut('#').0) == "" }
   }
 
-  // With one column, only a comment tells the formats apart. With more, CSV's rows have commas.
-  if headings.size == 1 { return not (rest else "").has('#') }
-  rows = text.lines().map(line => line.cut('#').0)
-  rows.any(row => row.has(',')) or not rows.any(has_name)
+  // Comments don't count here, so this is the same whichever line is the header.
+  rows = lines.map(line => line.cut('#').0)
+  fits_columns = rows.any(row => row.has(',')) or not rows.any(has_name)
+  for at, line in lines {
+    // With one column, only a comment tells the formats apart. With more, CSV's rows have commas.
+    match column_count(line) {
+      some(1) => if not lines[at + 1..].any(later => later.has('#')) { return at }
+      some(_) => if fits_columns { return at }
+      none => {}
+    }
+
+    if not unicode.trim(rows[at]).is_empty() { break }
+  }
+
+  none
+}
+
+// Returns none if the line can't be a header.
+fn column_count(line: Str) -> Size? {
+  text = line.trim_prefix(byte_order_mark).trim_start()
+  headings = text.split(',').map(column_name)
+  if not headings.has("domain") or text.starts_with("# ") or headings.any(has_name) { return none }
+  headings.size
+}
+
+// Empties the first lines of the text. They're still there, so that line numbers count them.
+fn blanked(text: Str, first_lines: [Str]) -> Text {
+  var rest = text
+  for line in first_lines {
+    rest = rest[line.size..]
+    rest = rest[(line_breaks.first_where(each => rest.starts_with(each)) else "\n").size..]
+  }
+
+  "\n".repeat(first_lines.size) + rest.trim_prefix(byte_order_mark)
 }
 
 // The dot in bad.example is inside a word, unlike the one in "no. of reports".

@@ -462,8 +462,15 @@ test "a list is CSV from its first header on, whatever is above that, or else is
     }
 
     rest = above[header..].map(line => line + end.text).join("") + body
-    rows = csv_rows(rest) catch csv.ParseError(error) {
-      expect rows_of(text) fails csv.ParseError { line: error.line + header, kind: error.kind }
+    rows = csv_rows(rest) catch e {
+      match e {
+        NoBlocks(_) => expect rows_of(text) fails NoBlocks {}
+        csv.ParseError(error) => expect rows_of(text) fails csv.ParseError {
+          line: error.line + header,
+          kind: error.kind,
+        }
+      }
+
       continue
     }
 
