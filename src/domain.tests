@@ -23,6 +23,29 @@ test "an international name has the same spelling however it's written" {
   expect spelling("😀.example") == "xn--e28h.example"
 }
 
+// A browser keeps the joiners in these, as xn--mgba3gch31f060k.com and xn--10cl1a0b660p.com.
+test "a name with a joiner has to be written in Punycode" {
+  expect spelling(each("نامه\u{200c}ای.com", "ශ්\u{200d}රී.com")) is none
+  expect spelling("xn--mgba3gch31f060k.com") == "xn--mgba3gch31f060k.com"
+}
+
+test "capitals and variant letters are read as a browser reads them" {
+  (written, spelled) = each(
+    ("ᏣᎳᎩ.example", "xn--f9dt7l.example"),
+    ("İstanbul.com", "xn--istanbul-o0e.com"),
+    ("ꮳꮃꭹ.example", "xn--f9dt7l.example"),
+    ("faß.de", "xn--fa-hia.de"),
+    ("FAẞ.de", "xn--fa-hia.de"),
+    ("οδός.gr", "xn--pxavk3b.gr"),
+    ("ΟΔΌΣ.gr", "xn--pxavn9a.gr"),
+    ("ᾠδή.gr", "xn--jxalo924z.gr"),
+    ("\u{1c80}ода.ru", "xn--80adg3b.ru"),
+    ("J\u{30c}.example", "xn--ska.example"),
+    ("soft\u{ad}ware.example", "software.example"),
+  )
+  expect spelling(written) == spelled
+}
+
 test "an international name is refused for the same faults as any other" {
   expect spelling(each("mü*ler.de", "mü ler.de", "mü..de", "m•ller.de", "m\u{9b}.de")) is none
   expect spelling("ü".repeat(each(60, 100_000))) is none

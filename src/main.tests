@@ -380,6 +380,13 @@ test "a bad follow count is named, with its line" {
     == "blocklists: follows.csv: line 2: the count has to be a whole number from 0 up"
 }
 
+test "a name with a joiner is refused in the follows, and not counted as another's" {
+  run_as_written()
+  Fs.files["follows.csv"] = copy "نامه\u{200c}ای.com,40".bytes
+  Stdin.after(1s, "q")
+  expect error_message().starts_with("blocklists: follows.csv: line 1: that isn't a domain name")
+}
+
 test "a row of totals in the follows is refused, with its line" {
   run_as_written()
   Fs.files["follows.csv"] = copy "domain,count\nbad.example,3\ngood.example,7\ntotal,10".bytes

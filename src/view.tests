@@ -212,6 +212,29 @@ test "a block of www.bad.example doesn't reach bad.example" {
   expect printed_line(catalog, "bad.example") == "bad.example  # 0 of 1 family, 3 follows lost"
 }
 
+const international = """
+  نامه\u{200c}ای.com
+  ශ්\u{200d}රී.com
+  ᏣᎳᎩ.example
+  İstanbul.com
+  MÜLLER.de
+  faß.de
+  col·legi.cat
+  """
+
+test "an international name blocks its own server, or is skipped" {
+  catalog = catalog_of([("a", international)], "xn--mgba3gch31f060k.com,40")
+  expect candidates_of(catalog, "5") == [
+    "xn--collegi-xma.cat 1 1 0",
+    "xn--f9dt7l.example 1 1 0",
+    "xn--fa-hia.de 1 1 0",
+    "xn--istanbul-o0e.com 1 1 0",
+    "xn--mller-kva.de 1 1 0",
+  ]
+  expect catalog.families.lists[0].skipped.map(row => (row.line, row.cause))
+    == [(1, :not_a_domain), (2, :not_a_domain)]
+}
+
 test "a heading in CSV doesn't block a whole ending" {
   catalog = catalog_of([("a", "domain,severity\nSocial,\ntk,suspend\n*.xyz,")], "big.social,400")
   screen = screen_of(catalog, "")
