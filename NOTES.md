@@ -33,6 +33,9 @@
 - Stray quotes in valid CSV, a severity under another heading, an older export of the follows given
   as a list, and emoji in a name get no warning.
 - Capitals and a final dot don't matter in a name, and an international name is shown in Punycode.
+  Its spelling is a browser's (UTS 46, in which `ß` and `ς` are kept), so `İ` isn't a capital `i`.
+- A name with the joiner U+200C or U+200D isn't a domain name, wherever that is. Other invisible
+  characters are dropped, even direction marks, which a browser would refuse.
 - In a stranger's text, a run of spaces or line breaks is shown as one space, and any other control
   character as �.
 - An international name may have letters, digits, emoji and the few signs that IDNA allows, as in

@@ -94,6 +94,10 @@ becomes �. A reason that begins with `=` is kept too, so a spreadsheet would r
   families. The one name that fits may also not be the one that was hidden. International names are
   matched in Punycode, so a `*` doesn't stand for a letter such as ü. A leading `*.` is never taken
   for a hidden letter.
+- **Some international names have to be written in Punycode,** as in `xn--mgba3gch31f060k.com`:
+  those with an invisible joiner (U+200C or U+200D), as some Persian, Sinhala, Indic and emoji names
+  have, and those with a sign such as € that isn't a letter, a digit or an emoji. Otherwise a list's
+  row is skipped, and the follows are refused. Other names are spelled as a browser spells them.
 - **A heading with a dot inside a word,** such as `ref.no`, looks like a domain, and so rules a CSV
   header out. The list is then read as plain text, so rename that column.
 - **A shortlist of a million domains** takes about 1 GB, and a little over a second to print on four
@@ -182,6 +186,9 @@ These tests cover the jobs named above.
   visits and bookmarks every name in the tree.
 - Generated shortlists are printed and loaded again, and their CSV has to have just the model's
   reasons.
+- test/names.py compares names that have each character of Unicode with the UTS 46 table in
+  Python's `idna` package. It's skipped without a recent one, and leaves out characters that Python
+  doesn't know.
 - Lists with terminal commands in their reasons, rows and file names go through every screen.
 - test/large.py runs 40 lists of 20,000 domains, which load in under 3 s and take about 230 MB.
   test/candidates.py bookmarks in bulk from 60 such lists that hardly overlap, and times the keys.

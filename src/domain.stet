@@ -37,14 +37,23 @@ pub fn normalized(text: Str) -> Text? {
 }
 
 // A server stores international names in Punycode, so a list's müller.de has to match
-// xn--mller-kva.de among the follows. Invisible characters are dropped, as a browser drops them.
+// xn--mller-kva.de among the follows. The spelling is a browser's (UTS 46).
 fn ascii_spelling(text: Str) -> Text? {
-  var visible = ""
+  var folded = ""
   for char in text.chars {
-    if not unicode.is_default_ignorable(char) { visible.push_char(char) }
+    match char {
+      // A browser keeps a joiner between some letters, and refuses it between others.
+      '\u{200c}' | '\u{200d}' => return none
+      // Folding would make these ss and σ, which are other domains.
+      'ß' | 'ẞ' => folded.add("ß")
+      'ς' => folded.add("ς")
+      _ if Int(char) < 128 => folded.push_char(char.lower_ascii())
+      _ if unicode.is_default_ignorable(char) => {}
+      else => folded.add(unicode.fold_full(unicode.nfkc("{char}")))
+    }
   }
 
-  name = unicode.lower_simple(unicode.nfkc(visible)).replace("。", ".")
+  name = unicode.nfkc(folded).replace("。", ".")
   if name.char_count() > max_name_bytes + 1 { return none }
   if not name.split('.').all(has_only_name_characters) { return none }
   name.split('.').map(punycode.to_ascii).join(".")
