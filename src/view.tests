@@ -550,3 +550,25 @@ test "after any keys, the screen has the model's numbers, reasons and stars" (
 ) {
   _ = bookmarks_after(World.from_seed(seed), keys)
 }
+
+const long_names = "activitypub-troll.cf\na.activitypub-troll.cf\nanother-very-long-server-name.cf"
+
+test "a name that's cut still shows that it can be opened" {
+  catalog = catalog_of([("list", long_names)], "other.example,3")
+  expect selection_of(catalog, right + each("", " ", " 2")).contains("activitypub-troll… › 1 ")
+  expect selection_of(catalog, right + down) == "another-very-long-s… 1 0"
+}
+
+const alder_path = "Downloads/blocklists/alder/domain_blocks.csv"
+const birch_path = "Downloads/blocklists/birch/domain_blocks.csv"
+
+test "the whole path of a skipped row's list shows while that row is selected" {
+  lists: List<(Str, Str)> = [
+    (alder_path, "domain\na.example\nb*d.example"),
+    (birch_path, "domain\nc.example\nw*rse.example"),
+  ]
+  catalog = catalog_of(lists, "other.example,3")
+  expect screen_of(catalog, "4").contains(alder_path)
+  expect screen_of(catalog, "4" + down).contains(birch_path)
+  expect not screen_of(catalog, "4" + down).contains(alder_path)
+}
