@@ -572,3 +572,36 @@ test "the whole path of a skipped row's list shows while that row is selected" {
   expect screen_of(catalog, "4" + down).contains(birch_path)
   expect not screen_of(catalog, "4" + down).contains(alder_path)
 }
+
+test "a domain of any length has a › just if it can be opened" {
+  (width, count) = each((u8(80), 0), (80, 1_000_000_000_000), (121, 0))
+  has_subdomain = each(false, true)
+  for size in 1..=63 {
+    name = "x".repeat(size) + ".cf"
+    list = if has_subdomain { "{name} # {name}\na.{name}" } else { "{name} # {name}" }
+    catalog = catalog_of([("list", list)], "{name},{count}")
+    for keys in [Text(right), "{right} 2"] {
+      words = squeezed(ui.highlighted_text(frame_of(catalog, keys, width))).trim_prefix("★ ")
+      (shown, after) = words.cut(' ')
+      expect shown == name or (shown.starts_with("x") and shown.ends_with("…"))
+      expect (after else "").starts_with("› ") == has_subdomain
+    }
+  }
+}
+
+test "a list's name of any length is whole while its row is selected" (
+  size: u8,
+  extra_width: u8,
+  is_wide: Bool,
+) {
+  folder = if is_wide { "表".repeat(size) } else { "x".repeat(size) }
+  paths = List.filled_by(25, n => "{folder}/{n}/a.csv")
+  catalog = catalog_of(paths.map(path => (path[..], "a.test\n?")), "domain,count")
+  for screen in ["3", "4"] {
+    for row in [0, 24] {
+      frame = frame_of(catalog, screen + down.repeat(row), width: 80 + extra_width % 130)
+      expect squeezed(frame.text()).replace(" ", "").contains(paths[row])
+      expect not ui.highlighted_text(frame).is_blank()
+    }
+  }
+}
