@@ -88,7 +88,10 @@
   columns gives them as one reason, each without the spaces around it, joined by `; `.
 - With `--csv`, a comment is quoted if it has a comma or a quote, or begins with a byte-order mark.
 - Bookmarks aren't kept between runs, and an empty shortlist prints nothing.
-- A list goes by its file's name, or by its path if two have the same name.
+- A list goes by its file's name, or by its path if two have the same name. On screens 3 and 4, the
+  selected row's is shown in full below the table if it's over 20 columns, as far as the screen
+  has room.
+- A domain that's too long for its column is cut, but keeps its ›.
 - Giving `--follows` or `--ours` twice is a wrong option. Of several `--similarity`, the last counts.
 - The program doesn't start, and exits with 1, if a file can't be read or isn't UTF-8, CSV is
   malformed, a list has no blocks, a list is the follows file or an exact copy of it, or the

@@ -3,7 +3,7 @@
 Browses the server blocklists that other communities publish, in a full-screen terminal. Lists that
 copy one another count as one voice, and each domain shows its independent support, the reasons
 given and the local follows that a block would cut. Your bookmarks print as a shortlist when you
-quit. It only reads the files that you name.
+quit. It only reads the files that you name. The screens are made for 80 columns or more.
 
 Build it, and try it on the made-up lists in demo/:
 

@@ -1,4 +1,5 @@
 // The screens that have a table of domains: a level of the tree, the shortlist and the candidates.
+import unicode
 import extra/term_ui as ui
 import extra/tui { Style }
 import ./app { App }
@@ -119,7 +120,7 @@ fn domain_table(
 fn domain_cell(catalog: Catalog, shortlist: Shortlist, entry: Entry, column: Size) {
   match column {
     0 => ui.label(bookmark_sign(shortlist, entry), style: Style { color: :green })
-    1 => ui.label(entry.domain.name + if entry.children.is_empty() { "" } else { " ›" })
+    1 => name_cell(entry)
     2 => number_cell(entry.support, Style { bold: true })
     3 => if entry.listed_inside > 0 { number_cell(entry.best_support_inside, Style {}) }
     4 => number_cell(entry.lost, Style { color: :yellow })
@@ -127,6 +128,14 @@ fn domain_cell(catalog: Catalog, shortlist: Shortlist, entry: Entry, column: Siz
       ui.label(catalog.families.reasons_for(entry.domain).map(each => each.reason.text).join("; "))
     else => ui.label(unblocked_note(entry), style: muted)
   }
+}
+
+// A name that's too long is cut before its ›.
+fn name_cell(entry: Entry) {
+  if entry.children.is_empty() { return ui.label(entry.domain.name) }
+  ui.with_size(height: :fixed(1), (columns, _) => {
+    ui.label(unicode.truncate(entry.domain.name, columns - 2) + " ›")
+  })
 }
 
 fn bookmark_sign(shortlist: Shortlist, entry: Entry) -> Str {

@@ -1,10 +1,14 @@
 // The screens about the lists themselves: their families, and the rows that were skipped.
+import unicode
 import extra/term_ui as ui
 import extra/tui { Style }
 import ./app { App }
 import ./blocklist { Blocklist }
 import ./catalog { Catalog }
 import ./families { Families }
+
+// From 80 columns up, both tables have this much room for a list's name.
+const name_width = 20
 
 const family_columns = [
   ui.TableColumn { title: "Family", width: :fit, align: :right },
@@ -15,7 +19,7 @@ const family_columns = [
 ]
 
 const skipped_columns = [
-  ui.TableColumn { title: "List", width: :at_most(20) },
+  ui.TableColumn { title: "List", width: :at_most(name_width) },
   ui.TableColumn { title: "Line", width: :fit, align: :right },
   ui.TableColumn { title: "Text" },
   ui.TableColumn { title: "Why", width: :fit },
@@ -44,6 +48,15 @@ pub fn show_families(edit app: App, grouped: Families) {
       },
     )
   })
+
+  if rows.get(app.selected_list) is some((_, list)) { show_long_name(grouped.lists[list]) }
+}
+
+// The table may have cut the selected row's name, and paths can differ anywhere.
+fn show_long_name(list: Blocklist) {
+  if unicode.display_width(list.name.text) > name_width {
+    ui.panel("This row's list", () => ui.text(list.name.text))
+  }
 }
 
 fn family_cell(grouped: Families, family: Int, list: Size, column: Size) {
@@ -73,23 +86,31 @@ pub fn show_skipped(edit app: App, catalog: Catalog) {
       skipped_columns,
       count,
       app.selected_skipped,
-      (row, column) => { skipped_cell(catalog, row, column) },
+      (row, column) => {
+        (list, at) = find_skipped(catalog, row)
+        skipped_cell(list, at, column)
+      },
     )
   })
+
+  if count > 0 {
+    show_long_name(find_skipped(catalog, app.selected_skipped).0)
+  }
 }
 
-// `row` counts through the skipped rows of all the lists, and then those of her own blocks.
-fn skipped_cell(catalog: Catalog, row: Size, column: Size) {
+// `row` counts through the skipped rows of all the lists, and then those of her own blocks. Returns
+// its list, and its place among that list's.
+fn find_skipped(catalog: Catalog, row: Size) -> (read Blocklist, Int) {
   var rest: Int = row
   for list in catalog.families.lists {
-    if rest < list.skipped.size { return list_cell(list, rest, column) }
+    if rest < list.skipped.size { return (list, rest) }
     rest -= list.skipped.size
   }
 
-  list_cell(catalog.ours.list, rest, column)
+  (catalog.ours.list, rest)
 }
 
-fn list_cell(list: Blocklist, row: Int, column: Size) {
+fn skipped_cell(list: Blocklist, row: Int, column: Size) {
   skipped = list.skipped[row]
   match column {
     0 => ui.label(list.name.text)

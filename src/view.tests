@@ -605,3 +605,16 @@ test "a list's name of any length is whole while its row is selected" (
     }
   }
 }
+
+test "the selected row stays in view as long names come and go" {
+  paths = List.filled_by(40, n => "{n}/" + "folder name/".repeat(n % 3 * 7) + "a.csv")
+  catalog = catalog_of(paths.map(path => (path[..], "a.test\n?")), "domain,count")
+  var app = App.new(catalog), session = ui.Session.new((80, 24))
+  session.send_keys(each("3", "4"))
+  for row in 0..paths.size {
+    frame = render(edit session, edit app, catalog)
+    expect " {squeezed(ui.highlighted_text(frame))}".contains(" {row}/")
+    expect squeezed(frame.text()).contains(paths[row])
+    session.send_keys(down)
+  }
+}
