@@ -23,7 +23,7 @@ SHAPES = {
     "hidden names": ("bad.example # spam\n" + many("s{0}x.example\ns{0}*.example\n*{0}y.example\n"), 1),
     "repeated rows": (many("bad.example # spam\n"), 1),
     "columns": (f"domain,reason{many(',c{}')}\nbad.example,spam{many(',')}\n", 1),
-    "comments above a header": (many("#domain\n") + "domain,reason\nbad.example,spam\n", 1),
+    "comments above a header": (many("#domain\n") + "#domain,#reason\nbad.example,spam\n", 1),
     "comments like a header": (many("#domain,c{}\n") + "bad.example # spam\n", 1),
     "notes": ("bad.example # " + many("1 of 1 family, {} follows lost: ") + "spam", 1),
     "words in a reason": ("bad.example #" + many(" spam{}"), COUNT),
