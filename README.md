@@ -74,10 +74,11 @@ becomes �. A reason that begins with `=` is kept too, so a spreadsheet would r
   `bad.example # reason`. Rows that can't be used, such as the partly hidden `b*d.example`, are
   counted on every screen and shown on screen 4. Blank lines and lines that begin with `#` may come
   above a CSV header.
-- **A printed shortlist** is a list too, in either form. The note that begins a comment, such as
+- **A printed shortlist** is a list too, in either form. **It's still a voice, and one that
+  suspends** every domain on it, even those that its lists only silenced. So it can add to the
+  support of the very lists that it came from. The note that begins a plain line's comment, such as
   `3 of 3 families, 4 follows lost`, isn't part of the reason, so `--csv` doesn't publish your
-  counts. **It's still a voice, and one that suspends** every domain on it, even those that its lists
-  only silenced. So it can add to the support of the very lists that it came from.
+  counts. But a reason in CSV is kept whole, even if it has such a note.
 - **Your own blocks** are optional, and are read as a list is. Screen 4 calls them `(ours)`.
 - **The follows** are rows of `domain,count`, with or without a header such as that or
   `instance,connections`. If you have none, give the header alone, since an empty file is refused.
