@@ -1,11 +1,5 @@
 # Notes
 
-## Open questions
-- **Should a note inside a shortlist's reasons be dropped too?** A shortlist that an older version
-  made from an earlier one has comments like `NOTE: spam; NOTE: bots`. Dropping only the first note
-  would publish the second's counts, which rule 14 forbids. So on a line that begins with a note,
-  any note at the start of one of its reasons goes too, and that comment's reason is `spam; bots`.
-
 ## Rules that must always hold
 1. Lists in one family count as a single voice, in the count of silences too.
 2. Near-identical lists are always in one family, and lists that no chain of near-identical ones
@@ -55,6 +49,7 @@
 - Reasons come from the columns `public_comment`, `comment`, `reason` and `reasons`.
 - A shortlist's note is dropped only from plain text, and only if it's followed by `: `, a final `:`
   or nothing. So it stays in `2 of 3 families, 7 follows lost in May`, and in any cell of CSV.
+- On a line that begins with a note, a note at the start of any of its reasons is dropped too.
 - A row whose `severity` is `silence` or `limit` is a silence. "Follows lost" is still the cost of a
   full block, and the table's Support column doesn't mark silences.
 - A row whose `severity` is `noop`, or is unknown, is skipped.
