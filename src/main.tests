@@ -3,8 +3,9 @@ import random
 import sockets { FakeSignals }
 import system { FakeDisk, FakeEnv, FakeLog, FakeStdin, FakeStdout }
 import unix { FakeTerminal }
+import ./keyboard { Key, Keys, ctrl_c }
 import ./model { World }
-import ./moderator { Key, Keys, bookmarks_after, squeezed, tour }
+import ./moderator { bookmarks_after, squeezed, tour }
 import ./samples { Label }
 
 fn disk_with_lists() -> FakeDisk {
@@ -26,7 +27,7 @@ with Env = FakeEnv { vars: Map(), arguments: ["--follows", "follows.csv", "a.txt
 test "q quits, and the terminal is put back" {
   // If the q were lost, the program would rightly keep running.
   run_as_written()
-  Stdin.after(1s, "\r")
+  Stdin.after(1s, "{Key.enter}")
   Stdin.after(2s, "q")
   expect main() == 0 and Terminal.mode is :normal
   expect Stdout.out.contains("spam; threats")
@@ -34,7 +35,7 @@ test "q quits, and the terminal is put back" {
 
 test "the bookmarks are printed after the screen has closed" {
   run_as_written()
-  Stdin.after(1s, "\r q")
+  Stdin.after(1s, "{Key.enter} q")
   expect main() == 0
   expect Stdout.out.ends_with("""
     # Shortlist: 1 domain, which would cut 7 of 47 follows.
@@ -148,7 +149,7 @@ const five_rows = """
 
   """
 
-const bookmark_five = "5- \x1b[B \x1b[B \x1b[B \x1b[B "
+const bookmark_five = "5- " + "{Key.down} ".repeat(4)
 
 // Writes two lists whose reasons have odd spacing, and types each of `keys` a second apart.
 fn prepare_quoted_lists(arguments: Str, keys: [Str]) {
@@ -196,7 +197,7 @@ test "without --csv, the screens are the same and the reasons are tidied" {
 }
 
 test "--csv never publishes my own reason" {
-  prepare_quoted_lists("--csv --ours ours.txt A B", ["s\r ", "q"])
+  prepare_quoted_lists("--csv --ours ours.txt A B", ["s{Key.enter} ", "q"])
   Fs.files["ours.txt"] = copy "big.social # my own reason".bytes
   expect main() == 0 and printed() == csv_header + "big.social,suspend,false,false,,false\n"
 }
@@ -222,7 +223,7 @@ const last_shortlist = """
 
 test "--csv publishes none of the counts in a shortlist that's given as a list" {
   list = last_shortlist.lines()[each(0, 1)..].join("\n")
-  expect printed_from(list, "--csv", "5 \x1b[B \x1b[B \x1b[B q") == csv_header + """
+  expect printed_from(list, "--csv", "5 {Key.down} {Key.down} {Key.down} q") == csv_header + """
     bad.example,suspend,false,false,spam: lots,false
     eu.bad.example,suspend,false,false,spam: lots,false
     z.example,suspend,false,false,,false
@@ -239,7 +240,7 @@ test "a comment above a CSV header doesn't make a word in a reason into a block"
 }
 
 test "--csv prints nothing with no bookmark, or after Ctrl-C" {
-  (keys, exit_code) = each(("q", 0), (" \x03", 130))
+  (keys, exit_code) = each(("q", 0), (" {ctrl_c}", 130))
   prepare_quoted_lists("--csv A B", [keys])
   expect main() == exit_code and printed() == ""
 }
@@ -247,17 +248,17 @@ test "--csv prints nothing with no bookmark, or after Ctrl-C" {
 test "--similarity decides which lists are copies" {
   run_as_written()
   Env.arguments.extend(["--similarity", "50"])
-  Stdin.after(1s, "\r q")
+  Stdin.after(1s, "{Key.enter} q")
   expect main() == 0 and Stdout.out.contains("bad.example  # 1 of 1 family")
 }
 
 test "the last --similarity counts, and --csv may be given twice" {
   run_as_written()
   Env.arguments.extend(["--similarity", "90", "--similarity=50"])
-  Stdin.after(1s, "\r q")
+  Stdin.after(1s, "{Key.enter} q")
   expect main() == 0 and printed().contains("bad.example  # 1 of 1 family")
   Env.arguments.extend(["--csv", "--csv"])
-  Stdin.after(1s, "\r q")
+  Stdin.after(1s, "{Key.enter} q")
   expect main() == 0 and printed().starts_with(csv_header)
 }
 
@@ -266,13 +267,13 @@ test "without --similarity, copies have to share 80%" {
   (shared, families) = each((80, "1 of 1 family"), (79, "2 of 2 families"))
   Fs.files["a.txt"] = List.filled_by(100, n => "s{n}.test\n").join("").into_bytes()
   Fs.files["b.csv"] = List.filled_by(shared, n => "s{n}.test\n").join("").into_bytes()
-  Stdin.after(1s, "\r q")
+  Stdin.after(1s, "{Key.enter} q")
   expect main() == 0 and printed().contains("s0.test  # {families}")
 }
 
 test "Ctrl-C isn't a success, and prints no shortlist" {
   run_as_written()
-  Stdin.after(1s, "\r \x03")
+  Stdin.after(1s, "{Key.enter} {ctrl_c}")
   expect main() == 130 and not Stdout.out.contains("# Shortlist")
 }
 
@@ -285,7 +286,7 @@ test "the terminal is put back after SIGTERM" {
 
 test "a signal prints no shortlist" {
   run_as_written()
-  Stdin.after(1s, "\r ")
+  Stdin.after(1s, "{Key.enter} ")
   Signals.after(2s, each(:term, :hup))
   expect main() == 130 and Stdout.out.contains("★") and printed() == ""
 }
@@ -300,7 +301,7 @@ test "a stranger's commands reach no screen, and add no line to the shortlist" {
   Fs.files["{hostile}.txt"] = "bad.example # {hostile}\rok.org\n{hostile}".into_bytes()
   Fs.files["b.csv"] = "domain,reason\nbad.example,\"{hostile}\nok.org\"\n{hostile},".into_bytes()
   Env.arguments.extend(["{hostile}.txt", "--ours", "{hostile}.txt"])
-  for at, key in ["\r", " ", "2", "3", "4", "5", "q"] { Stdin.after(1s * (at + 1), key) }
+  for at, key in ["{Key.enter}", " ", "2", "3", "4", "5", "q"] { Stdin.after(1s * (at + 1), key) }
   expect main() == 0 and Stdout.out.contains("from\u{fffd}]0;x")
   for command in commands { expect not Stdout.out.contains(command) }
   expect printed().lines().map(line => line.cut(' ').0) == ["#", "bad.example"]
@@ -312,7 +313,7 @@ test "nor do they reach the CSV, or add a line to it" {
   Fs.files["a.txt"] = "bad.example # {hostile}".into_bytes()
   Fs.files["b.csv"] = "domain,reason\nbad.example,\"{hostile}\nok.org\"".into_bytes()
   Env.arguments.push("--csv")
-  Stdin.after(1s, "\r q")
+  Stdin.after(1s, "{Key.enter} q")
   expect main() == 0 and printed().contains("from\u{fffd}]0;x")
   for command in commands { expect not Stdout.out.contains(command) }
   expect printed().lines().map(line => line.cut(',').0) == ["#domain", "bad.example"]
@@ -368,7 +369,7 @@ test "my own blocks are refused as a list would be" {
 test "my own blocks may be a list too, and a bookmark that I suspend is still printed" {
   run_as_written()
   Env.arguments.extend(["--ours", "a.txt"])
-  Stdin.after(1s, "\r ")
+  Stdin.after(1s, "{Key.enter} ")
   Stdin.after(2s, "q")
   expect main() == 0 and Stdout.out.contains("Already suspended here, by bad.example.")
   expect printed().ends_with("\nbad.example  # 2 of 2 families, 7 follows lost: spam; threats\n")

@@ -4,38 +4,10 @@ import extra/term_ui as ui
 import extra/tui
 import ./app { App }
 import ./catalog { Catalog }
+import ./keyboard { Key }
 import ./model { World }
 import ./samples { Label, catalog_of, is_under, spelled }
 import ./view
-
-// Some are here twice, so that a short run often opens an ending and bookmarks something in it.
-pub table Key   | typed: Str {
-  space         | " "
-  another_space | " "
-  right         | "\x1b[C"
-  enter         | "\r"
-  down          | "\x1b[B"
-  up            | "\x1b[A"
-  left          | "\x1b[D"
-  backspace     | "\x7f"
-  home          | "\x1b[H"
-  end           | "\x1b[F"
-  page_up       | "\x1b[5~"
-  page_down     | "\x1b[6~"
-  tab           | "\t"
-  sort          | "s"
-  domains       | "1"
-  shortlist     | "2"
-  families      | "3"
-  skipped       | "4"
-  candidates    | "5"
-  plus          | "+"
-  minus         | "-"
-  add_in_bulk   | "a"
-  undo          | "u"
-}
-
-pub type Keys = List<Key> where it.size <= 30
 
 const orders = ["support", "follows lost", "name"]
 

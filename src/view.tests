@@ -1,11 +1,8 @@
 // A Session runs the view with no terminal.
+import ./keyboard { Key, Keys }
 import ./model { World }
-import ./moderator { Keys, bookmarks_after, render, squeezed }
+import ./moderator { bookmarks_after, render, squeezed }
 import ./samples { catalog_of, own_rows, printed_line, small_catalog, trial_catalog }
-
-const down = "\x1b[B"
-const right = "\x1b[C"
-const left = "\x1b[D"
 
 fn frame_after(keys: Str) -> tui.Frame { frame_of(small_catalog(), keys) }
 
@@ -28,25 +25,26 @@ test "it opens on the endings, with the best-supported block first" {
 }
 
 test "each entry shows its support, its cost and its reasons" {
-  expect selection_after(right) == "bad.example › 2 3 7 spam; threats"
-  expect selection_after(right + down) == "notbad.example 0 40 on no list"
-  expect selection_after("\r\r") == "eu.bad.example 3 2 spam; threats; bots"
+  expect selection_after("{Key.right}") == "bad.example › 2 3 7 spam; threats"
+  expect selection_after("{Key.right}{Key.down}") == "notbad.example 0 40 on no list"
+  expect selection_after("{Key.enter}{Key.enter}") == "eu.bad.example 3 2 spam; threats; bots"
 }
 
 test "going back selects the ending that was open, and both ends stop" {
-  expect selection_after(down + right + down + left).starts_with("test ›")
-  expect screen_after("\r\r\r\r").contains("Inside bad.example")
-  expect screen_after("\r\r\x7f\x7f\x7f").contains("Domain endings")
+  expect selection_after("{Key.down}{Key.right}{Key.down}{Key.left}").starts_with("test ›")
+  expect screen_after("{Key.enter}".repeat(4)).contains("Inside bad.example")
+  expect screen_after("{Key.enter}{Key.enter}" + "{Key.backspace}".repeat(3))
+    .contains("Domain endings")
 }
 
 test "s goes through the orders, and the order lasts between levels" {
   expect selection_after("s").starts_with("org ›")
-  expect selection_after("s" + down + right).starts_with("notbad.example")
+  expect selection_after("s{Key.down}{Key.right}").starts_with("notbad.example")
   expect screen_after("ss").contains("by name") and screen_after("sss").contains("by support")
 }
 
 test "the details give each family's reasons, with copies on one line" {
-  screen = screen_after(right)
+  screen = screen_after("{Key.right}")
   expect screen.contains("Blocked by 2 of 3 families. A block would cut 7 of 1,048 follows.")
   expect screen.contains("Family 1 alder.txt, birch.txt: spam Family 2 cedar.csv: threats")
   expect not screen.contains("Family 3")
@@ -79,8 +77,9 @@ test "what --csv printed loads as a list that suspends just those domains" {
 }
 
 test "the details mark a block of an ending, a silence and a missing reason" {
-  expect screen_after("\r\r").contains("Family 2 cedar.csv (via bad.example): threats")
-  expect screen_after(down + right).contains("cedar.csv (silence only): no reason given")
+  expect screen_after("{Key.enter}{Key.enter}")
+    .contains("Family 2 cedar.csv (via bad.example): threats")
+  expect screen_after("{Key.down}{Key.right}").contains("cedar.csv (silence only): no reason given")
 }
 
 const silencing_lists = [
@@ -90,7 +89,7 @@ const silencing_lists = [
 
 test "the details and the shortlist say how many families only silence a domain" {
   catalog = catalog_of(silencing_lists, "bad.example,3")
-  expect screen_of(catalog, right)
+  expect screen_of(catalog, "{Key.right}")
     .contains("Blocked by 2 of 2 families (2 only silence). A block would cut 3 of 3 follows.")
   expect printed_line(catalog, "eu.bad.example")
     == "eu.bad.example  # 2 of 2 families (1 only silences), 0 follows lost"
@@ -110,41 +109,42 @@ test "long reasons scroll after Tab, and start at the top for the next entry" {
   var app = App.new(catalog), session = ui.Session.new((80, 24))
   session.send_keys(each("1", "5"))
   expect not render(edit session, edit app, catalog).text().contains("last")
-  session.send_keys("\t\x1b[F")
+  session.send_keys("{Key.tab}{Key.end}")
   expect render(edit session, edit app, catalog).text().contains("last")
-  session.send_keys("\t" + down)
+  session.send_keys("{Key.tab}{Key.down}")
   expect render(edit session, edit app, catalog).text().contains("a.txt: first")
 }
 
 test "Space bookmarks a domain, and its subdomains show that they're covered" {
-  expect selection_after("\r ").starts_with("★ bad.example")
-  expect selection_after("\r  ").starts_with("bad.example")
-  expect selection_after("\r " + down).starts_with("notbad.example")
-  expect selection_after("\r \r").starts_with("☆ eu.bad.example")
-  expect screen_after("\r \r").contains("Already covered by your bookmark of bad.example.")
+  expect selection_after("{Key.enter} ").starts_with("★ bad.example")
+  expect selection_after("{Key.enter}  ").starts_with("bad.example")
+  expect selection_after("{Key.enter} {Key.down}").starts_with("notbad.example")
+  expect selection_after("{Key.enter} {Key.enter}").starts_with("☆ eu.bad.example")
+  expect screen_after("{Key.enter} {Key.enter}")
+    .contains("Already covered by your bookmark of bad.example.")
 }
 
 test "the running total counts a follow once, under two bookmarks" {
-  expect screen_after("\r \r ")
+  expect screen_after("{Key.enter} {Key.enter} ")
     .contains("Shortlist: 2 domains, which would cut 7 of 1,048 follows.")
 }
 
 test "the shortlist screen has the bookmarks, and Space removes one" {
-  expect screen_after("2 \r").contains("Nothing is bookmarked")
-  expect selection_after("\r \r 2").starts_with("★ bad.example")
-  expect selection_after("\r \r 2 ").starts_with("★ eu.bad.example")
-  expect screen_after("\r \r 2 ").contains("1 domain, which would cut 2 of")
-  expect screen_after("\r \r 2" + down + "  ").contains("Nothing is bookmarked")
+  expect screen_after("2 {Key.enter}").contains("Nothing is bookmarked")
+  expect selection_after("{Key.enter} {Key.enter} 2").starts_with("★ bad.example")
+  expect selection_after("{Key.enter} {Key.enter} 2 ").starts_with("★ eu.bad.example")
+  expect screen_after("{Key.enter} {Key.enter} 2 ").contains("1 domain, which would cut 2 of")
+  expect screen_after("{Key.enter} {Key.enter} 2{Key.down}  ").contains("Nothing is bookmarked")
 }
 
 test "Enter goes from a bookmark to its place in the tree" {
-  keys = "\r\r " + left + left + "2\r"
+  keys = "{Key.enter}{Key.enter} {Key.left}{Key.left}2{Key.enter}"
   expect screen_after(keys).contains("Inside bad.example")
   expect selection_after(keys).starts_with("★ eu.bad.example")
 }
 
 test "a screen keeps its place while another is shown" {
-  expect selection_after(right + down + "21").starts_with("notbad.example")
+  expect selection_after("{Key.right}{Key.down}21").starts_with("notbad.example")
 }
 
 test "the families screen shows each list's family and its closest other list" {
@@ -264,7 +264,7 @@ test "every skipped row is in the count, and can be scrolled to" {
     expected = if row < 40 { "a {row + 2} ?" } else { "b {row - 38} !" }
     expect squeezed(ui.highlighted_text(frame)) == "{expected} not a domain name"
     expect frame.text().contains(" 70 skipped")
-    session.send_keys(down)
+    session.send_keys("{Key.down}")
   }
 }
 
@@ -287,17 +287,18 @@ test "each of several families has its own number, and its reason in the details
 
 test "the details say what I already block, in the tree and on the shortlist" {
   catalog = trial_catalog(own_rows)
-  screen = screen_of(catalog, each("\r\r", "\r\r 2"))
+  screen = screen_of(catalog, each("{Key.enter}{Key.enter}", "{Key.enter}{Key.enter} 2"))
   expect screen.contains("eu.bad.example 3 0")
   expect screen.contains("Already suspended here, by bad.example.")
-  expect screen_of(catalog, down + down + "\r").contains("Already silenced here, by loud.test.")
+  expect screen_of(catalog, "{Key.down}{Key.down}{Key.enter}")
+    .contains("Already silenced here, by loud.test.")
   expect not screen_of(catalog, "").contains("Already")
 }
 
 test "my own blocks are in no family and not in the tree, but their skipped rows are shown" {
   catalog = trial_catalog(own_rows)
-  expect screen_of(catalog, "\r").contains("solo.example")
-  expect not screen_of(catalog, "\r").contains("mine.example")
+  expect screen_of(catalog, "{Key.enter}").contains("solo.example")
+  expect not screen_of(catalog, "{Key.enter}").contains("mine.example")
   expect screen_of(catalog, "3").contains("4 lists in 3 families")
   expect screen_of(catalog, "4").contains("(ours) 5 h*d.example the name is partly hidden")
   expect screen_of(catalog, each("1", "2", "3", "4", "5")).contains(" 1 skipped")
@@ -376,7 +377,7 @@ test "the note in a printed shortlist's comment isn't shown as a reason" {
 }
 
 test "Right or Enter goes from a candidate to the tree, which keeps its own order" {
-  keys = "5s" + each(right, "\r")
+  keys = "5s{each(Key.right, :enter)}"
   expect screen_of(trial_catalog(), keys).contains("Inside social, by support")
   expect selection_of(trial_catalog(), keys) == "big.social 2 40"
 }
@@ -393,21 +394,22 @@ test "+ and - move the minimum, between 1 and the number of families" {
 
 test "a change of order or minimum selects the first candidate, and nothing else does" {
   catalog = trial_catalog()
-  expect selection_of(catalog, "5" + down + each("+", "-", "sss")).starts_with("bad.example")
-  expect selection_of(catalog, each("5+{down}+", "5-{down}-", "5{down}15")).starts_with("eu.bad")
+  expect selection_of(catalog, "5{Key.down}" + each("+", "-", "sss")).starts_with("bad.example")
+  expect selection_of(catalog, each("5+{Key.down}+", "5-{Key.down}-", "5{Key.down}15"))
+    .starts_with("eu.bad")
 }
 
 test "Space bookmarks a candidate, even after Tab, and the signs show it" {
-  expect candidates_of(trial_catalog(), each("5 ", "5\t "))[..3]
+  expect candidates_of(trial_catalog(), each("5 ", "5{Key.tab} "))[..3]
     == ["★ bad.example 3 3 0", "☆ eu.bad.example 3 3 0", "loud.test 2 0 0"]
 }
 
 test "what I suspend is no candidate, and what I silence needs enough suspensions" {
   catalog = trial_catalog(own_rows)
   expect candidates_of(catalog, "5") == trial_candidates[3..]
-  expect screen_of(catalog, "5" + down).contains("Already silenced here, by spam.test.")
+  expect screen_of(catalog, "5{Key.down}").contains("Already silenced here, by spam.test.")
   expect screen_of(catalog, "5+").contains("0 candidates with support of 3 or more")
-  expect screen_of(catalog, "5+" + each(" ", right, "\r", down, "a", "u"))
+  expect screen_of(catalog, "5+{each(Key.space, :right, :enter, :down, :add_in_bulk, :undo)}")
     == screen_of(catalog, "5+")
 }
 
@@ -459,13 +461,13 @@ test "a wider bookmark from the same press covers a subdomain that has more supp
 }
 
 test "u undoes the latest a that added any, except where I've pressed Space" {
-  keys = "5" + down.repeat(4) + " aa\x1b[A  "
+  keys = "5" + "{Key.down}".repeat(4) + " aa{Key.up}  "
   expect bookmarks_of(trial_catalog(), keys) == "bad.example notbad.example spam.test"
   expect bookmarks_of(trial_catalog(), keys + each("u", "uu")) == "notbad.example spam.test"
 }
 
 test "a doesn't bring back what I removed, on any screen, and u goes back only once" {
-  keys = each("5a a", "5a2 5a", "5a\r 5a")
+  keys = each("5a a", "5a2 5a", "5a{Key.enter} 5a")
   expect bookmarks_of(trial_catalog(), keys) == "eu.bad.example notbad.example spam.test"
   expect bookmarks_of(trial_catalog(), keys + each("u", "uu")) == "notbad.example spam.test"
 }
@@ -510,28 +512,28 @@ test "any keys at any size keep the selection and the total right" (
 ) {
   catalog = small_catalog()
   var app = App.new(catalog), session = ui.Session.new((width % 100, height % 30))
-  keys = [
-    down,
-    "\x1b[A",
-    right,
-    left,
-    " ",
-    " ",
-    "s",
-    "\t",
-    "\x1b[F",
-    "1",
-    "2",
-    "3",
-    "4",
-    "5",
-    "+",
-    "-",
-    "a",
-    "u",
+  keys: List<Key> = [
+    :down,
+    :up,
+    :right,
+    :left,
+    :space,
+    :space,
+    :sort,
+    :tab,
+    :end,
+    :domains,
+    :shortlist,
+    :families,
+    :skipped,
+    :candidates,
+    :plus,
+    :minus,
+    :add_in_bulk,
+    :undo,
   ]
   for choice in choices {
-    session.send_keys(keys[choice % keys.size])
+    session.send_keys(keys[choice % keys.size].typed)
     _ = render(edit session, edit app, catalog)
     id = app.current() else panic("nothing is selected")
     expect catalog.entries[id].parent == app.inside
@@ -555,8 +557,9 @@ const long_names = "activitypub-troll.cf\na.activitypub-troll.cf\nanother-very-l
 
 test "a name that's cut still shows that it can be opened" {
   catalog = catalog_of([("list", long_names)], "other.example,3")
-  expect selection_of(catalog, right + each("", " ", " 2")).contains("activitypub-troll… › 1 ")
-  expect selection_of(catalog, right + down) == "another-very-long-s… 1 0"
+  expect selection_of(catalog, "{Key.right}" + each("", " ", " 2"))
+    .contains("activitypub-troll… › 1 ")
+  expect selection_of(catalog, "{Key.right}{Key.down}") == "another-very-long-s… 1 0"
 }
 
 const alder_path = "Downloads/blocklists/alder/domain_blocks.csv"
@@ -569,8 +572,8 @@ test "the whole path of a skipped row's list shows while that row is selected" {
   ]
   catalog = catalog_of(lists, "other.example,3")
   expect screen_of(catalog, "4").contains(alder_path)
-  expect screen_of(catalog, "4" + down).contains(birch_path)
-  expect not screen_of(catalog, "4" + down).contains(alder_path)
+  expect screen_of(catalog, "4{Key.down}").contains(birch_path)
+  expect not screen_of(catalog, "4{Key.down}").contains(alder_path)
 }
 
 test "a domain of any length has a › just if it can be opened" {
@@ -580,7 +583,7 @@ test "a domain of any length has a › just if it can be opened" {
     name = "x".repeat(size) + ".cf"
     list = if has_subdomain { "{name} # {name}\na.{name}" } else { "{name} # {name}" }
     catalog = catalog_of([("list", list)], "{name},{count}")
-    for keys in [Text(right), "{right} 2"] {
+    for keys in ["{Key.right}", "{Key.right} 2"] {
       words = squeezed(ui.highlighted_text(frame_of(catalog, keys, width))).trim_prefix("★ ")
       (shown, after) = words.cut(' ')
       expect shown == name or (shown.starts_with("x") and shown.ends_with("…"))
@@ -599,7 +602,7 @@ test "a list's name of any length is whole while its row is selected" (
   catalog = catalog_of(paths.map(path => (path[..], "a.test\n?")), "domain,count")
   for screen in ["3", "4"] {
     for row in [0, 24] {
-      frame = frame_of(catalog, screen + down.repeat(row), width: 80 + extra_width % 130)
+      frame = frame_of(catalog, screen + "{Key.down}".repeat(row), width: 80 + extra_width % 130)
       expect squeezed(frame.text()).replace(" ", "").contains(paths[row])
       expect not ui.highlighted_text(frame).is_blank()
     }
@@ -615,6 +618,6 @@ test "the selected row stays in view as long names come and go" {
     frame = render(edit session, edit app, catalog)
     expect " {squeezed(ui.highlighted_text(frame))}".contains(" {row}/")
     expect squeezed(frame.text()).contains(paths[row])
-    session.send_keys(down)
+    session.send_keys("{Key.down}")
   }
 }
