@@ -3,9 +3,10 @@ import random
 import sockets { FakeSignals }
 import system { FakeDisk, FakeEnv, FakeLog, FakeStdin, FakeStdout }
 import unix { FakeTerminal }
+import ./display { squeezed }
 import ./keyboard { Key, Keys, ctrl_c }
 import ./model { World }
-import ./moderator { bookmarks_after, squeezed, tour }
+import ./moderator { bookmarks_after, tour }
 import ./samples { Label }
 
 fn disk_with_lists() -> FakeDisk {

@@ -1,13 +1,11 @@
 // A moderator who presses keys, checks each screen against the model, and remembers what she
 // bookmarked. She knows only what the screen shows.
-import extra/term_ui as ui
 import extra/tui
-import ./app { App }
 import ./catalog { Catalog }
+import ./display { Display, screen_in, selection_in }
 import ./keyboard { Key }
 import ./model { World }
 import ./samples { Label, catalog_of, is_under, spelled }
-import ./view
 
 const orders = ["support", "follows lost", "name"]
 
@@ -51,14 +49,12 @@ fn Memory.press(edit self, key: Key, frame: tui.Frame, world: World) {
 
 // Returns the names that she has bookmarked when the keys run out.
 pub fn bookmarks_after(world: World, keys: [Key]) -> List<List<Label>> {
-  catalog = world_catalog(world)
-  var app = App.new(catalog), session = ui.Session.new((100, 24))
+  var display = Display.new(world_catalog(world), width: 100)
   var memory = Memory { minimum: if world.families().size == 1 { 1 } else { 2 } }
-  var frame = render(edit session, edit app, catalog)
+  var frame = display.press("")
   for key in keys {
     memory.press(key, frame, world)
-    session.send_keys(key.typed)
-    frame = render(edit session, edit app, catalog)
+    frame = display.press(key.typed)
     check_screen(frame, world, memory.bookmarks)
     if shows_candidates(frame) { check_candidates(frame, world, memory) }
   }
@@ -86,13 +82,6 @@ pub fn tour(names: [List<Label>], ending: [Label]) -> List<Key> {
   keys
 }
 
-pub fn render(edit session: ui.Session, edit app: App, catalog: Catalog) -> tui.Frame {
-  session.render((edit provider) => with ui.View = edit provider { view.show(edit app, catalog) })
-}
-
-// Leaves out the borders and the padding between columns.
-pub fn squeezed(text: Str) -> Text { text.replace("│", " ").words().list().join(" ") }
-
 // Returns the name in the title of the details, if they're shown.
 fn shown_name(frame: tui.Frame) -> List<Label>? {
   text = frame.text()
@@ -102,7 +91,7 @@ fn shown_name(frame: tui.Frame) -> List<Label>? {
 }
 
 fn check_screen(frame: tui.Frame, world: World, bookmarks: [List<Label>]) {
-  screen = squeezed(frame.text())
+  screen = screen_in(frame)
   expect screen.contains(world.summary(bookmarks))
   families = world.families().size.with_noun("family", "families")
   if screen.contains("Closest other list") {
@@ -123,7 +112,7 @@ fn check_screen(frame: tui.Frame, world: World, bookmarks: [List<Label>]) {
   }
 
   // No row is highlighted while Tab has moved the keys to the reasons.
-  row = squeezed(ui.highlighted_text(frame)).replace(" ›", "")
+  row = selection_in(frame).replace(" ›", "")
   if row.is_empty() { return }
   is_covered = bookmarks.any(block => is_under(name, block))
   sign = if bookmarks.has(name) { "★ " } else if is_covered { "☆ " } else { "" }
@@ -139,7 +128,7 @@ fn check_screen(frame: tui.Frame, world: World, bookmarks: [List<Label>]) {
 fn shows_candidates(frame: tui.Frame) -> Bool { frame.text().contains(" with support of ") }
 
 fn check_candidates(frame: tui.Frame, world: World, memory: Memory) {
-  screen = squeezed(frame.text())
+  screen = screen_in(frame)
   names = world.candidates(memory.minimum, orders[memory.order])
   expect screen.contains(
     " {names.size.with_noun("candidate")} with support of {memory.minimum} or more, by {orders[memory.order]} "

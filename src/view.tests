@@ -1,50 +1,45 @@
-// A Session runs the view with no terminal.
+import ./display {
+  Display, app_after, candidates_after, frame_after, screen_after, screen_in, selection_after,
+  selection_in, squeezed,
+}
 import ./keyboard { Key, Keys }
 import ./model { World }
-import ./moderator { bookmarks_after, render, squeezed }
+import ./moderator { bookmarks_after }
 import ./samples { catalog_of, own_rows, printed_line, small_catalog, trial_catalog }
 
-fn frame_after(keys: Str) -> tui.Frame { frame_of(small_catalog(), keys) }
-
-fn frame_of(catalog: Catalog, keys: Str, width: u8 = 80) -> tui.Frame {
-  var app = App.new(catalog), session = ui.Session.new((width, 24))
-  session.send_keys(keys)
-  render(edit session, edit app, catalog)
-}
-
-fn screen_after(keys: Str) -> Text { screen_of(small_catalog(), keys) }
-
-fn screen_of(catalog: Catalog, keys: Str) -> Text { squeezed(frame_of(catalog, keys).text()) }
-
-fn selection_after(keys: Str) -> Text { squeezed(ui.highlighted_text(frame_after(keys))) }
-
 test "it opens on the endings, with the best-supported block first" {
-  expect screen_after("").contains("Domain endings, by support")
-  expect selection_after("") == "example › 0 3 47 2 listed inside"
-  expect screen_after("").contains("org › 0 1,000 on no list")
+  catalog = small_catalog()
+  expect screen_after(catalog, "").contains("Domain endings, by support")
+  expect selection_after(catalog, "") == "example › 0 3 47 2 listed inside"
+  expect screen_after(catalog, "").contains("org › 0 1,000 on no list")
 }
 
 test "each entry shows its support, its cost and its reasons" {
-  expect selection_after("{Key.right}") == "bad.example › 2 3 7 spam; threats"
-  expect selection_after("{Key.right}{Key.down}") == "notbad.example 0 40 on no list"
-  expect selection_after("{Key.enter}{Key.enter}") == "eu.bad.example 3 2 spam; threats; bots"
+  catalog = small_catalog()
+  expect selection_after(catalog, "{Key.right}") == "bad.example › 2 3 7 spam; threats"
+  expect selection_after(catalog, "{Key.right}{Key.down}") == "notbad.example 0 40 on no list"
+  expect selection_after(catalog, "{Key.enter}{Key.enter}")
+    == "eu.bad.example 3 2 spam; threats; bots"
 }
 
 test "going back selects the ending that was open, and both ends stop" {
-  expect selection_after("{Key.down}{Key.right}{Key.down}{Key.left}").starts_with("test ›")
-  expect screen_after("{Key.enter}".repeat(4)).contains("Inside bad.example")
-  expect screen_after("{Key.enter}{Key.enter}" + "{Key.backspace}".repeat(3))
+  catalog = small_catalog()
+  expect selection_after(catalog, "{Key.down}{Key.right}{Key.down}{Key.left}").starts_with("test ›")
+  expect screen_after(catalog, "{Key.enter}".repeat(4)).contains("Inside bad.example")
+  expect screen_after(catalog, "{Key.enter}{Key.enter}" + "{Key.backspace}".repeat(3))
     .contains("Domain endings")
 }
 
 test "s goes through the orders, and the order lasts between levels" {
-  expect selection_after("s").starts_with("org ›")
-  expect selection_after("s{Key.down}{Key.right}").starts_with("notbad.example")
-  expect screen_after("ss").contains("by name") and screen_after("sss").contains("by support")
+  catalog = small_catalog()
+  expect selection_after(catalog, "s").starts_with("org ›")
+  expect selection_after(catalog, "s{Key.down}{Key.right}").starts_with("notbad.example")
+  expect screen_after(catalog, "ss").contains("by name")
+    and screen_after(catalog, "sss").contains("by support")
 }
 
 test "the details give each family's reasons, with copies on one line" {
-  screen = screen_after("{Key.right}")
+  screen = screen_after(small_catalog(), "{Key.right}")
   expect screen.contains("Blocked by 2 of 3 families. A block would cut 7 of 1,048 follows.")
   expect screen.contains("Family 1 alder.txt, birch.txt: spam Family 2 cedar.csv: threats")
   expect not screen.contains("Family 3")
@@ -54,8 +49,8 @@ test "reasons that differ only in their spacing show as one" {
   spaced = catalog_of([("a", "*.bad # x  y\n*.bad # x y"), ("b", "*.bad # x\ty")], "domain,count")
   tidy = catalog_of([("a", "*.bad # x y"), ("b", "*.bad # x y")], "domain,count")
   keys = each("", " 2", "3", "5")
-  expect frame_of(spaced, keys).text() == frame_of(tidy, keys).text()
-  expect screen_of(spaced, "").contains("Family 1 a, b: x y")
+  expect frame_after(spaced, keys).text() == frame_after(tidy, keys).text()
+  expect screen_after(spaced, "").contains("Family 1 a, b: x y")
 }
 
 const exported = """
@@ -69,7 +64,7 @@ const exported = """
   """
 
 test "what --csv printed loads as a list that suspends just those domains" {
-  screen = screen_of(catalog_of([("a.csv", exported)], "big.social,40\nbad.example,3"), "5")
+  screen = screen_after(catalog_of([("a.csv", exported)], "big.social,40\nbad.example,3"), "5")
   expect screen.contains(" 5 candidates with ") and not screen.contains(" skipped")
   for name in ["xn--mller-kva.de", "bad.example", "eu.bad.example", "loud.test", "tk"] {
     expect screen.contains(" {name} 1 1 ")
@@ -77,9 +72,11 @@ test "what --csv printed loads as a list that suspends just those domains" {
 }
 
 test "the details mark a block of an ending, a silence and a missing reason" {
-  expect screen_after("{Key.enter}{Key.enter}")
+  catalog = small_catalog()
+  expect screen_after(catalog, "{Key.enter}{Key.enter}")
     .contains("Family 2 cedar.csv (via bad.example): threats")
-  expect screen_after("{Key.down}{Key.right}").contains("cedar.csv (silence only): no reason given")
+  expect screen_after(catalog, "{Key.down}{Key.right}")
+    .contains("cedar.csv (silence only): no reason given")
 }
 
 const silencing_lists = [
@@ -89,7 +86,7 @@ const silencing_lists = [
 
 test "the details and the shortlist say how many families only silence a domain" {
   catalog = catalog_of(silencing_lists, "bad.example,3")
-  expect screen_of(catalog, "{Key.right}")
+  expect screen_after(catalog, "{Key.right}")
     .contains("Blocked by 2 of 2 families (2 only silence). A block would cut 3 of 3 follows.")
   expect printed_line(catalog, "eu.bad.example")
     == "eu.bad.example  # 2 of 2 families (1 only silences), 0 follows lost"
@@ -106,49 +103,51 @@ test "a family doesn't only silence a domain if one of its lists suspends it" {
 test "long reasons scroll after Tab, and start at the top for the next entry" {
   reason = "first " + "word ".repeat(400) + "last"
   catalog = catalog_of([("a.txt", "*.a # {reason}\n*.b # {reason}")], "domain,count")
-  var app = App.new(catalog), session = ui.Session.new((80, 24))
-  session.send_keys(each("1", "5"))
-  expect not render(edit session, edit app, catalog).text().contains("last")
-  session.send_keys("{Key.tab}{Key.end}")
-  expect render(edit session, edit app, catalog).text().contains("last")
-  session.send_keys("{Key.tab}{Key.down}")
-  expect render(edit session, edit app, catalog).text().contains("a.txt: first")
+  var display = Display.new(catalog)
+  expect not display.press(each("1", "5")).text().contains("last")
+  expect display.press("{Key.tab}{Key.end}").text().contains("last")
+  expect display.press("{Key.tab}{Key.down}").text().contains("a.txt: first")
 }
 
 test "Space bookmarks a domain, and its subdomains show that they're covered" {
-  expect selection_after("{Key.enter} ").starts_with("★ bad.example")
-  expect selection_after("{Key.enter}  ").starts_with("bad.example")
-  expect selection_after("{Key.enter} {Key.down}").starts_with("notbad.example")
-  expect selection_after("{Key.enter} {Key.enter}").starts_with("☆ eu.bad.example")
-  expect screen_after("{Key.enter} {Key.enter}")
+  catalog = small_catalog()
+  expect selection_after(catalog, "{Key.enter} ").starts_with("★ bad.example")
+  expect selection_after(catalog, "{Key.enter}  ").starts_with("bad.example")
+  expect selection_after(catalog, "{Key.enter} {Key.down}").starts_with("notbad.example")
+  expect selection_after(catalog, "{Key.enter} {Key.enter}").starts_with("☆ eu.bad.example")
+  expect screen_after(catalog, "{Key.enter} {Key.enter}")
     .contains("Already covered by your bookmark of bad.example.")
 }
 
 test "the running total counts a follow once, under two bookmarks" {
-  expect screen_after("{Key.enter} {Key.enter} ")
+  expect screen_after(small_catalog(), "{Key.enter} {Key.enter} ")
     .contains("Shortlist: 2 domains, which would cut 7 of 1,048 follows.")
 }
 
 test "the shortlist screen has the bookmarks, and Space removes one" {
-  expect screen_after("2 {Key.enter}").contains("Nothing is bookmarked")
-  expect selection_after("{Key.enter} {Key.enter} 2").starts_with("★ bad.example")
-  expect selection_after("{Key.enter} {Key.enter} 2 ").starts_with("★ eu.bad.example")
-  expect screen_after("{Key.enter} {Key.enter} 2 ").contains("1 domain, which would cut 2 of")
-  expect screen_after("{Key.enter} {Key.enter} 2{Key.down}  ").contains("Nothing is bookmarked")
+  catalog = small_catalog()
+  expect screen_after(catalog, "2 {Key.enter}").contains("Nothing is bookmarked")
+  expect selection_after(catalog, "{Key.enter} {Key.enter} 2").starts_with("★ bad.example")
+  expect selection_after(catalog, "{Key.enter} {Key.enter} 2 ").starts_with("★ eu.bad.example")
+  expect screen_after(catalog, "{Key.enter} {Key.enter} 2 ")
+    .contains("1 domain, which would cut 2 of")
+  expect screen_after(catalog, "{Key.enter} {Key.enter} 2{Key.down}  ")
+    .contains("Nothing is bookmarked")
 }
 
 test "Enter goes from a bookmark to its place in the tree" {
+  catalog = small_catalog()
   keys = "{Key.enter}{Key.enter} {Key.left}{Key.left}2{Key.enter}"
-  expect screen_after(keys).contains("Inside bad.example")
-  expect selection_after(keys).starts_with("★ eu.bad.example")
+  expect screen_after(catalog, keys).contains("Inside bad.example")
+  expect selection_after(catalog, keys).starts_with("★ eu.bad.example")
 }
 
 test "a screen keeps its place while another is shown" {
-  expect selection_after("{Key.right}{Key.down}21").starts_with("notbad.example")
+  expect selection_after(small_catalog(), "{Key.right}{Key.down}21").starts_with("notbad.example")
 }
 
 test "the families screen shows each list's family and its closest other list" {
-  screen = screen_after("3")
+  screen = screen_after(small_catalog(), "3")
   expect screen.contains("4 lists in 3 families")
   expect screen.contains("1 alder.txt 5 birch.txt 83% 1 birch.txt 6 alder.txt 83%")
   expect screen.contains("2 cedar.csv 2 birch.txt 33% 3 dogwood.txt 1 ╰")
@@ -163,7 +162,7 @@ test "a copy that hides names is in its original's family" {
   var lists: List<(Str, Str)> = [("A", original), ("B", hiding_copy)]
   if each(false, true) { lists.reverse() }
   catalog = catalog_of(lists, "bad.example,3")
-  screen = screen_of(catalog, "3")
+  screen = screen_after(catalog, "3")
   expect screen.contains("2 lists in 1 family") and screen.contains(" 3 skipped")
   expect screen.contains("1 A 10 B 100%") and screen.contains("1 B 7 A 100%")
   expect printed_line(catalog, "delta.example") == "delta.example  # 1 of 1 family, 0 follows lost"
@@ -175,15 +174,15 @@ test "a hidden name that two names fit is left out" {
     ("B", hiding_copy),
     ("C", under_example("aloha brio")),
   ]
-  screen = screen_of(catalog_of(lists, "bad.example,3"), "3")
+  screen = screen_after(catalog_of(lists, "bad.example,3"), "3")
   expect screen.contains("3 lists in 2 families") and screen.contains("1 A 10 B 90%")
-  expect screen_of(catalog_of(lists, "bad.example,3", 95), "3").contains("3 lists in 3 families")
+  expect screen_after(catalog_of(lists, "bad.example,3", 95), "3").contains("3 lists in 3 families")
 }
 
 test "a hidden name counts toward likeness, and gives no support or reason" {
   catalog =
     catalog_of([("A", original), ("C", "al**a.example # spam\nzulu.example")], "bad.example,3")
-  expect screen_of(catalog, "3").contains("1 A 10 C 9% 2 C 1 A 9%")
+  expect screen_after(catalog, "3").contains("1 A 10 C 9% 2 C 1 A 9%")
   expect printed_line(catalog, "alpha.example")
     == "alpha.example  # 1 of 2 families, 0 follows lost"
 }
@@ -192,17 +191,18 @@ test "a hidden row plays no part in likeness if it's skipped for its severity" {
   (severity, percent) = each(("silence", 20), ("noop", 10), ("frown", 10))
   text = "domain,severity\nal**a.example,{severity}\ndelta.example,"
   catalog = catalog_of([("A", original), ("C", text)], "bad.example,3")
-  expect screen_of(catalog, "3").contains("1 A 10 C {percent}%")
+  expect screen_after(catalog, "3").contains("1 A 10 C {percent}%")
 }
 
 test "a name that's only followed is no rival to the one that a hidden name fits" {
   catalog = catalog_of([("A", original), ("B", hiding_copy)], "aloha.example,3")
-  expect screen_of(catalog, "3").contains("1 A 10 B 100%")
+  expect screen_after(catalog, "3").contains("1 A 10 B 100%")
 }
 
 test "skipped rows are counted on every screen, and listed on their own" {
-  expect frame_after(each("1", "2", "3", "4", "5")).text().contains("   1 skipped")
-  expect selection_after("4") == "cedar.csv 4 h**d.test the name is partly hidden"
+  catalog = small_catalog()
+  expect frame_after(catalog, each("1", "2", "3", "4", "5")).text().contains("   1 skipped")
+  expect selection_after(catalog, "4") == "cedar.csv 4 h**d.test the name is partly hidden"
 }
 
 test "a block of www.bad.example doesn't reach bad.example" {
@@ -224,7 +224,7 @@ const international = """
 
 test "an international name blocks its own server, or is skipped" {
   catalog = catalog_of([("a", international)], "xn--mgba3gch31f060k.com,40")
-  expect candidates_of(catalog, "5") == [
+  expect candidates_after(catalog, "5") == [
     "xn--collegi-xma.cat 1 1 0",
     "xn--f9dt7l.example 1 1 0",
     "xn--fa-hia.de 1 1 0",
@@ -237,18 +237,16 @@ test "an international name blocks its own server, or is skipped" {
 
 test "a heading in CSV doesn't block a whole ending" {
   catalog = catalog_of([("a", "domain,severity\nSocial,\ntk,suspend\n*.xyz,")], "big.social,400")
-  screen = screen_of(catalog, "")
+  screen = screen_after(catalog, "")
   expect screen.contains("tk 1 0") and screen.contains("xyz 1 0")
   expect screen.contains("social › 0 400 on no list")
-  expect screen_of(catalog, "4").contains("a 2 Social a bare word")
+  expect screen_after(catalog, "4").contains("a 2 Social a bare word")
 }
 
 test "the skipped rows of several lists come one after another" {
   catalog =
     catalog_of([("a", "a.test\n?\n!"), ("b", "b.test"), ("c", "Title\nc.test")], "domain,count")
-  var app = App.new(catalog), session = ui.Session.new((80, 24))
-  session.send_keys("4")
-  screen = squeezed(render(edit session, edit app, catalog).text())
+  screen = screen_after(catalog, "4")
   expect screen.contains("a 2 ? not a domain name a 3 ! not a domain name c 1 Title a bare word")
 }
 
@@ -257,69 +255,53 @@ test "every skipped row is in the count, and can be scrolled to" {
     [("a", "a.test" + "\n?".repeat(40)), ("b", "b.test" + "\n!".repeat(30))],
     "domain,count",
   )
-  var app = App.new(catalog), session = ui.Session.new((80, 24))
-  session.send_keys("4")
+  var display = Display.new(catalog)
   for row in 0..70 {
-    frame = render(edit session, edit app, catalog)
+    frame = display.press(if row == 0 { "4" } else { "{Key.down}" })
     expected = if row < 40 { "a {row + 2} ?" } else { "b {row - 38} !" }
-    expect squeezed(ui.highlighted_text(frame)) == "{expected} not a domain name"
+    expect selection_in(frame) == "{expected} not a domain name"
     expect frame.text().contains(" 70 skipped")
-    session.send_keys("{Key.down}")
   }
 }
 
 test "each of several families has its own number, and its reason in the details" {
   texts = [1, 2, 3, 4, 5].map(n => ("list{n}", "*.bad # reason{n}\nown{n}.test"))
   catalog = catalog_of(texts.map(((name, text)) => (name[..], text[..])), "domain,count")
-  var app = App.new(catalog), session = ui.Session.new((80, 30))
-  details = squeezed(render(edit session, edit app, catalog).text())
-  session.send_keys("3")
-  families = squeezed(render(edit session, edit app, catalog).text())
+  var display = Display.new(catalog, height: 30)
+  details = screen_in(display.press(""))
+  families = screen_in(display.press("3"))
   for n in 1..=5 {
     expect details.contains("Family {n} list{n}: reason{n}")
       and families.contains(" {n} list{n} 2 ")
   }
 
-  session.send_keys("4")
-  screen = render(edit session, edit app, catalog).text()
+  screen = display.press("4").text()
   expect screen.contains("Every row of every list was read") and not screen.contains("skipped")
 }
 
 test "the details say what I already block, in the tree and on the shortlist" {
   catalog = trial_catalog(own_rows)
-  screen = screen_of(catalog, each("{Key.enter}{Key.enter}", "{Key.enter}{Key.enter} 2"))
+  screen = screen_after(catalog, each("{Key.enter}{Key.enter}", "{Key.enter}{Key.enter} 2"))
   expect screen.contains("eu.bad.example 3 0")
   expect screen.contains("Already suspended here, by bad.example.")
-  expect screen_of(catalog, "{Key.down}{Key.down}{Key.enter}")
+  expect screen_after(catalog, "{Key.down}{Key.down}{Key.enter}")
     .contains("Already silenced here, by loud.test.")
-  expect not screen_of(catalog, "").contains("Already")
+  expect not screen_after(catalog, "").contains("Already")
 }
 
 test "my own blocks are in no family and not in the tree, but their skipped rows are shown" {
   catalog = trial_catalog(own_rows)
-  expect screen_of(catalog, "{Key.enter}").contains("solo.example")
-  expect not screen_of(catalog, "{Key.enter}").contains("mine.example")
-  expect screen_of(catalog, "3").contains("4 lists in 3 families")
-  expect screen_of(catalog, "4").contains("(ours) 5 h*d.example the name is partly hidden")
-  expect screen_of(catalog, each("1", "2", "3", "4", "5")).contains(" 1 skipped")
+  expect screen_after(catalog, "{Key.enter}").contains("solo.example")
+  expect not screen_after(catalog, "{Key.enter}").contains("mine.example")
+  expect screen_after(catalog, "3").contains("4 lists in 3 families")
+  expect screen_after(catalog, "4").contains("(ours) 5 h*d.example the name is partly hidden")
+  expect screen_after(catalog, each("1", "2", "3", "4", "5")).contains(" 1 skipped")
 }
 
 test "my skipped rows come after those of the lists" {
   catalog = catalog_of([("a", "a.test\n?")], "domain,count", ours: "!\nb.test\n%")
-  expect screen_of(catalog, "4")
+  expect screen_after(catalog, "4")
     .contains("a 2 ? not a domain name (ours) 1 ! not a domain name (ours) 3 % not a domain name")
-}
-
-// Returns the rows of the table on screen 5.
-fn candidates_of(catalog: Catalog, keys: Str) -> List<Text> {
-  lines = frame_of(catalog, keys).text().lines().map(squeezed)
-  expect lines[2] == "Domain Support Suspend Follows lost Reasons"
-  end = lines.find_where(line => line.starts_with("╰")) else panic("the table has a border")
-  lines[3..end].filter(line => not line.is_empty())
-}
-
-fn selection_of(catalog: Catalog, keys: Str) -> Text {
-  squeezed(ui.highlighted_text(frame_of(catalog, keys)))
 }
 
 const trial_candidates: List<Text> = [
@@ -334,12 +316,12 @@ const trial_candidates: List<Text> = [
 
 test "the candidates come from all endings, and s goes through their orders" {
   catalog = trial_catalog()
-  expect screen_of(catalog, "5").contains("7 candidates with support of 2 or more, by support")
-  expect candidates_of(catalog, each("5", "5sss", "s5")) == trial_candidates
-  expect screen_of(catalog, "5s").contains("or more, by follows lost")
-  expect candidates_of(catalog, "5s") == trial_candidates[6..] + trial_candidates[..6]
-  expect screen_of(catalog, "5ss").contains("or more, by name")
-  expect candidates_of(catalog, "5ss") == trial_candidates.sorted()
+  expect screen_after(catalog, "5").contains("7 candidates with support of 2 or more, by support")
+  expect candidates_after(catalog, each("5", "5sss", "s5")) == trial_candidates
+  expect screen_after(catalog, "5s").contains("or more, by follows lost")
+  expect candidates_after(catalog, "5s") == trial_candidates[6..] + trial_candidates[..6]
+  expect screen_after(catalog, "5ss").contains("or more, by name")
+  expect candidates_after(catalog, "5ss") == trial_candidates.sorted()
 }
 
 const commented_export = """
@@ -353,14 +335,14 @@ const commented_export = """
 
 test "under comments, CSV keeps its severities, and its lines count from the top" {
   catalog = catalog_of([("list", commented_export)], "other.example,3")
-  expect candidates_of(catalog, "5") == ["bad.example 1 0 0 spam"]
-  expect screen_of(catalog, "4").contains("Why list 6 b*d.example the name is partly hidden ╰")
+  expect candidates_after(catalog, "5") == ["bad.example 1 0 0 spam"]
+  expect screen_after(catalog, "4").contains("Why list 6 b*d.example the name is partly hidden ╰")
 }
 
 test "and so do my own blocks" {
   catalog = catalog_of([("list", "bad.example")], "other.example,3", ours: commented_export)
-  expect screen_of(catalog, "5").contains("Already silenced here, by bad.example.")
-  expect selection_of(catalog, "4") == "(ours) 6 b*d.example the name is partly hidden"
+  expect screen_after(catalog, "5").contains("Already silenced here, by bad.example.")
+  expect selection_after(catalog, "4") == "(ours) 6 b*d.example the name is partly hidden"
 }
 
 const noted = """
@@ -370,53 +352,53 @@ const noted = """
   """
 
 test "the note in a printed shortlist's comment isn't shown as a reason" {
-  frame = frame_of(catalog_of([("list", noted)], "other.example,3"), "5", width: 120)
-  expect squeezed(frame.text()).contains(
+  catalog = catalog_of([("list", noted)], "other.example,3")
+  expect screen_after(catalog, "5", width: 120).contains(
     "a.example 1 1 0 bots b.example 1 1 0 raids c.example 1 1 0 2 of 3 families left: spam"
   )
 }
 
 test "Right or Enter goes from a candidate to the tree, which keeps its own order" {
   keys = "5s{each(Key.right, :enter)}"
-  expect screen_of(trial_catalog(), keys).contains("Inside social, by support")
-  expect selection_of(trial_catalog(), keys) == "big.social 2 40"
+  expect screen_after(trial_catalog(), keys).contains("Inside social, by support")
+  expect selection_after(trial_catalog(), keys) == "big.social 2 40"
 }
 
 test "+ and - move the minimum, between 1 and the number of families" {
   catalog = trial_catalog()
-  expect candidates_of(catalog, each("5+", "5++")) == trial_candidates[..2]
-  expect screen_of(catalog, "5++").contains("2 candidates with support of 3 or more")
-  expect candidates_of(catalog, each("5++--", "5++---"))
+  expect candidates_after(catalog, each("5+", "5++")) == trial_candidates[..2]
+  expect screen_after(catalog, "5++").contains("2 candidates with support of 3 or more")
+  expect candidates_after(catalog, each("5++--", "5++---"))
     == trial_candidates + ["solo.example 1 1 0"]
-  expect screen_of(catalog, "5++---").contains("8 candidates with support of 1 or more")
-  expect candidates_of(catalog, "+5") == trial_candidates
+  expect screen_after(catalog, "5++---").contains("8 candidates with support of 1 or more")
+  expect candidates_after(catalog, "+5") == trial_candidates
 }
 
 test "a change of order or minimum selects the first candidate, and nothing else does" {
   catalog = trial_catalog()
-  expect selection_of(catalog, "5{Key.down}" + each("+", "-", "sss")).starts_with("bad.example")
-  expect selection_of(catalog, each("5+{Key.down}+", "5-{Key.down}-", "5{Key.down}15"))
+  expect selection_after(catalog, "5{Key.down}" + each("+", "-", "sss")).starts_with("bad.example")
+  expect selection_after(catalog, each("5+{Key.down}+", "5-{Key.down}-", "5{Key.down}15"))
     .starts_with("eu.bad")
 }
 
 test "Space bookmarks a candidate, even after Tab, and the signs show it" {
-  expect candidates_of(trial_catalog(), each("5 ", "5{Key.tab} "))[..3]
+  expect candidates_after(trial_catalog(), each("5 ", "5{Key.tab} "))[..3]
     == ["★ bad.example 3 3 0", "☆ eu.bad.example 3 3 0", "loud.test 2 0 0"]
 }
 
 test "what I suspend is no candidate, and what I silence needs enough suspensions" {
   catalog = trial_catalog(own_rows)
-  expect candidates_of(catalog, "5") == trial_candidates[3..]
-  expect screen_of(catalog, "5{Key.down}").contains("Already silenced here, by spam.test.")
-  expect screen_of(catalog, "5+").contains("0 candidates with support of 3 or more")
-  expect screen_of(catalog, "5+{each(Key.space, :right, :enter, :down, :add_in_bulk, :undo)}")
-    == screen_of(catalog, "5+")
+  expect candidates_after(catalog, "5") == trial_candidates[3..]
+  expect screen_after(catalog, "5{Key.down}").contains("Already silenced here, by spam.test.")
+  expect screen_after(catalog, "5+").contains("0 candidates with support of 3 or more")
+  expect screen_after(catalog, "5+{each(Key.space, :right, :enter, :down, :add_in_bulk, :undo)}")
+    == screen_after(catalog, "5+")
 }
 
 test "my block of a subdomain leaves its ending a candidate" {
   catalog = trial_catalog("eu.bad.example")
-  expect screen_of(catalog, "5+").contains("1 candidate with support of 3 or more, by support")
-  expect candidates_of(catalog, "5+") == ["bad.example 3 3 0"]
+  expect screen_after(catalog, "5+").contains("1 candidate with support of 3 or more, by support")
+  expect candidates_after(catalog, "5+") == ["bad.example 3 3 0"]
 }
 
 test "my own blocks are no rival to a hidden name's fit, and one family's minimum stays at 1" {
@@ -425,63 +407,56 @@ test "my own blocks are no rival to a hidden name's fit, and one family's minimu
     ("B", "al**a.example\nbravo.example"),
   ]
   catalog = catalog_of(lists, "big.social,40\ngood.example,10", ours: "aloha.example")
-  expect screen_of(catalog, "3").contains("2 lists in 1 family")
-  expect screen_of(catalog, "3").contains("1 A 2 B 100%")
-  expect screen_of(catalog, each("5", "5+", "5-"))
+  expect screen_after(catalog, "3").contains("2 lists in 1 family")
+  expect screen_after(catalog, "3").contains("1 A 2 B 100%")
+  expect screen_after(catalog, each("5", "5+", "5-"))
     .contains("2 candidates with support of 1 or more, by support")
 }
 
-fn app_after(catalog: Catalog, keys: Str) -> App {
-  var app = App.new(catalog), session = ui.Session.new((80, 24))
-  session.send_keys(keys)
-  _ = render(edit session, edit app, catalog)
-  app
-}
-
-fn bookmarks_of(catalog: Catalog, keys: Str) -> Text {
+fn bookmarked_after(catalog: Catalog, keys: Str) -> Text {
   app_after(catalog, keys).shortlist.bookmarks.map(each => each.name).sorted().join(" ")
 }
 
 test "a bookmarks the candidates that are suspended widely enough and cost nothing" {
   catalog = trial_catalog()
-  expect candidates_of(catalog, "5a")[1] == "☆ eu.bad.example 3 3 0"
+  expect candidates_after(catalog, "5a")[1] == "☆ eu.bad.example 3 3 0"
   expect app_after(catalog, each("5a", "5sa", "5ssa")).shortlist.report(catalog).lines() == [
     "# Shortlist: 3 domains, which would cut 0 of 50 follows.",
     "bad.example     # 3 of 3 families, 0 follows lost",
     "notbad.example  # 2 of 3 families, 0 follows lost",
     "spam.test       # 2 of 3 families, 0 follows lost",
   ]
-  expect bookmarks_of(trial_catalog(follow_counts: "bad.example,3"), "5a")
+  expect bookmarked_after(trial_catalog(follow_counts: "bad.example,3"), "5a")
     == "big.social eu.bad.example notbad.example spam.test"
 }
 
 test "a wider bookmark from the same press covers a subdomain that has more support" {
   lists: List<(Str, Str)> = [("a", "eu.bad.example\nbad.example"), ("b", "eu.bad.example")]
-  expect bookmarks_of(catalog_of(lists, "domain,count"), "5-a") == "bad.example"
+  expect bookmarked_after(catalog_of(lists, "domain,count"), "5-a") == "bad.example"
 }
 
 test "u undoes the latest a that added any, except where I've pressed Space" {
   keys = "5" + "{Key.down}".repeat(4) + " aa{Key.up}  "
-  expect bookmarks_of(trial_catalog(), keys) == "bad.example notbad.example spam.test"
-  expect bookmarks_of(trial_catalog(), keys + each("u", "uu")) == "notbad.example spam.test"
+  expect bookmarked_after(trial_catalog(), keys) == "bad.example notbad.example spam.test"
+  expect bookmarked_after(trial_catalog(), keys + each("u", "uu")) == "notbad.example spam.test"
 }
 
 test "a doesn't bring back what I removed, on any screen, and u goes back only once" {
   keys = each("5a a", "5a2 5a", "5a{Key.enter} 5a")
-  expect bookmarks_of(trial_catalog(), keys) == "eu.bad.example notbad.example spam.test"
-  expect bookmarks_of(trial_catalog(), keys + each("u", "uu")) == "notbad.example spam.test"
+  expect bookmarked_after(trial_catalog(), keys) == "eu.bad.example notbad.example spam.test"
+  expect bookmarked_after(trial_catalog(), keys + each("u", "uu")) == "notbad.example spam.test"
 }
 
 test "a brings back what u removed, and u works with no candidates" {
-  expect bookmarks_of(trial_catalog(own_rows), "5aua") == "notbad.example spam.test"
-  expect bookmarks_of(trial_catalog(own_rows), "5a+u") == ""
+  expect bookmarked_after(trial_catalog(own_rows), "5aua") == "notbad.example spam.test"
+  expect bookmarked_after(trial_catalog(own_rows), "5a+u") == ""
 }
 
 test "a and u work only on screen 5, whose help names its keys" {
   screen = each("1", "2", "3", "4")
-  expect bookmarks_of(trial_catalog(), screen + "a") == ""
-  expect bookmarks_of(trial_catalog(), "5+a{screen}u") == "bad.example"
-  expect screen_of(trial_catalog(), "5").contains(
+  expect bookmarked_after(trial_catalog(), screen + "a") == ""
+  expect bookmarked_after(trial_catalog(), "5+a{screen}u") == "bad.example"
+  expect screen_after(trial_catalog(), "5").contains(
     "s sort + raise minimum - lower a bookmark in bulk u undo bulk q print shortlist and quit"
   )
 }
@@ -491,14 +466,13 @@ test "from 80 columns up, a name of 30 characters is whole, and so is a long cou
   text = names.map(name => "{name} # {"spam ".repeat(30)}\n").join("") + "?\n".repeat(10_000)
   catalog = catalog_of([("a", text)], "{names[1]},1000000000000")
   for width in 80..=120 {
-    var app = App.new(catalog), session = ui.Session.new((width, 24))
+    var display = Display.new(catalog, width)
     for key in ["1", "2", "3", "4", "5s"] {
-      session.send_keys(key)
-      tabs = squeezed(render(edit session, edit app, catalog).text().lines()[0])
+      tabs = squeezed(display.press(key).text().lines()[0])
       expect tabs == "1 Domains 2 Shortlist 3 Families 4 Skipped rows 5 Candidates 10,000 skipped"
     }
 
-    screen = squeezed(render(edit session, edit app, catalog).text())
+    screen = screen_in(display.press(""))
     expect screen.contains("{names[1]} 1 1 1,000,000,000,000 spam")
   }
 }
@@ -511,7 +485,7 @@ test "any keys at any size keep the selection and the total right" (
   height: u8,
 ) {
   catalog = small_catalog()
-  var app = App.new(catalog), session = ui.Session.new((width % 100, height % 30))
+  var display = Display.new(catalog, width % 100, height % 30)
   keys: List<Key> = [
     :down,
     :up,
@@ -533,8 +507,8 @@ test "any keys at any size keep the selection and the total right" (
     :undo,
   ]
   for choice in choices {
-    session.send_keys(keys[choice % keys.size].typed)
-    _ = render(edit session, edit app, catalog)
+    _ = display.press(keys[choice % keys.size].typed)
+    app = display.app
     id = app.current() else panic("nothing is selected")
     expect catalog.entries[id].parent == app.inside
 
@@ -557,9 +531,9 @@ const long_names = "activitypub-troll.cf\na.activitypub-troll.cf\nanother-very-l
 
 test "a name that's cut still shows that it can be opened" {
   catalog = catalog_of([("list", long_names)], "other.example,3")
-  expect selection_of(catalog, "{Key.right}" + each("", " ", " 2"))
+  expect selection_after(catalog, "{Key.right}" + each("", " ", " 2"))
     .contains("activitypub-troll… › 1 ")
-  expect selection_of(catalog, "{Key.right}{Key.down}") == "another-very-long-s… 1 0"
+  expect selection_after(catalog, "{Key.right}{Key.down}") == "another-very-long-s… 1 0"
 }
 
 const alder_path = "Downloads/blocklists/alder/domain_blocks.csv"
@@ -571,20 +545,20 @@ test "the whole path of a skipped row's list shows while that row is selected" {
     (birch_path, "domain\nc.example\nw*rse.example"),
   ]
   catalog = catalog_of(lists, "other.example,3")
-  expect screen_of(catalog, "4").contains(alder_path)
-  expect screen_of(catalog, "4{Key.down}").contains(birch_path)
-  expect not screen_of(catalog, "4{Key.down}").contains(alder_path)
+  expect screen_after(catalog, "4").contains(alder_path)
+  expect screen_after(catalog, "4{Key.down}").contains(birch_path)
+  expect not screen_after(catalog, "4{Key.down}").contains(alder_path)
 }
 
 test "a domain of any length has a › just if it can be opened" {
-  (width, count) = each((u8(80), 0), (80, 1_000_000_000_000), (121, 0))
+  (width, count) = each((80, 0), (80, 1_000_000_000_000), (121, 0))
   has_subdomain = each(false, true)
   for size in 1..=63 {
     name = "x".repeat(size) + ".cf"
     list = if has_subdomain { "{name} # {name}\na.{name}" } else { "{name} # {name}" }
     catalog = catalog_of([("list", list)], "{name},{count}")
     for keys in ["{Key.right}", "{Key.right} 2"] {
-      words = squeezed(ui.highlighted_text(frame_of(catalog, keys, width))).trim_prefix("★ ")
+      words = selection_after(catalog, keys, width).trim_prefix("★ ")
       (shown, after) = words.cut(' ')
       expect shown == name or (shown.starts_with("x") and shown.ends_with("…"))
       expect (after else "").starts_with("› ") == has_subdomain
@@ -602,8 +576,8 @@ test "a list's name of any length is whole while its row is selected" (
   catalog = catalog_of(paths.map(path => (path[..], "a.test\n?")), "domain,count")
   for screen in ["3", "4"] {
     for row in [0, 24] {
-      frame = frame_of(catalog, screen + "{Key.down}".repeat(row), width: 80 + extra_width % 130)
-      expect squeezed(frame.text()).replace(" ", "").contains(paths[row])
+      frame = frame_after(catalog, screen + "{Key.down}".repeat(row), width: 80 + extra_width % 130)
+      expect screen_in(frame).replace(" ", "").contains(paths[row])
       expect not ui.highlighted_text(frame).is_blank()
     }
   }
@@ -612,12 +586,11 @@ test "a list's name of any length is whole while its row is selected" (
 test "the selected row stays in view as long names come and go" {
   paths = List.filled_by(40, n => "{n}/" + "folder name/".repeat(n % 3 * 7) + "a.csv")
   catalog = catalog_of(paths.map(path => (path[..], "a.test\n?")), "domain,count")
-  var app = App.new(catalog), session = ui.Session.new((80, 24))
-  session.send_keys(each("3", "4"))
+  var display = Display.new(catalog)
+  screen = each("3", "4")
   for row in 0..paths.size {
-    frame = render(edit session, edit app, catalog)
-    expect " {squeezed(ui.highlighted_text(frame))}".contains(" {row}/")
-    expect squeezed(frame.text()).contains(paths[row])
-    session.send_keys("{Key.down}")
+    frame = display.press(if row == 0 { screen } else { "{Key.down}" })
+    expect " {selection_in(frame)}".contains(" {row}/")
+    expect screen_in(frame).contains(paths[row])
   }
 }
