@@ -7,7 +7,7 @@ import ./display { squeezed }
 import ./keyboard { Key, Keys, ctrl_c }
 import ./model { World }
 import ./moderator { bookmarks_after, tour }
-import ./samples { Label }
+import ./samples { Label, exported }
 
 fn disk_with_lists() -> FakeDisk {
   var disk = FakeDisk.new()
@@ -141,15 +141,6 @@ test "with --csv, there's a row for each bookmark, and for no other name" (seed:
 
 const csv_header = "#domain,#severity,#reject_media,#reject_reports,#public_comment,#obfuscate\n"
 
-const five_rows = """
-  xn--mller-kva.de,suspend,false,false,差別,false
-  bad.example,suspend,false,false,"Spam.  Lots of it,  daily",false
-  eu.bad.example,suspend,false,false,"Spam.  Lots of it,  daily; raids",false
-  loud.test,suspend,false,false,"the ""bots""",false
-  tk,suspend,false,false,,false
-
-  """
-
 const bookmark_five = "5- " + "{Key.down} ".repeat(4)
 
 // Writes two lists whose reasons have odd spacing, and types each of `keys` a second apart.
@@ -170,7 +161,7 @@ fn prepare_quoted_lists(arguments: Str, keys: [Str]) {
 
 test "--csv quotes each reason as its list wrote it" {
   prepare_quoted_lists("--csv A B", [bookmark_five, "q"])
-  expect main() == 0 and printed() == csv_header + five_rows
+  expect main() == 0 and printed() == exported
 }
 
 test "of reasons that show as one, --csv has the first list's wording" {

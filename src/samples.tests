@@ -92,9 +92,25 @@ pub fn trial_catalog(
   catalog_of(lists, follow_counts, ours: ours)
 }
 
-// Returns the line that's printed for a name, if it's the only bookmark.
-pub fn printed_line(known: Catalog, name: Str) -> Text {
+// What --csv prints for five domains whose reasons have odd spacing.
+pub const exported = """
+  #domain,#severity,#reject_media,#reject_reports,#public_comment,#obfuscate
+  xn--mller-kva.de,suspend,false,false,差別,false
+  bad.example,suspend,false,false,"Spam.  Lots of it,  daily",false
+  eu.bad.example,suspend,false,false,"Spam.  Lots of it,  daily; raids",false
+  loud.test,suspend,false,false,"the ""bots""",false
+  tk,suspend,false,false,,false
+
+  """
+
+// Presses Space on each of the names in turn.
+pub fn shortlist_of(catalog: Catalog, toggled: [Text]) -> Shortlist {
   var shortlist = Shortlist.new()
-  shortlist.toggle(named(name), known.follows)
-  shortlist.report(known).lines()[1]
+  for name in toggled { shortlist.toggle(named(name), catalog.follows) }
+  shortlist
+}
+
+// Returns that shortlist in its plain form.
+pub fn printed_for(catalog: Catalog, toggled: [Text]) -> Text {
+  shortlist_of(catalog, toggled).report(catalog)
 }

@@ -1,14 +1,8 @@
 import ./blocklist { Blocklist }
-import ./samples { Labels, catalog_of, named, small_catalog, spelled }
-
-fn report_after(toggled: [Text], known: Catalog) -> Text {
-  var shortlist = Shortlist.new()
-  for name in toggled { shortlist.toggle(named(name), known.follows) }
-  shortlist.report(known)
-}
+import ./samples { Labels, catalog_of, named, printed_for, small_catalog, spelled }
 
 test "the report gives the evidence, and counts overlapping bookmarks once" {
-  report = report_after(["org", "eu.bad.example", "loud.test", "bad.example"], small_catalog())
+  report = printed_for(small_catalog(), ["org", "eu.bad.example", "loud.test", "bad.example"])
   expect report.lines() == [
     "# Shortlist: 4 domains, which would cut 1,008 of 1,048 follows.",
     "bad.example     # 2 of 3 families, 7 follows lost: spam; threats",
@@ -19,34 +13,35 @@ test "the report gives the evidence, and counts overlapping bookmarks once" {
 }
 
 test "removing the wider bookmark leaves the narrower one's cost" {
-  report = report_after(["bad.example", "eu.bad.example", "bad.example"], small_catalog())
+  report = printed_for(small_catalog(), ["bad.example", "eu.bad.example", "bad.example"])
   expect report.starts_with("# Shortlist: 1 domain, which would cut 2 of 1,048 follows.\n")
 }
 
 test "the report goes by whole labels from the ending, and a level by the whole name" {
   names: List<Text> = ["a.test", "x.a.test", "a-b.test", "a.test-b"]
-  known = catalog_of([("list", names.reversed().join("\n"))], "domain,count")
-  expect report_after(names.sorted(), known).lines()[1..].map(line => Text(line.cut(' ').0))
+  catalog = catalog_of([("list", names.reversed().join("\n"))], "domain,count")
+  expect printed_for(catalog, names.sorted()).lines()[1..].map(line => Text(line.cut(' ').0))
     == names
-  expect known.level(known.id_of(named("test")), :name).map(id => known.entries[id].domain.name)
+  expect catalog.level(catalog.id_of(named("test")), :name)
+      .map(id => catalog.entries[id].domain.name)
     == ["a-b.test", "a.test"]
 }
 
 test "a reason can't add a line to the report" {
-  known = catalog_of(
+  catalog = catalog_of(
     [("a.csv", "domain,reason\nbad.example,\"spam\nok.org\u{2028}ok.net\"")],
     "domain,count",
   )
-  expect report_after(["bad.example"], known).lines()[1..]
+  expect printed_for(catalog, ["bad.example"]).lines()[1..]
     == ["bad.example  # 1 of 1 family, 0 follows lost: spam ok.org ok.net"]
 }
 
 test "the report reads back as exactly the bookmarked domains" (toggled: List<Labels>) {
   names = toggled.map(labels => spelled(labels))
   bookmarked = Set.of(names.filter(name => names.count(each => each == name) % 2 == 1))
-  known =
+  catalog =
     catalog_of([("list", "z.test\n" + names.map(name => "*.{name}\n").join(""))], "domain,count")
-  report = report_after(names, known)
+  report = printed_for(catalog, names)
   if bookmarked.is_empty() {
     expect report == ""
   } else {

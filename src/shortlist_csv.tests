@@ -2,20 +2,16 @@ import random
 import ./blocklist { Blocklist }
 import ./model { World }
 import ./moderator { world_catalog }
-import ./samples { Label, Labels, catalog_of, is_under, named, spelled }
+import ./samples { Label, Labels, catalog_of, is_under, printed_for, shortlist_of, spelled }
 
-fn shortlist_of(names: [Text], known: Catalog) -> Shortlist {
-  var bookmarked = Shortlist.new()
-  for name in names { bookmarked.toggle(named(name), known.follows) }
-  bookmarked
+fn csv_for(catalog: Catalog, names: [Text]) -> Text {
+  report(shortlist_of(catalog, names), catalog)
 }
-
-fn report_of(names: [Text], known: Catalog) -> Text { report(shortlist_of(names, known), known) }
 
 // Returns what's printed after the header, if bad.example is the only bookmark.
 fn row_from(list: Str) -> Text {
-  known = catalog_of([("list", list)], "domain,count")
-  report_of(["bad.example"], known).cut('\n').1 else panic("there's a header")
+  catalog = catalog_of([("list", list)], "domain,count")
+  csv_for(catalog, ["bad.example"]).cut('\n').1 else panic("there's a header")
 }
 
 test "a comment is its list's own words, and is quoted only where it has to be" {
@@ -50,9 +46,9 @@ test "it reads back as exactly the bookmarked domains, whatever their reasons" (
     csv.add_exact_row(edit list, ["*.{spelled(labels)}", reason], ',')
   }
 
-  known = catalog_of([("list", list)], "domain,count")
+  catalog = catalog_of([("list", list)], "domain,count")
   names = Set.of(rows.map(row => spelled(row.0)) + [Text("domain")])
-  text = report_of(names.keys(), known)
+  text = csv_for(catalog, names.keys())
   again = Blocklist.parse("report", text)
   expect Set.of(again.blocks.map((block, _) => block.name)) == names and again.skipped.is_empty()
   expect again.blocks.all((block, _) => again.has_suspension(block))
@@ -67,12 +63,8 @@ fn drawn_bookmarks(world: World, seed: u64) -> List<List<Label>> {
   names
 }
 
-fn plain_report_of(names: [Text], known: Catalog) -> Text {
-  shortlist_of(names, known).report(known)
-}
-
 fn public_comments(names: [Text], list: Str) -> List<Text> {
-  text = report_of(names, catalog_of([("list", list)], "domain,count"))
+  text = csv_for(catalog_of([("list", list)], "domain,count"), names)
   csv.rows(text, ',')[1..].map(row => row[4])
 }
 
@@ -86,7 +78,7 @@ test "a printed shortlist passes on its lists' reasons, and nothing else" (seed:
     Set.of(reasons).keys().join("; ")
   })
 
-  expect public_comments(names, plain_report_of(names, world_catalog(world))) == expected
+  expect public_comments(names, printed_for(world_catalog(world), names)) == expected
 }
 
 // A World has no digit in a name or a reason, so any digit here would be from a count.
@@ -97,12 +89,12 @@ test "nor does it pass on the counts of an earlier shortlist that its reasons qu
   world = World.from_seed(seed)
   names = drawn_bookmarks(world, choice).map(name => spelled(name))
   var quoting = "domain,reason\n"
-  for line in plain_report_of(names, world_catalog(world)).lines()[1..] {
+  for line in printed_for(world_catalog(world), names).lines()[1..] {
     (name, comment) = line.cut('#')
     csv.add_exact_row(edit quoting, [name, comment else panic("there's a note")], ',')
   }
 
-  printed = plain_report_of(names, catalog_of([("list", quoting)], world.follows_text()))
+  printed = printed_for(catalog_of([("list", quoting)], world.follows_text()), names)
   for comment in public_comments(names, printed) {
     expect not comment.bytes.any(byte => byte.is_digit())
   }

@@ -5,7 +5,7 @@ import ./display {
 import ./keyboard { Key, Keys }
 import ./model { World }
 import ./moderator { bookmarks_after }
-import ./samples { catalog_of, own_rows, printed_line, small_catalog, trial_catalog }
+import ./samples { catalog_of, exported, own_rows, printed_for, small_catalog, trial_catalog }
 
 test "it opens on the endings, with the best-supported block first" {
   catalog = small_catalog()
@@ -53,16 +53,6 @@ test "reasons that differ only in their spacing show as one" {
   expect screen_after(spaced, "").contains("Family 1 a, b: x y")
 }
 
-const exported = """
-  #domain,#severity,#reject_media,#reject_reports,#public_comment,#obfuscate
-  xn--mller-kva.de,suspend,false,false,差別,false
-  bad.example,suspend,false,false,"Spam.  Lots of it,  daily",false
-  eu.bad.example,suspend,false,false,"Spam.  Lots of it,  daily; raids",false
-  loud.test,suspend,false,false,"the ""bots""",false
-  tk,suspend,false,false,,false
-
-  """
-
 test "what --csv printed loads as a list that suspends just those domains" {
   screen = screen_after(catalog_of([("a.csv", exported)], "big.social,40\nbad.example,3"), "5")
   expect screen.contains(" 5 candidates with ") and not screen.contains(" skipped")
@@ -88,7 +78,7 @@ test "the details and the shortlist say how many families only silence a domain"
   catalog = catalog_of(silencing_lists, "bad.example,3")
   expect screen_after(catalog, "{Key.right}")
     .contains("Blocked by 2 of 2 families (2 only silence). A block would cut 3 of 3 follows.")
-  expect printed_line(catalog, "eu.bad.example")
+  expect printed_for(catalog, ["eu.bad.example"]).lines()[1]
     == "eu.bad.example  # 2 of 2 families (1 only silences), 0 follows lost"
 }
 
@@ -96,7 +86,7 @@ test "a family doesn't only silence a domain if one of its lists suspends it" {
   var lists: List<(Str, Str)> = [("c", "bad.example\np.test")]
   lists.extend(silencing_lists)
   if each(false, true) { lists.reverse() }
-  expect printed_line(catalog_of(lists, "bad.example,3"), "bad.example")
+  expect printed_for(catalog_of(lists, "bad.example,3"), ["bad.example"]).lines()[1]
     == "bad.example  # 2 of 2 families (1 only silences), 3 follows lost"
 }
 
@@ -165,7 +155,8 @@ test "a copy that hides names is in its original's family" {
   screen = screen_after(catalog, "3")
   expect screen.contains("2 lists in 1 family") and screen.contains(" 3 skipped")
   expect screen.contains("1 A 10 B 100%") and screen.contains("1 B 7 A 100%")
-  expect printed_line(catalog, "delta.example") == "delta.example  # 1 of 1 family, 0 follows lost"
+  expect printed_for(catalog, ["delta.example"]).lines()[1]
+    == "delta.example  # 1 of 1 family, 0 follows lost"
 }
 
 test "a hidden name that two names fit is left out" {
@@ -183,7 +174,7 @@ test "a hidden name counts toward likeness, and gives no support or reason" {
   catalog =
     catalog_of([("A", original), ("C", "al**a.example # spam\nzulu.example")], "bad.example,3")
   expect screen_after(catalog, "3").contains("1 A 10 C 9% 2 C 1 A 9%")
-  expect printed_line(catalog, "alpha.example")
+  expect printed_for(catalog, ["alpha.example"]).lines()[1]
     == "alpha.example  # 1 of 2 families, 0 follows lost"
 }
 
@@ -207,9 +198,10 @@ test "skipped rows are counted on every screen, and listed on their own" {
 
 test "a block of www.bad.example doesn't reach bad.example" {
   catalog = catalog_of([("a", "www.bad.example")], "bad.example,3")
-  expect printed_line(catalog, "www.bad.example")
+  expect printed_for(catalog, ["www.bad.example"]).lines()[1]
     == "www.bad.example  # 1 of 1 family, 0 follows lost"
-  expect printed_line(catalog, "bad.example") == "bad.example  # 0 of 1 family, 3 follows lost"
+  expect printed_for(catalog, ["bad.example"]).lines()[1]
+    == "bad.example  # 0 of 1 family, 3 follows lost"
 }
 
 const international = """
