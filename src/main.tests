@@ -26,23 +26,37 @@ with Env = FakeEnv { vars: Map(), arguments: ["--follows", "follows.csv", "a.txt
   Terminal = FakeTerminal.new()
 
 test "q quits, and the terminal is put back" {
-  // If the q were lost, the program would rightly keep running.
-  run_as_written()
-  Stdin.after(1s, "{Key.enter}")
-  Stdin.after(2s, "q")
+  type_keys(["{Key.enter}", "q"])
   expect main() == 0 and Terminal.mode is :normal
   expect Stdout.out.contains("spam; threats")
 }
 
 test "the bookmarks are printed after the screen has closed" {
-  run_as_written()
-  Stdin.after(1s, "{Key.enter} q")
+  type_keys(["{Key.enter} q"])
   expect main() == 0
   expect Stdout.out.ends_with("""
     # Shortlist: 1 domain, which would cut 7 of 47 follows.
     bad.example  # 2 of 2 families, 7 follows lost: spam; threats
 
     """)
+}
+
+fn write_file(name: Str, text: Str) { Fs.files[name] = copy text.bytes }
+
+fn set_arguments(words: Str) { Env.arguments = words.words().map(word => Text(word)) }
+
+// Types each burst of keys a second after the one before.
+fn type_keys(bursts: [Text]) {
+  run_as_written()  // If a q were lost, the program would rightly keep running.
+  for at, burst in bursts { Stdin.after(1s * (at + 1), burst) }
+}
+
+// Runs main with the follows and these arguments, and returns what it printed.
+fn printed_by(arguments: Str, bursts: [Text]) -> Text {
+  set_arguments("--follows follows.csv {arguments}")
+  type_keys(bursts)
+  expect main() == 0
+  printed()
 }
 
 // Returns what was written after the program left the terminal's alternate screen.
@@ -55,7 +69,7 @@ fn printed() -> Text {
 // Returns the files' names.
 fn write_lists(world: World) -> List<Text> {
   names = List.filled_by(world.lists.size, at => "{at}.txt")
-  for at, text in world.list_texts() { Fs.files[names[at]] = copy text.bytes }
+  for at, text in world.list_texts() { write_file(names[at], text) }
   names
 }
 
@@ -66,12 +80,11 @@ fn run_and_compare(
   is_burst: Bool,
   is_csv: Bool = false,
 ) -> List<List<Label>> {
-  run_as_written()
   Env.arguments = ["--follows", "follows.csv", "--similarity", "{world.similarity}"]
-  Fs.files["follows.csv"] = world.follows_text().into_bytes()
+  write_file("follows.csv", world.follows_text())
   Env.arguments.append(write_lists(world))
   if not world.ours.is_empty() {
-    Fs.files["ours.txt"] = world.ours_text().into_bytes()
+    write_file("ours.txt", world.ours_text())
     Env.arguments.extend(["--ours", "ours.txt"])
   }
 
@@ -79,12 +92,7 @@ fn run_and_compare(
 
   // The Space after q comes too late to count.
   typed = keys.map(key => Text(key.typed)) + ["q "]
-  if is_burst {
-    Stdin.after(1s, typed.join(""))
-  } else {
-    for at, key in typed { Stdin.after(1s * (at + 1), key) }
-  }
-
+  type_keys(if is_burst { [typed.join("")] } else { typed })
   expect main() == 0
   bookmarks = bookmarks_after(world, keys)
   if is_csv {
@@ -143,31 +151,32 @@ const csv_header = "#domain,#severity,#reject_media,#reject_reports,#public_comm
 
 const bookmark_five = "5- " + "{Key.down} ".repeat(4)
 
-// Writes two lists whose reasons have odd spacing, and types each of `keys` a second apart.
-fn prepare_quoted_lists(arguments: Str, keys: [Str]) {
-  run_as_written()
-  Fs.files["A"] = copy """
-    domain,severity,public_comment
-    bad.example,suspend,"Spam.  Lots of it,  daily"
-    loud.test,silence,"the ""bots"""
-    tk,suspend,
-    """.bytes
-  Fs.files["B"] =
-    copy "bad.example # Spam. Lots of it, daily\neu.bad.example #   raids\nmüller.de # 差別".bytes
-  Fs.files["follows.csv"] = copy "big.social,40\nbad.example,3".bytes
-  Env.arguments = "--follows follows.csv {arguments}".words().map(word => Text(word))
-  for at, key in keys { Stdin.after(1s * (at + 1), key) }
+// Their reasons have odd spacing.
+fn write_quoted_lists() {
+  write_file(
+    "A",
+    """
+      domain,severity,public_comment
+      bad.example,suspend,"Spam.  Lots of it,  daily"
+      loud.test,silence,"the ""bots"""
+      tk,suspend,
+      """,
+  )
+  write_file(
+    "B",
+    "bad.example # Spam. Lots of it, daily\neu.bad.example #   raids\nmüller.de # 差別",
+  )
+  write_file("follows.csv", "big.social,40\nbad.example,3")
 }
 
 test "--csv quotes each reason as its list wrote it" {
-  prepare_quoted_lists("--csv A B", [bookmark_five, "q"])
-  expect main() == 0 and printed() == exported
+  write_quoted_lists()
+  expect printed_by("--csv A B", [bookmark_five, "q"]) == exported
 }
 
 test "of reasons that show as one, --csv has the first list's wording" {
-  prepare_quoted_lists("--csv B A", [bookmark_five, "q"])
-  expect main() == 0
-  expect printed() == csv_header + """
+  write_quoted_lists()
+  expect printed_by("--csv B A", [bookmark_five, "q"]) == csv_header + """
     xn--mller-kva.de,suspend,false,false,差別,false
     bad.example,suspend,false,false,"Spam. Lots of it, daily",false
     eu.bad.example,suspend,false,false,"raids; Spam. Lots of it, daily",false
@@ -178,31 +187,27 @@ test "of reasons that show as one, --csv has the first list's wording" {
 }
 
 test "without --csv, the screens are the same and the reasons are tidied" {
-  prepare_quoted_lists("--csv A B", [bookmark_five, "2", "q"])
-  expect main() == 0
-  screens = Stdout.out[..Stdout.out.size - printed().size]
+  write_quoted_lists()
+  keys: List<Text> = [bookmark_five, "2", "q"]
+  as_csv = printed_by("--csv A B", keys)
+  screens = Stdout.out[..Stdout.out.size - as_csv.size]
   Stdout.out.clear()
-  prepare_quoted_lists("A B", [bookmark_five, "2", "q"])
-  expect main() == 0 and Stdout.out == screens + printed().bytes
-  expect printed().lines()[2]
+  plain = printed_by("A B", keys)
+  expect Stdout.out == screens + plain.bytes
+  expect plain.lines()[2]
     == "bad.example       # 2 of 2 families, 3 follows lost: Spam. Lots of it, daily"
 }
 
 test "--csv never publishes my own reason" {
-  prepare_quoted_lists("--csv --ours ours.txt A B", ["s{Key.enter} ", "q"])
-  Fs.files["ours.txt"] = copy "big.social # my own reason".bytes
-  expect main() == 0 and printed() == csv_header + "big.social,suspend,false,false,,false\n"
+  write_quoted_lists()
+  write_file("ours.txt", "big.social # my own reason")
+  expect printed_by("--csv --ours ours.txt A B", ["s{Key.enter} ", "q"])
+    == csv_header + "big.social,suspend,false,false,,false\n"
 }
 
-// Runs main on one list, types the keys, and returns what it printed.
-fn printed_from(list: Str, options: Str, keys: Str, follows: Str = "other.example,3") -> Text {
-  run_as_written()
-  Fs.files["list"] = copy list.bytes
-  Fs.files["follows.csv"] = copy follows.bytes
-  Env.arguments = "--follows follows.csv {options} list".words().map(word => Text(word))
-  Stdin.after(1s, keys)
-  expect main() == 0
-  printed()
+fn write_one_list(text: Str) {
+  write_file("list", text)
+  write_file("follows.csv", "other.example,3")
 }
 
 const last_shortlist = """
@@ -214,8 +219,8 @@ const last_shortlist = """
   """
 
 test "--csv publishes none of the counts in a shortlist that's given as a list" {
-  list = last_shortlist.lines()[each(0, 1)..].join("\n")
-  expect printed_from(list, "--csv", "5 {Key.down} {Key.down} {Key.down} q") == csv_header + """
+  write_one_list(last_shortlist.lines()[each(0, 1)..].join("\n"))
+  expect printed_by("--csv list", ["5 {Key.down} {Key.down} {Key.down} q"]) == csv_header + """
     bad.example,suspend,false,false,spam: lots,false
     eu.bad.example,suspend,false,false,spam: lots,false
     z.example,suspend,false,false,,false
@@ -225,47 +230,45 @@ test "--csv publishes none of the counts in a shortlist that's given as a list" 
 }
 
 test "a comment above a CSV header doesn't make a word in a reason into a block" {
-  list = "# Exported today\ndomain,reason\nbad.example,\"raided\ngood.example\nin May\""
-  expect printed_from(list, "", "5aq").lines()[1..]
+  write_one_list("# Exported today\ndomain,reason\nbad.example,\"raided\ngood.example\nin May\"")
+  expect printed_by("list", ["5aq"]).lines()[1..]
     == ["bad.example  # 1 of 1 family, 0 follows lost: raided good.example in May"]
   expect not Stdout.out.contains(" skipped")
 }
 
 test "--csv prints nothing with no bookmark, or after Ctrl-C" {
   (keys, exit_code) = each(("q", 0), (" {ctrl_c}", 130))
-  prepare_quoted_lists("--csv A B", [keys])
+  write_quoted_lists()
+  set_arguments("--follows follows.csv --csv A B")
+  type_keys([keys])
   expect main() == exit_code and printed() == ""
 }
 
 test "--similarity decides which lists are copies" {
-  run_as_written()
   Env.arguments.extend(["--similarity", "50"])
-  Stdin.after(1s, "{Key.enter} q")
+  type_keys(["{Key.enter} q"])
   expect main() == 0 and Stdout.out.contains("bad.example  # 1 of 1 family")
 }
 
 test "the last --similarity counts, and --csv may be given twice" {
-  run_as_written()
   Env.arguments.extend(["--similarity", "90", "--similarity=50"])
-  Stdin.after(1s, "{Key.enter} q")
+  type_keys(["{Key.enter} q"])
   expect main() == 0 and printed().contains("bad.example  # 1 of 1 family")
   Env.arguments.extend(["--csv", "--csv"])
-  Stdin.after(1s, "{Key.enter} q")
+  type_keys(["{Key.enter} q"])
   expect main() == 0 and printed().starts_with(csv_header)
 }
 
 test "without --similarity, copies have to share 80%" {
-  run_as_written()
   (shared, families) = each((80, "1 of 1 family"), (79, "2 of 2 families"))
-  Fs.files["a.txt"] = List.filled_by(100, n => "s{n}.test\n").join("").into_bytes()
-  Fs.files["b.csv"] = List.filled_by(shared, n => "s{n}.test\n").join("").into_bytes()
-  Stdin.after(1s, "{Key.enter} q")
+  write_file("a.txt", List.filled_by(100, n => "s{n}.test\n").join(""))
+  write_file("b.csv", List.filled_by(shared, n => "s{n}.test\n").join(""))
+  type_keys(["{Key.enter} q"])
   expect main() == 0 and printed().contains("s0.test  # {families}")
 }
 
 test "Ctrl-C isn't a success, and prints no shortlist" {
-  run_as_written()
-  Stdin.after(1s, "{Key.enter} {ctrl_c}")
+  type_keys(["{Key.enter} {ctrl_c}"])
   expect main() == 130 and not Stdout.out.contains("# Shortlist")
 }
 
@@ -277,8 +280,7 @@ test "the terminal is put back after SIGTERM" {
 }
 
 test "a signal prints no shortlist" {
-  run_as_written()
-  Stdin.after(1s, "{Key.enter} ")
+  type_keys(["{Key.enter} "])
   Signals.after(2s, each(:term, :hup))
   expect main() == 130 and Stdout.out.contains("★") and printed() == ""
 }
@@ -288,24 +290,22 @@ test "a signal prints no shortlist" {
 const commands = ["\x1b]0;x\x07", "\x1b]52;c;eA==\x1b\\", "\x1bc", "\u{9b}6n", "\x07", "\u{202e}"]
 
 test "a stranger's commands reach no screen, and add no line to the shortlist" {
-  run_as_written()
   hostile = "from{commands.join("")}afar"
-  Fs.files["{hostile}.txt"] = "bad.example # {hostile}\rok.org\n{hostile}".into_bytes()
-  Fs.files["b.csv"] = "domain,reason\nbad.example,\"{hostile}\nok.org\"\n{hostile},".into_bytes()
+  write_file("{hostile}.txt", "bad.example # {hostile}\rok.org\n{hostile}")
+  write_file("b.csv", "domain,reason\nbad.example,\"{hostile}\nok.org\"\n{hostile},")
   Env.arguments.extend(["{hostile}.txt", "--ours", "{hostile}.txt"])
-  for at, key in ["{Key.enter}", " ", "2", "3", "4", "5", "q"] { Stdin.after(1s * (at + 1), key) }
+  type_keys(["{Key.enter}", " ", "2", "3", "4", "5", "q"])
   expect main() == 0 and Stdout.out.contains("from\u{fffd}]0;x")
   for command in commands { expect not Stdout.out.contains(command) }
   expect printed().lines().map(line => line.cut(' ').0) == ["#", "bad.example"]
 }
 
 test "nor do they reach the CSV, or add a line to it" {
-  run_as_written()
   hostile = "from{commands.join("")}afar"
-  Fs.files["a.txt"] = "bad.example # {hostile}".into_bytes()
-  Fs.files["b.csv"] = "domain,reason\nbad.example,\"{hostile}\nok.org\"".into_bytes()
+  write_file("a.txt", "bad.example # {hostile}")
+  write_file("b.csv", "domain,reason\nbad.example,\"{hostile}\nok.org\"")
   Env.arguments.push("--csv")
-  Stdin.after(1s, "{Key.enter} q")
+  type_keys(["{Key.enter} q"])
   expect main() == 0 and printed().contains("from\u{fffd}]0;x")
   for command in commands { expect not Stdout.out.contains(command) }
   expect printed().lines().map(line => line.cut(',').0) == ["#domain", "bad.example"]
@@ -315,7 +315,7 @@ test "nor do they reach the message about a list that's refused" {
   run_as_written()
   hostile = commands.join("")
   contents = each("{hostile}", "domain,{hostile},{hostile}\n", "domain\n\"a\"{hostile}")
-  if each(true, false) { Fs.files["{hostile}.txt"] = contents.into_bytes() }
+  if each(true, false) { write_file("{hostile}.txt", contents) }
   Env.arguments.push("{hostile}.txt")
   expect not error_message().char_list().any(char => char.is_unsafe_to_print())
 }
@@ -341,7 +341,7 @@ test "a list that isn't UTF-8 is refused, and not read in part" {
 }
 
 test "a list with no blocks is named" {
-  Fs.files["b.csv"] = []
+  write_file("b.csv", "")
   expect error_message().starts_with("blocklists: b.csv: no blocks found")
 }
 
@@ -352,88 +352,80 @@ test "my own blocks are refused as a list would be" {
     ("follows.csv", "follows.csv: these are the follows"),
     ("broken.csv", "broken.csv: a row has a different number of cells"),
   )
-  Fs.files["empty.txt"] = []
-  Fs.files["broken.csv"] = copy "domain,reason\nbad.example,spam,bots".bytes
+  write_file("empty.txt", "")
+  write_file("broken.csv", "domain,reason\nbad.example,spam,bots")
   Env.arguments.extend(["--ours", name])
   expect error_message().starts_with("blocklists: {problem}")
 }
 
 test "my own blocks may be a list too, and a bookmark that I suspend is still printed" {
-  run_as_written()
   Env.arguments.extend(["--ours", "a.txt"])
-  Stdin.after(1s, "{Key.enter} ")
-  Stdin.after(2s, "q")
+  type_keys(["{Key.enter} ", "q"])
   expect main() == 0 and Stdout.out.contains("Already suspended here, by bad.example.")
   expect printed().ends_with("\nbad.example  # 2 of 2 families, 7 follows lost: spam; threats\n")
 }
 
 test "a bad follow count is named, with its line" {
-  Fs.files["follows.csv"] = copy "a.example,1\nb.example,-2".bytes
+  write_file("follows.csv", "a.example,1\nb.example,-2")
   expect error_message()
     == "blocklists: follows.csv: line 2: the count has to be a whole number from 0 up"
 }
 
 test "a name with a joiner is refused in the follows, and not counted as another's" {
-  run_as_written()
-  Fs.files["follows.csv"] = copy "نامه\u{200c}ای.com,40".bytes
-  Stdin.after(1s, "q")
+  write_file("follows.csv", "نامه\u{200c}ای.com,40")
+  type_keys(["q"])
   expect error_message().starts_with("blocklists: follows.csv: line 1: that isn't a domain name")
 }
 
 test "a row of totals in the follows is refused, with its line" {
-  run_as_written()
-  Fs.files["follows.csv"] = copy "domain,count\nbad.example,3\ngood.example,7\ntotal,10".bytes
-  Stdin.after(1s, "q")
+  write_file("follows.csv", "domain,count\nbad.example,3\ngood.example,7\ntotal,10")
+  type_keys(["q"])
   expect error_message().starts_with("blocklists: follows.csv: line 4: ")
 }
 
 test "an empty follows file is refused" {
-  run_as_written()
-  Fs.files["follows.csv"] = copy each("", "\n\r\n", "\u{feff}").bytes
-  Stdin.after(1s, "q")
+  write_file("follows.csv", each("", "\n\r\n", "\u{feff}"))
+  type_keys(["q"])
   expect error_message().starts_with("blocklists: follows.csv: no follows found")
 }
 
 test "a header alone says that there are no follows" {
-  run_as_written()
-  Fs.files["follows.csv"] = copy "domain,count".bytes
-  Stdin.after(1s, "q")
+  write_file("follows.csv", "domain,count")
+  type_keys(["q"])
   expect main() == 0 and Stdout.out.contains("A block would cut 0 of 0 follows.")
 }
 
 test "the follows load whatever their header calls the count" {
-  run_as_written()
   header = each("domain,connections", "domain,count(*)", "Remote domain,follows_2026")
-  Fs.files["follows.csv"] = "{header}\nbad.example,3".into_bytes()
-  Stdin.after(1s, "q")
+  write_file("follows.csv", "{header}\nbad.example,3")
+  type_keys(["q"])
   expect main() == 0 and Stdout.out.contains("A block would cut 3 of 3 follows.")
 }
 
 test "a first row that's neither a header nor a server's is refused" {
   header = each("domain,5", "localhost,many", "site,fans")
-  Fs.files["follows.csv"] = "{header}\nbad.example,3".into_bytes()
+  write_file("follows.csv", "{header}\nbad.example,3")
   expect error_message().starts_with("blocklists: follows.csv: line 1: ")
 }
 
 test "the follows can't have a comment above their header" {
-  Fs.files["follows.csv"] = copy "# Exported today\ndomain,count\nbad.example,3".bytes
+  write_file("follows.csv", "# Exported today\ndomain,count\nbad.example,3")
   expect error_message().starts_with("blocklists: follows.csv: line 1: ")
 }
 
 test "a header that isn't known is refused, with one that would do" {
-  Fs.files["follows.csv"] = copy "site,fans\na.example,1".bytes
+  write_file("follows.csv", "site,fans\na.example,1")
   expect error_message().starts_with("blocklists: follows.csv: line 1: ")
   expect Log.lines[0].ends_with("(if this is a header, write it as domain,count)")
 }
 
 test "it needs the follows, a list, and a similarity that's a percentage" {
   words = each("a.txt", "-f follows.csv", "-f follows.csv --similarity 101 a.txt")
-  Env.arguments = words.words().map(word => Text(word))
+  set_arguments(words)
   expect main() == 2
 }
 
 test "a second --follows or --ours is a wrong option, in any spelling" {
-  run_as_written()
   (words, option) = each(
     ("--follows f1 --follows f2 list", "--follows"),
     ("-f f1 --follows=f2 list", "--follows"),
@@ -443,27 +435,25 @@ test "a second --follows or --ours is a wrong option, in any spelling" {
     ("--follows f1 --ours o1 --ours o2 list", "--ours"),
     ("--ours=o1 list --follows f1 --ours=o1", "--ours"),
   )
-  Fs.files["f1"] = copy "big.social,40".bytes
-  Fs.files["f2"] = copy "other.example,3".bytes
-  for name in ["list", "o1", "o2"] { Fs.files[name] = copy "big.social # spam".bytes }
-  Env.arguments = words.words().map(word => Text(word))
-  Stdin.after(1s, "5aq")
+  write_file("f1", "big.social,40")
+  write_file("f2", "other.example,3")
+  for name in ["list", "o1", "o2"] { write_file(name, "big.social # spam") }
+  set_arguments(words)
+  type_keys(["5aq"])
   expect main() == 2 and Stdout.out.is_empty()
   expect Log.lines.join("\n") == "blocklists: {option} was given twice (see --help)"
 }
 
 test "broken CSV is named, with its line" {
-  Fs.files["b.csv"] = copy "domain,reason\nbad.example,spam,bots".bytes
+  write_file("b.csv", "domain,reason\nbad.example,spam,bots")
   expect error_message()
     == "blocklists: b.csv: a row has a different number of cells than the header, on line 2"
 }
 
 test "lists with the same file name go by their paths" {
-  run_as_written()
-  for path in ["x/a.txt", "x/c.txt"] { Fs.files[path] = copy "ok.org".bytes }
+  for path in ["x/a.txt", "x/c.txt"] { write_file(path, "ok.org") }
   Env.arguments.extend(["x/a.txt", "x/c.txt"])
-  Stdin.after(1s, "3")
-  Stdin.after(2s, "q")
+  type_keys(["3", "q"])
   expect main() == 0
   expect Stdout.out.contains("x/a.txt")
     and Stdout.out.contains("c.txt")
@@ -471,9 +461,8 @@ test "lists with the same file name go by their paths" {
 }
 
 test "the follows are refused as a list, as when *.csv takes them in" {
-  run_as_written()
-  Env.arguments = ["--follows", "follows.csv", "b.csv", "follows.csv"]
-  Stdin.after(1s, "q")
+  set_arguments("--follows follows.csv b.csv follows.csv")
+  type_keys(["q"])
   expect error_message() == "blocklists: follows.csv: these are the follows, and not a blocklist"
 }
 
@@ -481,17 +470,14 @@ test "the follows never get a voice, whatever they're called and wherever they'r
   seed: u64,
   place: u8,
 ) {
-  run_as_written()
   world = World.from_seed(seed)
   header = each("", "domain,count\n", "\u{feff}#Domain,follows\r\n", "instance,count\n")
   name = each("follows.csv", "./follows.csv", "lists/copy.txt")
   var lists = write_lists(world)
   lists.insert(Int(place) % (lists.size + 1), name)
   Env.arguments = [Text("--follows"), "follows.csv"] + lists
-  for path in ["follows.csv", "lists/copy.txt"] {
-    Fs.files[path] = world.follows_text(header).into_bytes()
-  }
+  for path in ["follows.csv", "lists/copy.txt"] { write_file(path, world.follows_text(header)) }
 
-  Stdin.after(1s, "q")
+  type_keys(["q"])
   expect error_message().starts_with("blocklists: {name}: ")
 }
