@@ -92,6 +92,11 @@ pub fn trial_catalog(
   catalog_of(lists, follow_counts, ours: ours)
 }
 
+pub const silencing_lists = [
+  ("a", "domain,severity\nbad.example,silence\np.test,suspend"),
+  ("b", "domain,severity\nbad.example,silence\neu.bad.example,suspend"),
+]
+
 // What --csv prints for five domains whose reasons have odd spacing.
 pub const exported = """
   #domain,#severity,#reject_media,#reject_reports,#public_comment,#obfuscate

@@ -1,5 +1,5 @@
 import ./blocklist { Blocklist }
-import ./samples { Labels, catalog_of, named, printed_for, small_catalog, spelled }
+import ./samples { Labels, catalog_of, named, printed_for, silencing_lists, small_catalog, spelled }
 
 test "the report gives the evidence, and counts overlapping bookmarks once" {
   report = printed_for(small_catalog(), ["org", "eu.bad.example", "loud.test", "bad.example"])
@@ -10,6 +10,27 @@ test "the report gives the evidence, and counts overlapping bookmarks once" {
     "*.org           # 0 of 3 families, 1,000 follows lost",
     "loud.test       # 2 of 3 families (1 only silences), 1 follow lost",
   ]
+}
+
+test "a line says how many families only silence its domain" {
+  expect printed_for(catalog_of(silencing_lists, "bad.example,3"), ["eu.bad.example"]).lines()[1]
+    == "eu.bad.example  # 2 of 2 families (1 only silences), 0 follows lost"
+}
+
+test "a family doesn't only silence a domain if one of its lists suspends it" {
+  var lists: List<(Str, Str)> = [("c", "bad.example\np.test")]
+  lists.extend(silencing_lists)
+  if each(false, true) { lists.reverse() }
+  expect printed_for(catalog_of(lists, "bad.example,3"), ["bad.example"]).lines()[1]
+    == "bad.example  # 2 of 2 families (1 only silences), 3 follows lost"
+}
+
+test "a block of www.bad.example doesn't reach bad.example" {
+  catalog = catalog_of([("a", "www.bad.example")], "bad.example,3")
+  expect printed_for(catalog, ["www.bad.example"]).lines()[1]
+    == "www.bad.example  # 1 of 1 family, 0 follows lost"
+  expect printed_for(catalog, ["bad.example"]).lines()[1]
+    == "bad.example  # 0 of 1 family, 3 follows lost"
 }
 
 test "removing the wider bookmark leaves the narrower one's cost" {

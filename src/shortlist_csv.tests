@@ -1,8 +1,11 @@
 import random
 import ./blocklist { Blocklist }
+import ./display { screen_after }
 import ./model { World }
 import ./moderator { world_catalog }
-import ./samples { Label, Labels, catalog_of, is_under, printed_for, shortlist_of, spelled }
+import ./samples {
+  Label, Labels, catalog_of, exported, is_under, printed_for, shortlist_of, spelled,
+}
 
 fn csv_for(catalog: Catalog, names: [Text]) -> Text {
   report(shortlist_of(catalog, names), catalog)
@@ -54,6 +57,14 @@ test "it reads back as exactly the bookmarked domains, whatever their reasons" (
   expect again.blocks.all((block, _) => again.has_suspension(block))
   expect text.char_list().filter(char => char.is_unsafe_to_print())
     == List.filled(names.size + 1, Char('\n'))
+}
+
+test "what --csv printed loads as a list that suspends just those domains" {
+  screen = screen_after(catalog_of([("a.csv", exported)], "big.social,40\nbad.example,3"), "5")
+  expect screen.contains(" 5 candidates with ") and not screen.contains(" skipped")
+  for name in ["xn--mller-kva.de", "bad.example", "eu.bad.example", "loud.test", "tk"] {
+    expect screen.contains(" {name} 1 1 ")
+  }
 }
 
 // There's at least one, and they're in the shortlist's order.

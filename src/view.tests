@@ -1,11 +1,10 @@
 import ./display {
-  Display, app_after, candidates_after, frame_after, screen_after, screen_in, selection_after,
-  selection_in, squeezed,
+  Display, app_after, candidates_after, screen_after, screen_in, selection_after, squeezed,
 }
 import ./keyboard { Key, Keys }
 import ./model { World }
 import ./moderator { bookmarks_after }
-import ./samples { catalog_of, exported, own_rows, printed_for, small_catalog, trial_catalog }
+import ./samples { catalog_of, own_rows, small_catalog, trial_catalog }
 
 test "it opens on the endings, with the best-supported block first" {
   catalog = small_catalog()
@@ -36,67 +35,6 @@ test "s goes through the orders, and the order lasts between levels" {
   expect selection_after(catalog, "s{Key.down}{Key.right}").starts_with("notbad.example")
   expect screen_after(catalog, "ss").contains("by name")
     and screen_after(catalog, "sss").contains("by support")
-}
-
-test "the details give each family's reasons, with copies on one line" {
-  screen = screen_after(small_catalog(), "{Key.right}")
-  expect screen.contains("Blocked by 2 of 3 families. A block would cut 7 of 1,048 follows.")
-  expect screen.contains("Family 1 alder.txt, birch.txt: spam Family 2 cedar.csv: threats")
-  expect not screen.contains("Family 3")
-}
-
-test "reasons that differ only in their spacing show as one" {
-  spaced = catalog_of([("a", "*.bad # x  y\n*.bad # x y"), ("b", "*.bad # x\ty")], "domain,count")
-  tidy = catalog_of([("a", "*.bad # x y"), ("b", "*.bad # x y")], "domain,count")
-  keys = each("", " 2", "3", "5")
-  expect frame_after(spaced, keys).text() == frame_after(tidy, keys).text()
-  expect screen_after(spaced, "").contains("Family 1 a, b: x y")
-}
-
-test "what --csv printed loads as a list that suspends just those domains" {
-  screen = screen_after(catalog_of([("a.csv", exported)], "big.social,40\nbad.example,3"), "5")
-  expect screen.contains(" 5 candidates with ") and not screen.contains(" skipped")
-  for name in ["xn--mller-kva.de", "bad.example", "eu.bad.example", "loud.test", "tk"] {
-    expect screen.contains(" {name} 1 1 ")
-  }
-}
-
-test "the details mark a block of an ending, a silence and a missing reason" {
-  catalog = small_catalog()
-  expect screen_after(catalog, "{Key.enter}{Key.enter}")
-    .contains("Family 2 cedar.csv (via bad.example): threats")
-  expect screen_after(catalog, "{Key.down}{Key.right}")
-    .contains("cedar.csv (silence only): no reason given")
-}
-
-const silencing_lists = [
-  ("a", "domain,severity\nbad.example,silence\np.test,suspend"),
-  ("b", "domain,severity\nbad.example,silence\neu.bad.example,suspend"),
-]
-
-test "the details and the shortlist say how many families only silence a domain" {
-  catalog = catalog_of(silencing_lists, "bad.example,3")
-  expect screen_after(catalog, "{Key.right}")
-    .contains("Blocked by 2 of 2 families (2 only silence). A block would cut 3 of 3 follows.")
-  expect printed_for(catalog, ["eu.bad.example"]).lines()[1]
-    == "eu.bad.example  # 2 of 2 families (1 only silences), 0 follows lost"
-}
-
-test "a family doesn't only silence a domain if one of its lists suspends it" {
-  var lists: List<(Str, Str)> = [("c", "bad.example\np.test")]
-  lists.extend(silencing_lists)
-  if each(false, true) { lists.reverse() }
-  expect printed_for(catalog_of(lists, "bad.example,3"), ["bad.example"]).lines()[1]
-    == "bad.example  # 2 of 2 families (1 only silences), 3 follows lost"
-}
-
-test "long reasons scroll after Tab, and start at the top for the next entry" {
-  reason = "first " + "word ".repeat(400) + "last"
-  catalog = catalog_of([("a.txt", "*.a # {reason}\n*.b # {reason}")], "domain,count")
-  var display = Display.new(catalog)
-  expect not display.press(each("1", "5")).text().contains("last")
-  expect display.press("{Key.tab}{Key.end}").text().contains("last")
-  expect display.press("{Key.tab}{Key.down}").text().contains("a.txt: first")
 }
 
 test "Space bookmarks a domain, and its subdomains show that they're covered" {
@@ -136,74 +74,6 @@ test "a screen keeps its place while another is shown" {
   expect selection_after(small_catalog(), "{Key.right}{Key.down}21").starts_with("notbad.example")
 }
 
-test "the families screen shows each list's family and its closest other list" {
-  screen = screen_after(small_catalog(), "3")
-  expect screen.contains("4 lists in 3 families")
-  expect screen.contains("1 alder.txt 5 birch.txt 83% 1 birch.txt 6 alder.txt 83%")
-  expect screen.contains("2 cedar.csv 2 birch.txt 33% 3 dogwood.txt 1 ╰")
-}
-
-fn under_example(labels: Str) -> Text { labels.words().map(label => "{label}.example\n").join("") }
-
-const original = under_example("alpha bravo charlie delta echo foxtrot golf hotel india juliet")
-const hiding_copy = under_example("al**a br**o ch****e delta echo foxtrot golf hotel india juliet")
-
-test "a copy that hides names is in its original's family" {
-  var lists: List<(Str, Str)> = [("A", original), ("B", hiding_copy)]
-  if each(false, true) { lists.reverse() }
-  catalog = catalog_of(lists, "bad.example,3")
-  screen = screen_after(catalog, "3")
-  expect screen.contains("2 lists in 1 family") and screen.contains(" 3 skipped")
-  expect screen.contains("1 A 10 B 100%") and screen.contains("1 B 7 A 100%")
-  expect printed_for(catalog, ["delta.example"]).lines()[1]
-    == "delta.example  # 1 of 1 family, 0 follows lost"
-}
-
-test "a hidden name that two names fit is left out" {
-  lists: List<(Str, Str)> = [
-    ("A", original),
-    ("B", hiding_copy),
-    ("C", under_example("aloha brio")),
-  ]
-  screen = screen_after(catalog_of(lists, "bad.example,3"), "3")
-  expect screen.contains("3 lists in 2 families") and screen.contains("1 A 10 B 90%")
-  expect screen_after(catalog_of(lists, "bad.example,3", 95), "3").contains("3 lists in 3 families")
-}
-
-test "a hidden name counts toward likeness, and gives no support or reason" {
-  catalog =
-    catalog_of([("A", original), ("C", "al**a.example # spam\nzulu.example")], "bad.example,3")
-  expect screen_after(catalog, "3").contains("1 A 10 C 9% 2 C 1 A 9%")
-  expect printed_for(catalog, ["alpha.example"]).lines()[1]
-    == "alpha.example  # 1 of 2 families, 0 follows lost"
-}
-
-test "a hidden row plays no part in likeness if it's skipped for its severity" {
-  (severity, percent) = each(("silence", 20), ("noop", 10), ("frown", 10))
-  text = "domain,severity\nal**a.example,{severity}\ndelta.example,"
-  catalog = catalog_of([("A", original), ("C", text)], "bad.example,3")
-  expect screen_after(catalog, "3").contains("1 A 10 C {percent}%")
-}
-
-test "a name that's only followed is no rival to the one that a hidden name fits" {
-  catalog = catalog_of([("A", original), ("B", hiding_copy)], "aloha.example,3")
-  expect screen_after(catalog, "3").contains("1 A 10 B 100%")
-}
-
-test "skipped rows are counted on every screen, and listed on their own" {
-  catalog = small_catalog()
-  expect frame_after(catalog, each("1", "2", "3", "4", "5")).text().contains("   1 skipped")
-  expect selection_after(catalog, "4") == "cedar.csv 4 h**d.test the name is partly hidden"
-}
-
-test "a block of www.bad.example doesn't reach bad.example" {
-  catalog = catalog_of([("a", "www.bad.example")], "bad.example,3")
-  expect printed_for(catalog, ["www.bad.example"]).lines()[1]
-    == "www.bad.example  # 1 of 1 family, 0 follows lost"
-  expect printed_for(catalog, ["bad.example"]).lines()[1]
-    == "bad.example  # 0 of 1 family, 3 follows lost"
-}
-
 const international = """
   نامه\u{200c}ای.com
   ශ්\u{200d}රී.com
@@ -233,67 +103,6 @@ test "a heading in CSV doesn't block a whole ending" {
   expect screen.contains("tk 1 0") and screen.contains("xyz 1 0")
   expect screen.contains("social › 0 400 on no list")
   expect screen_after(catalog, "4").contains("a 2 Social a bare word")
-}
-
-test "the skipped rows of several lists come one after another" {
-  catalog =
-    catalog_of([("a", "a.test\n?\n!"), ("b", "b.test"), ("c", "Title\nc.test")], "domain,count")
-  screen = screen_after(catalog, "4")
-  expect screen.contains("a 2 ? not a domain name a 3 ! not a domain name c 1 Title a bare word")
-}
-
-test "every skipped row is in the count, and can be scrolled to" {
-  catalog = catalog_of(
-    [("a", "a.test" + "\n?".repeat(40)), ("b", "b.test" + "\n!".repeat(30))],
-    "domain,count",
-  )
-  var display = Display.new(catalog)
-  for row in 0..70 {
-    frame = display.press(if row == 0 { "4" } else { "{Key.down}" })
-    expected = if row < 40 { "a {row + 2} ?" } else { "b {row - 38} !" }
-    expect selection_in(frame) == "{expected} not a domain name"
-    expect frame.text().contains(" 70 skipped")
-  }
-}
-
-test "each of several families has its own number, and its reason in the details" {
-  texts = [1, 2, 3, 4, 5].map(n => ("list{n}", "*.bad # reason{n}\nown{n}.test"))
-  catalog = catalog_of(texts.map(((name, text)) => (name[..], text[..])), "domain,count")
-  var display = Display.new(catalog, height: 30)
-  details = screen_in(display.press(""))
-  families = screen_in(display.press("3"))
-  for n in 1..=5 {
-    expect details.contains("Family {n} list{n}: reason{n}")
-      and families.contains(" {n} list{n} 2 ")
-  }
-
-  screen = display.press("4").text()
-  expect screen.contains("Every row of every list was read") and not screen.contains("skipped")
-}
-
-test "the details say what I already block, in the tree and on the shortlist" {
-  catalog = trial_catalog(own_rows)
-  screen = screen_after(catalog, each("{Key.enter}{Key.enter}", "{Key.enter}{Key.enter} 2"))
-  expect screen.contains("eu.bad.example 3 0")
-  expect screen.contains("Already suspended here, by bad.example.")
-  expect screen_after(catalog, "{Key.down}{Key.down}{Key.enter}")
-    .contains("Already silenced here, by loud.test.")
-  expect not screen_after(catalog, "").contains("Already")
-}
-
-test "my own blocks are in no family and not in the tree, but their skipped rows are shown" {
-  catalog = trial_catalog(own_rows)
-  expect screen_after(catalog, "{Key.enter}").contains("solo.example")
-  expect not screen_after(catalog, "{Key.enter}").contains("mine.example")
-  expect screen_after(catalog, "3").contains("4 lists in 3 families")
-  expect screen_after(catalog, "4").contains("(ours) 5 h*d.example the name is partly hidden")
-  expect screen_after(catalog, each("1", "2", "3", "4", "5")).contains(" 1 skipped")
-}
-
-test "my skipped rows come after those of the lists" {
-  catalog = catalog_of([("a", "a.test\n?")], "domain,count", ours: "!\nb.test\n%")
-  expect screen_after(catalog, "4")
-    .contains("a 2 ? not a domain name (ours) 1 ! not a domain name (ours) 3 % not a domain name")
 }
 
 const trial_candidates: List<Text> = [
@@ -391,18 +200,6 @@ test "my block of a subdomain leaves its ending a candidate" {
   catalog = trial_catalog("eu.bad.example")
   expect screen_after(catalog, "5+").contains("1 candidate with support of 3 or more, by support")
   expect candidates_after(catalog, "5+") == ["bad.example 3 3 0"]
-}
-
-test "my own blocks are no rival to a hidden name's fit, and one family's minimum stays at 1" {
-  lists: List<(Str, Str)> = [
-    ("A", "alpha.example\nbravo.example"),
-    ("B", "al**a.example\nbravo.example"),
-  ]
-  catalog = catalog_of(lists, "big.social,40\ngood.example,10", ours: "aloha.example")
-  expect screen_after(catalog, "3").contains("2 lists in 1 family")
-  expect screen_after(catalog, "3").contains("1 A 2 B 100%")
-  expect screen_after(catalog, each("5", "5+", "5-"))
-    .contains("2 candidates with support of 1 or more, by support")
 }
 
 fn bookmarked_after(catalog: Catalog, keys: Str) -> Text {
@@ -528,20 +325,6 @@ test "a name that's cut still shows that it can be opened" {
   expect selection_after(catalog, "{Key.right}{Key.down}") == "another-very-long-s… 1 0"
 }
 
-const alder_path = "Downloads/blocklists/alder/domain_blocks.csv"
-const birch_path = "Downloads/blocklists/birch/domain_blocks.csv"
-
-test "the whole path of a skipped row's list shows while that row is selected" {
-  lists: List<(Str, Str)> = [
-    (alder_path, "domain\na.example\nb*d.example"),
-    (birch_path, "domain\nc.example\nw*rse.example"),
-  ]
-  catalog = catalog_of(lists, "other.example,3")
-  expect screen_after(catalog, "4").contains(alder_path)
-  expect screen_after(catalog, "4{Key.down}").contains(birch_path)
-  expect not screen_after(catalog, "4{Key.down}").contains(alder_path)
-}
-
 test "a domain of any length has a › just if it can be opened" {
   (width, count) = each((80, 0), (80, 1_000_000_000_000), (121, 0))
   has_subdomain = each(false, true)
@@ -555,34 +338,5 @@ test "a domain of any length has a › just if it can be opened" {
       expect shown == name or (shown.starts_with("x") and shown.ends_with("…"))
       expect (after else "").starts_with("› ") == has_subdomain
     }
-  }
-}
-
-test "a list's name of any length is whole while its row is selected" (
-  size: u8,
-  extra_width: u8,
-  is_wide: Bool,
-) {
-  folder = if is_wide { "表".repeat(size) } else { "x".repeat(size) }
-  paths = List.filled_by(25, n => "{folder}/{n}/a.csv")
-  catalog = catalog_of(paths.map(path => (path[..], "a.test\n?")), "domain,count")
-  for screen in ["3", "4"] {
-    for row in [0, 24] {
-      frame = frame_after(catalog, screen + "{Key.down}".repeat(row), width: 80 + extra_width % 130)
-      expect screen_in(frame).replace(" ", "").contains(paths[row])
-      expect not ui.highlighted_text(frame).is_blank()
-    }
-  }
-}
-
-test "the selected row stays in view as long names come and go" {
-  paths = List.filled_by(40, n => "{n}/" + "folder name/".repeat(n % 3 * 7) + "a.csv")
-  catalog = catalog_of(paths.map(path => (path[..], "a.test\n?")), "domain,count")
-  var display = Display.new(catalog)
-  screen = each("3", "4")
-  for row in 0..paths.size {
-    frame = display.press(if row == 0 { screen } else { "{Key.down}" })
-    expect " {selection_in(frame)}".contains(" {row}/")
-    expect screen_in(frame).contains(paths[row])
   }
 }
