@@ -163,7 +163,7 @@ test "a row blocks just the name that it gives, whatever it begins or ends with"
 }
 
 // Generated text leans toward the strings in the code, so it finds a label that gets special care.
-test "and so does a row with any other labels, however many" (
+test "a row blocks just the name that it gives, with any labels and any number of them" (
   parts: Parts,
   noise: Text,
   place: u8,
@@ -268,7 +268,7 @@ test "broken CSV is refused, with its line" {
   expect Blocklist.parse("a.csv", text) fails csv.ParseError { line: 3, .. }
 }
 
-test "a stranger's text keeps no control characters or line breaks" (noise: Text) {
+test "a stranger's CSV keeps no control characters or line breaks" (noise: Text) {
   hostile = "\x1b[2J\n\r\u{9b}\u{202e}{noise}"
   var writer = csv.Writer.for_programs(',')
   writer.write_row(["domain", "reason"])
@@ -285,7 +285,9 @@ test "a stranger's text keeps no control characters or line breaks" (noise: Text
   }
 }
 
-test "nor does a plain-text list's, in a reason or in a skipped row" (noise: Text) {
+test "a stranger's plain text keeps no control characters, in a reason or a skipped row" (
+  noise: Text,
+) {
   hostile = "\x1b]0;title\x07\x00\x08\t\x7f\u{9b}\u{202e}{noise}"
   list = Blocklist.parse(hostile, "bad.example # {hostile}\n{hostile}")
   expect list.blocks[named("bad.example")].keys()[0].reason.text.contains("]0;title")

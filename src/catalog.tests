@@ -62,7 +62,7 @@ test "each entry agrees with a count by whole labels" (
   check_entries(lists, rows.map(((server, count)) => (Labels(server), Int(count))))
 }
 
-test "and so does each entry of a deeper tree" (seed: u64) {
+test "each entry of a deep tree agrees with a count by whole labels" (seed: u64) {
   world = World.from_seed(seed)
   check_entries(world.lists.map(list => list.map(block => block.name)), world.follows)
 }

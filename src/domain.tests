@@ -88,7 +88,7 @@ test "every sign that a real name can have is accepted in its place" {
   expect spelling(written) == spelled
 }
 
-test "so are the letters, marks and digits of other scripts, and emoji" {
+test "a name may have the letters, marks and digits of other scripts, and emoji" {
   label = each(
     "пример",
     "हिन्दी",

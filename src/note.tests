@@ -10,14 +10,14 @@ test "the reason is what follows a note of any form" {
   }
 }
 
-test "so is each reason after that, if it has notes of its own" {
+test "after a note, any note at the start of a reason is dropped too" {
   note = "1 of 2 families, 40 follows lost"
   expect reason_in("{note}: {note}: {note}: spam; {note}; bots; {note}: raids")
     == "spam; bots; raids"
   expect reason_in("{note}: {note}") == ""
 }
 
-test "any other comment stays as it is" {
+test "a comment that doesn't begin with a note stays as it is" {
   comment = each(
     "",
     "2 of 3 families left: spam",

@@ -40,7 +40,7 @@ test "a reason can't add a line or a command, and the rest of it is kept" {
     == "bad.example,suspend,false,false,\"a  b ok.org,suspend \u{fffd}[2J\",false\n"
 }
 
-test "it reads back as exactly the bookmarked domains, whatever their reasons" (
+test "the CSV reads back as exactly the bookmarked domains, whatever their reasons" (
   rows: List<(Labels, Text)>,
 ) {
   var list = "domain,reason\n"
@@ -93,7 +93,7 @@ test "a printed shortlist passes on its lists' reasons, and nothing else" (seed:
 }
 
 // A World has no digit in a name or a reason, so any digit here would be from a count.
-test "nor does it pass on the counts of an earlier shortlist that its reasons quote" (
+test "a printed shortlist doesn't pass on the counts of an earlier one that it quotes" (
   seed: u64,
   choice: u64,
 ) {
