@@ -227,6 +227,13 @@ test "comments and blank lines above a header are passed over" {
   expect names(list) == ["bad.example"] and list.skipped.is_empty()
 }
 
+test "a second byte-order mark at the start of a list is no part of its first line" {
+  text = each("# note\nbad.example # spam", "reason,domain\nspam,bad.example")
+  list = Blocklist.parse("a", "\u{feff}\u{feff}{text}")
+  expect list.blocks[named("bad.example")].map(each => each.reason.text) == ["spam"]
+  expect list.skipped.is_empty()
+}
+
 test "a comment that names columns leaves plain text as it is" {
   list = Blocklist.parse("a", "# My list\n# domain, reason\nbad.example # spam, bots\nz.example")
   expect names(list) == ["bad.example", "z.example"] and list.skipped.is_empty()

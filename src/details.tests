@@ -1,12 +1,24 @@
-import ./display { Display, frame_after, screen_after }
+import ./display { Display, candidates_after, frame_after, screen_after, squeezed }
 import ./keyboard { Key }
-import ./samples { catalog_of, own_rows, silencing_lists, small_catalog, trial_catalog }
+import ./samples {
+  catalog_of, nested_lists, own_rows, silencing_lists, small_catalog, trial_catalog,
+}
 
 test "the details give each family's reasons, with copies on one line" {
   screen = screen_after(small_catalog(), "{Key.right}")
   expect screen.contains("Blocked by 2 of 3 families. A block would cut 7 of 1,048 follows.")
   expect screen.contains("Family 1 alder.txt, birch.txt: spam Family 2 cedar.csv: threats")
   expect not screen.contains("Family 3")
+}
+
+test "reasons go by family, then by list, and then from the narrowest block" {
+  catalog = catalog_of(nested_lists, "other.example,3")
+  expect candidates_after(catalog, "5", width: 100)
+    == ["eu.bad.example 2 2 0 two; one; four; three"]
+  lines = frame_after(catalog, "5", width: 100).text().lines().map(squeezed)
+  first = lines.find("Family 1 A: two") else panic("the details have no first reason")
+  expect lines[first + 1..first + 5]
+    == ["A (via bad.example): one", "C: one", "C (via bad.example): four", "Family 2 B: three"]
 }
 
 test "the details mark a block of an ending, a silence and a missing reason" {

@@ -121,6 +121,15 @@ test "the candidates come from all endings, and s goes through their orders" {
   expect candidates_after(catalog, "5ss") == trial_candidates.sorted()
 }
 
+test "a candidate's row has its Suspend and no ›, and its bookmark's has its Best inside" {
+  name = "a-server-with-a-long-name.example"
+  list = "domain,severity\n{name},silence\neu.{name},suspend"
+  catalog = catalog_of([("list", list)], "other.example,3")
+  expect candidates_after(catalog, "5")[0] == "a-server-with-a-long-name.exa… 1 0 0"
+  expect screen_after(catalog, "5 2").contains("Domain Support Best inside Follows lost Reasons")
+  expect selection_after(catalog, "5 2") == "★ a-server-with-a-l… › 1 1 0"
+}
+
 test "+ and - move the minimum, between 1 and the number of families" {
   catalog = trial_catalog()
   expect candidates_after(catalog, each("5+", "5++")) == trial_candidates[..2]
@@ -164,6 +173,16 @@ test "my block of a subdomain leaves its ending a candidate" {
   expect candidates_after(catalog, "5+") == ["bad.example 3 3 0"]
 }
 
+test "my noop row is skipped, and makes no exception to my blocks" {
+  ours = "domain,severity\nhost.example,suspend\ngood.host.example,noop\na.example,noop"
+  catalog = catalog_of([("list", "a.example\ngood.host.example")], "other.example,3", ours: ours)
+  expect candidates_after(catalog, "5", width: 100) == ["a.example 1 1 0"]
+  expect bookmarked_after(catalog, "5a") == "a.example"
+  expect screen_after(catalog, "4", width: 100).contains(
+    "Why (ours) 3 good.host.example its severity is noop (ours) 4 a.example its severity is noop ╰"
+  )
+}
+
 // Screen 5: bookmarking in bulk
 
 test "a bookmarks the candidates that are suspended widely enough and cost nothing" {
@@ -182,6 +201,14 @@ test "a bookmarks the candidates that are suspended widely enough and cost nothi
 test "a wider bookmark from the same press covers a subdomain that has more support" {
   lists: List<(Str, Str)> = [("a", "eu.bad.example\nbad.example"), ("b", "eu.bad.example")]
   expect bookmarked_after(catalog_of(lists, "domain,count"), "5-a") == "bad.example"
+}
+
+test "a passes over an ending of one word, but not one of two" {
+  catalog = catalog_of([("list", "*.uk\n*.co.uk\nbad.co.uk")], "other.example,3")
+  expect candidates_after(catalog, "5a", width: 100)
+    == ["☆ bad.co.uk 1 1 0", "★ co.uk 1 1 0", "uk 1 1 0"]
+  expect app_after(catalog, "5a").shortlist.report(catalog).lines()[1..]
+    == ["co.uk  # 1 of 1 family, 0 follows lost"]
 }
 
 test "u undoes the latest a that added any, except where I've pressed Space" {
@@ -208,4 +235,15 @@ test "a and u work only on screen 5, whose help names its keys" {
   expect screen_after(trial_catalog(), "5").contains(
     "s sort + raise minimum - lower a bookmark in bulk u undo bulk q print shortlist and quit"
   )
+}
+
+// The help line
+
+test "the help names what Right and Space do on each screen" {
+  (keys, help) = each(
+    ("1", "right open left back space bookmark s sort"),
+    (" 2", "right go to space remove q print"),
+    ("5", "right go to space bookmark s sort"),
+  )
+  expect screen_after(small_catalog(), keys).contains(help)
 }

@@ -66,6 +66,16 @@ test "a hidden name counts toward likeness, and gives no support or reason" {
     == "alpha.example  # 1 of 2 families, 0 follows lost"
 }
 
+test "hidden names that fit nothing don't keep two lists apart" {
+  lists: List<(Str, Str)> = [
+    ("A", "x.example\na*a.example\na*b.example"),
+    ("B", "x.example\nb*a.example\nb*b.example"),
+  ]
+  screen = screen_after(catalog_of(lists, "other.example,3"), "3", width: 100)
+  expect screen.contains("2 lists in 1 family") and screen.contains(" 4 skipped")
+  expect screen.contains("1 A 1 B 100% 1 B 1 A 100%")
+}
+
 test "a hidden row plays no part in likeness if it's skipped for its severity" {
   (severity, percent) = each(("silence", 20), ("noop", 10), ("frown", 10))
   text = "domain,severity\nal**a.example,{severity}\ndelta.example,"

@@ -7,7 +7,7 @@ import ./display { squeezed }
 import ./keyboard { Key, Keys, ctrl_c }
 import ./model { World }
 import ./moderator { bookmarks_after, tour }
-import ./samples { Label, exported }
+import ./samples { Label, exported, nested_lists }
 
 fn disk_with_lists() -> FakeDisk {
   var disk = FakeDisk.new()
@@ -196,6 +196,13 @@ test "the last --similarity counts, and --csv may be given twice" {
   expect main() == 0 and printed().starts_with(csv_header)
 }
 
+test "a --similarity that's no percentage is a wrong option, even if it isn't the last" {
+  write_one_list("a.example")
+  set_arguments("--follows follows.csv --similarity 101 --similarity 50 list")
+  expect main() == 2 and Stdout.out.is_empty()
+  expect Log.lines.join("\n").contains("--similarity")
+}
+
 // Loading the lists and my own blocks
 
 test "a file that can't be read is named" {
@@ -269,6 +276,13 @@ test "my own blocks are refused as a list would be" {
   write_file("broken.csv", "domain,reason\nbad.example,spam,bots")
   Env.arguments.extend(["--ours", name])
   expect error_message().starts_with("blocklists: {problem}")
+}
+
+test "my own blocks are refused if they have just a header" {
+  write_one_list("a.example")
+  write_file("ours.csv", "#domain,#severity")
+  set_arguments("--follows follows.csv --ours ours.csv list")
+  expect error_message().starts_with("blocklists: ours.csv: no blocks found")
 }
 
 test "my own blocks may be a list too, and a bookmark that I suspend is still printed" {
@@ -438,6 +452,23 @@ test "without --csv, the screens are the same and the reasons are tidied" {
   expect Stdout.out == screens + plain.bytes
   expect plain.lines()[2]
     == "bad.example       # 2 of 2 families, 3 follows lost: Spam. Lots of it, daily"
+}
+
+test "both forms of the shortlist give the reasons in the order of the details" {
+  for (name, text) in nested_lists { write_file(name, text) }
+  write_file("follows.csv", "other.example,3")
+  expect printed_by("A B C", ["5 q"]).lines()[1..]
+    == ["eu.bad.example  # 2 of 2 families, 0 follows lost: two; one; four; three"]
+  expect printed_by("--csv A B C", ["5 q"])
+    == csv_header + "eu.bad.example,suspend,false,false,two; one; four; three,false\n"
+}
+
+test "--csv suspends a silenced domain, with all its comments and its name unhidden" {
+  write_one_list(
+    "#domain,#severity,#comment,#public_comment,#obfuscate\nbad.example,silence,seen in May,spam,true"
+  )
+  expect printed_by("--csv list", ["5 q"])
+    == csv_header + "bad.example,suspend,false,false,spam; seen in May,false\n"
 }
 
 test "--csv never publishes my own reason" {

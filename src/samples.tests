@@ -97,6 +97,13 @@ pub const silencing_lists = [
   ("b", "domain,severity\nbad.example,silence\neu.bad.example,suspend"),
 ]
 
+// A and C are one family, with B between them. Both block eu.bad.example, and its ending too.
+pub const nested_lists = [
+  ("A", "bad.example # one\neu.bad.example # two"),
+  ("B", "eu.bad.example # three\nz.example"),
+  ("C", "bad.example # four\neu.bad.example # one"),
+]
+
 // What --csv prints for five domains whose reasons have odd spacing.
 pub const exported = """
   #domain,#severity,#reject_media,#reject_reports,#public_comment,#obfuscate

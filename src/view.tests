@@ -136,6 +136,14 @@ test "under comments, my own blocks keep their severities and line numbers" {
   expect selection_after(catalog, "4") == "(ours) 6 b*d.example the name is partly hidden"
 }
 
+test "a header is found past any kinds of line break, and a byte-order mark" {
+  list = "# one\r# two\u{2028}# three\r\n\u{feff}domain,reason\nbad.example,spam\nb*d.example,"
+  catalog = catalog_of([("list", list)], "other.example,3")
+  expect candidates_after(catalog, "5", width: 100) == ["bad.example 1 1 0 spam"]
+  expect screen_after(catalog, "4", width: 100)
+    .contains("Why list 6 b*d.example the name is partly hidden ╰")
+}
+
 test "the note in a printed shortlist's comment isn't shown as a reason" {
   catalog = catalog_of([("list", noted)], "other.example,3")
   expect screen_after(catalog, "5", width: 120).contains(
