@@ -3,34 +3,10 @@ import csv
 import unicode
 import ./domain { Domain }
 import ./hidden { HiddenName }
+import ./listing { Listing }
 import ./note
 import ./printable { Printable }
-
-// What a list says about a domain. A silence hides a server's posts without suspending it.
-pub data Listing {
-  reason: Printable,
-  // The reason as it was written. Most need no tidying, and those aren't stored twice.
-  untidied: Printable? = none,
-  is_silence: Bool = false,
-}
-
-fn Listing.of(text: Str, is_silence: Bool) -> Listing {
-  written = unicode.trim(text)
-  reason = Printable.of(written)
-  if reason.text == written { return Listing { reason, is_silence } }
-  Listing { reason, untidied: Printable.as_written(written), is_silence }
-}
-
-// The reason in its list's own words and spacing, for quoting.
-pub fn Listing.wording(self) -> Printable { @untidied else @reason }
-
-pub table SkipCause | message: Str {
-  partly_hidden     | "the name is partly hidden"
-  not_a_domain      | "not a domain name"
-  bare_word         | "a bare word (an ending needs *.)"
-  no_action         | "its severity is noop"
-  unknown_severity  | "its severity is unknown"
-}
+import ./verdict { SkipCause, Verdict, is_spelling_of, unmarked, verdict_on }
 
 pub data SkippedRow { line: Size, text: Printable, cause: SkipCause }
 
@@ -81,22 +57,6 @@ pub fn Blocklist.has_suspension(self, name: Domain) -> Bool {
 type Row { line: Size, name: Text, listing: Listing, verdict: Verdict }
   // A row blocks exactly the domain that it names, or is skipped.
   claim if @verdict is :block(blocked) { is_spelling_of(@name, blocked) }
-
-type Verdict = block(Domain) | skip(SkipCause)
-
-// The text is that domain's whole name, with at most a *. or a . before it.
-spec fn is_spelling_of(text: Str, blocked: Domain) -> Bool {
-  Domain.parse(text) == blocked
-    or (text.strip_prefix("*.") is some(rest) and Domain.parse(rest) == blocked)
-    or (text.strip_prefix(".") is some(after) and Domain.parse(after) == blocked)
-}
-
-// The harm that must never happen: a partly hidden name counts as a block.
-pub proof fn hidden_name_is_no_block(text: Str, star: Size, blocked: Domain) {
-  require text.is_ascii(), star < text.size, text[star] == '*'
-  require star > 0 or not text.starts_with("*.")
-  claim not is_spelling_of(text, blocked)
-}
 
 fn Row.hidden_name(self) -> HiddenName? {
   if @verdict is :skip(:partly_hidden) { HiddenName.parse(unmarked(@name)) } else { none }
@@ -223,15 +183,8 @@ fn csv_row(reader: csv.Reader) -> Row {
   reasons = reason_columns.filter_map(column => reader.get(column).map(unicode.trim))
   reason = reasons.filter(each => not each.is_empty()).join("; ")
   severity = (reader.get("severity") else "").trim().lower_ascii()
-  verdict: Verdict = match severity {
-    "" => verdict_without_severity(name)
-    "suspend" | "silence" | "limit" => verdict_on(name)
-    "noop" => :skip(:no_action)
-    else => :skip(:unknown_severity)
-  }
-
   listing = Listing.of(reason, is_silence: severity is "silence" | "limit")
-  Row { line: reader.line, name, listing, verdict }
+  Row { line: reader.line, name, listing, verdict: verdict_on(name, severity) }
 }
 
 // Each line is a domain, which may be followed by # and a reason.
@@ -253,7 +206,7 @@ fn plain_rows(lines: [Str]) -> List<Row> {
     name = unicode.trim(before)
     if name.is_empty() { continue }
     listing = Listing.of(note.reason_in(comment else ""), is_silence: false)
-    rows.push(Row { line: index + 1, name, listing, verdict: verdict_without_severity(name) })
+    rows.push(Row { line: index + 1, name, listing, verdict: verdict_on(name, severity: "") })
   }
 
   rows
@@ -267,24 +220,4 @@ fn with_line_feeds(text: Str) -> Text {
   var plain = Text(text)
   for line_break in line_breaks { plain = plain.replace(line_break, "\n") }
   plain
-}
-
-// Every block covers subdomains, so *.bad.example and .bad.example are read as bad.example.
-fn unmarked(name: Str) -> Str { name.strip_prefix("*.") else name.trim_prefix(".") }
-
-fn verdict_on(name: Str) -> Verdict {
-  bare = unmarked(name)
-  if Domain.parse(bare) is some(blocked) { return :block(blocked) }
-  :skip(if bare.has('*') { :partly_hidden } else { :not_a_domain })
-}
-
-// A heading such as "Social" mustn't become a block of every server under .social.
-fn verdict_without_severity(name: Str) -> Verdict {
-  verdict = verdict_on(name)
-  is_marked = name.starts_with("*.") or name.starts_with(".")
-  if verdict is :block(blocked) and not blocked.name.has('.') and not is_marked {
-    return :skip(:bare_word)
-  }
-
-  verdict
 }

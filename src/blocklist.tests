@@ -1,10 +1,4 @@
-import ./samples { Labels, named, spelled }
-
-fn names(list: Blocklist) -> List<Text> { list.blocks.map((blocked, _) => blocked.name) }
-
-fn skips(list: Blocklist) -> List<(Size, SkipCause)> {
-  list.skipped.map(row => (row.line, row.cause))
-}
+import ./samples { Labels, blocked_by, named, skips_of, spelled }
 
 const mastodon_export = """
   #domain,#severity,#reject_media,#reject_reports,#public_comment,#obfuscate
@@ -19,12 +13,12 @@ const mastodon_export = """
 
 test "Mastodon's export is read, and each row that isn't a block is reported" {
   list = Blocklist.parse("a.csv", mastodon_export)
-  expect names(list) == ["bad.example", "loud.example", "tk"]
+  expect blocked_by(list) == ["bad.example", "loud.example", "tk"]
   reason = Printable.of("spam, and more spam")
   expect list.blocks[named("bad.example")].keys() == [Listing { reason, untidied: reason }]
   expect list.blocks[named("loud.example")].keys()
     == [Listing { reason: Printable.of(""), is_silence: true }]
-  expect skips(list) == [(5, :no_action), (6, :partly_hidden), (7, :unknown_severity)]
+  expect skips_of(list) == [(5, :no_action), (6, :partly_hidden), (7, :unknown_severity)]
 }
 
 test "other CSV needs only a domain column, wherever it is" {
@@ -84,126 +78,18 @@ const plain_text = """
 
 test "plain text has a domain on each line, and perhaps a reason" {
   list = Blocklist.parse("a.txt", plain_text)
-  expect names(list) == ["bad.example", "wild.example", "tk"]
+  expect blocked_by(list) == ["bad.example", "wild.example", "tk"]
   expect list.blocks[named("bad.example")].map(each => each.reason.text)
     == ["spam, #bots", "threats"]
-  expect skips(list) == [(2, :bare_word), (7, :not_a_domain)]
-}
-
-test "a heading isn't a block of a whole ending, however its dots are written" {
-  heading = each("Social.", "Social.\u{200b}", "Ｓocial。")
-  list = Blocklist.parse("a.txt", "{heading}\nmüller。de")
-  expect names(list) == ["xn--mller-kva.de"] and skips(list) == [(1, :bare_word)]
-}
-
-// Each is a list whose last row has {} for its name.
-table Layout     | text: Str                                         | gives_severity: Bool {
-  plain          | "first.example\n\{}"                              | false
-  commented      | "first.example\n\{} # suspend"                    | false
-  one_column     | "domain\nfirst.example\n\"\{}\""                  | false
-  no_severities  | "domain,reason\nfirst.example,\n\{},suspend"      | false
-  other_heading  | "domain,action\nfirst.example,\n\{},suspend"      | false
-  empty_severity | "domain,severity\nfirst.example,suspend\n\{},"    | false
-  blank_severity | "severity,domain\nsuspend,first.example\n , \{} " | false
-  suspension     | "#domain,#severity\nfirst.example,\n\{},suspend"  | true
-  silence        | "domain,severity\nfirst.example,\n\{},Silence"    | true
-  limit          | "severity,domain\n,first.example\nlimit,\{}"      | true
-}
-
-fn Layout.with_row(self, name: Str) -> Blocklist {
-  Blocklist.parse("a", @text.replace("\{}", name))
-}
-
-test "in any layout, a word blocks an ending only with a mark before it or a severity beside it" {
-  layout = each(Layout.all)
-  mark = each("", "*.", ".")
-  (word, ending) =
-    each(("tk", "tk"), ("Social.", "social"), ("Ｓocial。", "social"), ("рф", "xn--p1ai"))
-  list = layout.with_row("{mark}{word}")
-  if layout.gives_severity or not mark.is_empty() {
-    expect names(list) == ["first.example", ending] and list.skipped.is_empty()
-  } else {
-    expect names(list) == ["first.example"]
-    expect skips(list) == [(layout.text.lines().size, :bare_word)]
-  }
-}
-
-// Labels that code might be tempted to drop or tidy, each as it's written and as it's stored.
-table Part | written: Str | stored: Str {
-  www      | "www"        | "www"
-  capitals | "WWW2"       | "www2"
-  mobile   | "m"          | "m"
-  software | "mastodon"   | "mastodon"
-  social   | "social"     | "social"
-  company  | "co"         | "co"
-  country  | "uk"         | "uk"
-  scheme   | "http"       | "http"
-  signs    | "_a--0-"     | "_a--0-"
-  umlaut   | "Müller"     | "xn--mller-kva"
-  sharp_s  | "faß"        | "xn--fa-hia"
-  encoded  | "xn--p1ai"   | "xn--p1ai"
-}
-
-type Parts = List<Part> where 2 <= it.size <= 8
-
-fn expect_blocks_only(written: Str, stored: Str) {
-  for layout in Layout.all {
-    for row in [Text(written), "*.{written}", ".{written}", "{written}."] {
-      list = layout.with_row(row)
-      expect names(list) == ["first.example", stored] and list.skipped.is_empty()
-    }
-  }
-}
-
-test "a row blocks just the name that it gives, whatever it begins or ends with" {
-  part = each(Part.all)
-  other = each(Part.software, :umlaut)
-  expect_blocks_only("{part.written}.{other.written}.test", "{part.stored}.{other.stored}.test")
-  expect_blocks_only("eu.{other.written}.{part.written}", "eu.{other.stored}.{part.stored}")
-}
-
-// Generated text leans toward the strings in the code, so it finds a label that gets special care.
-test "a row blocks just the name that it gives, with any labels and any number of them" (
-  parts: Parts,
-  noise: Text,
-  place: u8,
-) {
-  var written = parts.map(part => Text(part.written)), stored = parts.map(part => Text(part.stored))
-  letters = noise.bytes.filter(byte => byte is 'a'..='z' | '0'..='9' | '-' | '_').first_items(63)
-  if not letters.is_empty() {
-    label = letters.utf8() else panic("it's ASCII")
-    written.insert(place % parts.size, label)
-    stored.insert(place % parts.size, label)
-  }
-
-  expect_blocks_only(written.join("."), stored.join("."))
-}
-
-test "a hidden name is never a block, wherever its * is" {
-  (layout, name) = (each(Layout.all), each("www.bad.example", "eu.müller.de").char_list())
-  for star in 0..name.size {
-    var row = ""
-    for at, char in name {
-      row.push_char(if at == star { '*' } else { char })
-    }
-
-    list = layout.with_row(row)
-    expect names(list) == ["first.example"] and list.skipped[0].cause is :partly_hidden
-  }
-}
-
-test "a name that's blacked out or garbled is reported, and a Catalan one is blocked" {
-  list = Blocklist.parse("a.txt", "b█d.example\nb●d.example\nm\u{fffd}ller.de\ncol·legi.cat")
-  expect names(list) == ["xn--collegi-xma.cat"]
-  expect skips(list) == [(1, :not_a_domain), (2, :not_a_domain), (3, :not_a_domain)]
+  expect skips_of(list) == [(2, :bare_word), (7, :not_a_domain)]
 }
 
 test "no kind of line break hides the next row in a reason or a comment" {
   end = each("\n", "\r\n", "\r", "\x0b", "\x0c", "\u{85}", "\u{2028}", "\u{2029}")
   list = Blocklist.parse("a.txt", "bad.example # spam{end}# note{end}odd.example # x{end}?{end}")
-  expect names(list) == ["bad.example", "odd.example"]
+  expect blocked_by(list) == ["bad.example", "odd.example"]
   expect list.blocks[named("bad.example")].keys() == [Listing { reason: Printable.of("spam") }]
-  expect skips(list) == [(4, :not_a_domain)]
+  expect skips_of(list) == [(4, :not_a_domain)]
 }
 
 test "CSV with a bare carriage return is refused for that" {
@@ -213,18 +99,18 @@ test "CSV with a bare carriage return is refused for that" {
 
 test "a first reason that ends in the word domain isn't a CSV header" {
   list = Blocklist.parse("a.txt", "bad.example # spam, domain\nodd.example")
-  expect names(list) == ["bad.example", "odd.example"]
+  expect blocked_by(list) == ["bad.example", "odd.example"]
 }
 
 test "a first comment with the word domain doesn't make plain text into CSV" {
   comment = each("#domain", "#Blocked servers, domain, then reason")
   list = Blocklist.parse("a.txt", "{comment}\nSocial\nbad.example # spam\nodd.example")
-  expect names(list) == ["bad.example", "odd.example"] and skips(list) == [(2, :bare_word)]
+  expect blocked_by(list) == ["bad.example", "odd.example"] and skips_of(list) == [(2, :bare_word)]
 }
 
 test "comments and blank lines above a header are passed over" {
   list = Blocklist.parse("a.csv", "# Exported today\ndomain,severity\nbad.example,suspend")
-  expect names(list) == ["bad.example"] and list.skipped.is_empty()
+  expect blocked_by(list) == ["bad.example"] and list.skipped.is_empty()
 }
 
 test "a second byte-order mark at the start of a list is no part of its first line" {
@@ -236,23 +122,23 @@ test "a second byte-order mark at the start of a list is no part of its first li
 
 test "a comment that names columns leaves plain text as it is" {
   list = Blocklist.parse("a", "# My list\n# domain, reason\nbad.example # spam, bots\nz.example")
-  expect names(list) == ["bad.example", "z.example"] and list.skipped.is_empty()
+  expect blocked_by(list) == ["bad.example", "z.example"] and list.skipped.is_empty()
 }
 
 test "a dot in a column's name doesn't make CSV into plain text" {
   list = Blocklist.parse("a.csv", "domain,no. of reports\nbad.example,3")
-  expect names(list) == ["bad.example"] and list.skipped.is_empty()
+  expect blocked_by(list) == ["bad.example"] and list.skipped.is_empty()
 }
 
 test "CSV may have just one column, or a # before the commas of every line" {
   text = each("#domain\n\"bad.example\"\n*.tk", "#,domain\n#1,bad.example\n#2,*.tk")
-  expect names(Blocklist.parse("a.csv", text)) == ["bad.example", "tk"]
+  expect blocked_by(Blocklist.parse("a.csv", text)) == ["bad.example", "tk"]
 }
 
 test "a stray comma doesn't make plain text into CSV" {
   first = each("# Columns: reason, domain", "bad.example # spam, domain")
   list = Blocklist.parse("a.txt", "{first}\nbad.example\nAds, spam")
-  expect names(list) == ["bad.example"] and skips(list) == [(3, :not_a_domain)]
+  expect blocked_by(list) == ["bad.example"] and skips_of(list) == [(3, :not_a_domain)]
 }
 
 test "a row that has a name and the word domain isn't a header" {
@@ -348,7 +234,7 @@ fn expect_read_as(list: Blocklist, meanings: [Meaning], first_line: Int) {
 
   found = list.blocks.map((block, all) => all.map(each => (block.name, each.reason.text))).flatten()
   expect Set.of(found) == blocks and found.size == blocks.size
-  expect skips(list) == skipped
+  expect skips_of(list) == skipped
 }
 
 fn plain_lines(lines: [(LineEnd, Meaning)]) -> Text {

@@ -1,9 +1,10 @@
 // Groups near-identical lists into families, and counts each family as one voice.
 part families_lemmas
 
-import ./blocklist { Blocklist, Listing }
+import ./blocklist { Blocklist }
 import ./domain { Domain, covers }
 import ./hidden { HiddenName, only_fits, reading }
+import ./listing { Listing }
 import ./printable { Printable }
 
 // How alike two lists have to be, in percent, to be near-identical.

@@ -6,8 +6,15 @@ import ./families { Families, Threshold }
 import ./follows { Follows }
 import ./own_blocks { OwnBlocks }
 import ./shortlist { Shortlist }
+import ./verdict { SkipCause }
 
 pub fn named(name: Str) -> Domain { Domain.parse(name) else panic("{name} isn't a domain") }
+
+pub fn blocked_by(list: Blocklist) -> List<Text> { list.blocks.map((blocked, _) => blocked.name) }
+
+pub fn skips_of(list: Blocklist) -> List<(Size, SkipCause)> {
+  list.skipped.map(row => (row.line, row.cause))
+}
 
 // With so few labels, generated names often nest, and `b` and `ab` end in the same letter.
 pub type Label = a | b | ab
