@@ -39,6 +39,12 @@ test "a second byte-order mark at the start of a list is no part of its first li
   expect list.skipped.is_empty()
 }
 
+test "two byte-order marks don't move a header that has lines above it" {
+  above = each("# one\n", "\n")
+  list = Blocklist.parse("a", "\u{feff}\u{feff}{above}domain,reason\nbad.example,spam\n?,")
+  expect blocked_by(list) == ["bad.example"] and skips_of(list) == [(4, :not_a_domain)]
+}
+
 test "a comment that names columns leaves plain text as it is" {
   list = Blocklist.parse("a", "# My list\n# domain, reason\nbad.example # spam, bots\nz.example")
   expect blocked_by(list) == ["bad.example", "z.example"] and list.skipped.is_empty()
@@ -229,12 +235,12 @@ test "a list is CSV from its first header on, whatever is above that, or else is
     text = above.map(line => line + end.text).join("") + body
     lines = above + body.lines().map(line => Text(line))
     header = first_header(lines) else {
-      expect rows_of(text) == plain_rows(lines.map(line => line[..]))
+      expect rows_of(text) == plain_rows(lines.map(line => Line { text: line, onward: "" }))
       continue
     }
 
     rest = above[header..].map(line => line + end.text).join("") + body
-    rows = csv_rows(rest) catch e {
+    rows = csv_rows(rest, lines_above: 0) catch e {
       match e {
         NoBlocks(_) => expect rows_of(text) fails NoBlocks {}
         csv.ParseError(error) => expect rows_of(text) fails csv.ParseError {
