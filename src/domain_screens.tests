@@ -1,6 +1,7 @@
 import ./display { app_after, candidates_after, screen_after, selection_after }
 import ./keyboard { Key }
 import ./samples { catalog_of, own_rows, small_catalog, trial_catalog }
+import ./shortlist_text
 
 const trial_candidates: List<Text> = [
   "bad.example 3 3 0",
@@ -188,12 +189,14 @@ test "my noop row is skipped, and makes no exception to my blocks" {
 test "a bookmarks the candidates that are suspended widely enough and cost nothing" {
   catalog = trial_catalog()
   expect candidates_after(catalog, "5a")[1] == "☆ eu.bad.example 3 3 0"
-  expect app_after(catalog, each("5a", "5sa", "5ssa")).shortlist.report(catalog).lines() == [
-    "# Shortlist: 3 domains, which would cut 0 of 50 follows.",
-    "bad.example     # 3 of 3 families, 0 follows lost",
-    "notbad.example  # 2 of 3 families, 0 follows lost",
-    "spam.test       # 2 of 3 families, 0 follows lost",
-  ]
+  expect shortlist_text.report(app_after(catalog, each("5a", "5sa", "5ssa")).shortlist, catalog)
+      .lines()
+    == [
+      "# Shortlist: 3 domains, which would cut 0 of 50 follows.",
+      "bad.example     # 3 of 3 families, 0 follows lost",
+      "notbad.example  # 2 of 3 families, 0 follows lost",
+      "spam.test       # 2 of 3 families, 0 follows lost",
+    ]
   expect bookmarked_after(trial_catalog(follow_counts: "bad.example,3"), "5a")
     == "big.social eu.bad.example notbad.example spam.test"
 }
@@ -207,7 +210,7 @@ test "a passes over an ending of one word, but not one of two" {
   catalog = catalog_of([("list", "*.uk\n*.co.uk\nbad.co.uk")], "other.example,3")
   expect candidates_after(catalog, "5a", width: 100)
     == ["☆ bad.co.uk 1 1 0", "★ co.uk 1 1 0", "uk 1 1 0"]
-  expect app_after(catalog, "5a").shortlist.report(catalog).lines()[1..]
+  expect shortlist_text.report(app_after(catalog, "5a").shortlist, catalog).lines()[1..]
     == ["co.uk  # 1 of 1 family, 0 follows lost"]
 }
 

@@ -15,6 +15,7 @@ import ./families { Families, Threshold }
 import ./follows { Follows }
 import ./own_blocks { OwnBlocks }
 import ./shortlist_csv
+import ./shortlist_text
 import ./view
 
 // Browses blocklists, counting copied lists as one voice, and shows the follows each block would
@@ -115,7 +116,7 @@ fn main() -> u8 {
   report = if options.csv {
     shortlist_csv.report(app.shortlist, catalog)
   } else {
-    app.shortlist.report(catalog)
+    shortlist_text.report(app.shortlist, catalog)
   }
 
   io.write_stdout(report) catch e {

@@ -6,6 +6,7 @@ import ./families { Families, Threshold }
 import ./follows { Follows }
 import ./own_blocks { OwnBlocks }
 import ./shortlist { Shortlist }
+import ./shortlist_text
 import ./verdict { SkipCause }
 
 pub fn named(name: Str) -> Domain { Domain.parse(name) else panic("{name} isn't a domain") }
@@ -131,5 +132,5 @@ pub fn shortlist_of(catalog: Catalog, toggled: [Text]) -> Shortlist {
 
 // Returns that shortlist in its plain form.
 pub fn printed_for(catalog: Catalog, toggled: [Text]) -> Text {
-  shortlist_of(catalog, toggled).report(catalog)
+  shortlist_text.report(shortlist_of(catalog, toggled), catalog)
 }

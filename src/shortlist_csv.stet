@@ -11,16 +11,16 @@ const header: List<Text> = [
   "#domain", "#severity", "#reject_media", "#reject_reports", "#public_comment", "#obfuscate",
 ]
 
-pub fn report(bookmarked: Shortlist, known: Catalog) -> Text {
-  claim if bookmarked.bookmarks.is_empty() {
+pub fn report(shortlist: Shortlist, catalog: Catalog) -> Text {
+  claim if shortlist.bookmarks.is_empty() {
     result == ""
   } else {
-    suspends_exactly(result, names_of(bookmarked.sorted(known), known))
+    suspends_exactly(result, names_of(shortlist.sorted(catalog), catalog))
   }
 
-  if bookmarked.bookmarks.is_empty() { return "" }
-  names = names_of(bookmarked.sorted(known), known)
-  table_text(names, parallel.map(names, name => public_comment(known.families, name)))
+  if shortlist.bookmarks.is_empty() { return "" }
+  names = names_of(shortlist.sorted(catalog), catalog)
+  table_text(names, parallel.map(names, name => public_comment(catalog.families, name)))
 }
 
 // It's valid CSV with a header, then a record that suspends each name, and nothing else.
