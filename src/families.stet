@@ -1,5 +1,5 @@
-// Groups near-identical lists into families, and counts each family as one voice.
-part families_lemmas
+// Groups near-identical lists into families. families_voices.stet counts each as one voice.
+part families_lemmas, families_voices
 
 import ./blocklist { Blocklist }
 import ./domain { Domain, covers }
@@ -37,15 +37,6 @@ pub type Families {
   claim every other: List<Size> {
     if keeps_copies_together(other, @compared, @threshold) { never_splits(other, @family_of) }
   }
-
-spec fn is_index(index: Map<Domain, List<Size>>, lists: [Blocklist]) -> Bool {
-  (every name, found in index {
-    every at in found { at < lists.size and lists[at].blocks.has(name) }
-  })
-    and every at, list in lists {
-      every name, _ in list.blocks { index.get(name) is some(found) and found.has(at) }
-    }
-}
 
 spec fn are_all_names(blocked: [Domain], lists: [Blocklist]) -> Bool {
   blocked.all_distinct(name => name) and every name: Domain {
@@ -107,15 +98,15 @@ spec fn never_splits(grouping: [Size], family_of: [Size]) -> Bool {
 
 // The rule for near-identical: both lists name that percentage of the domains that either names.
 spec fn are_near(first: Set<Int>, second: Set<Int>, threshold: Int) -> Bool {
-  (ours, theirs) = (first.keys(), second.keys())
-  100 * named_by_both(ours, theirs) >= threshold * named_by_either(ours, theirs)
+  100 * named_by_both(first.keys(), second.keys())
+    >= threshold * named_by_either(first.keys(), second.keys())
 }
 
-spec fn named_by_either(ours: [Int], theirs: [Int]) -> Int {
-  ours.size + theirs.count(name => not ours.has(name))
+spec fn named_by_either(first: [Int], second: [Int]) -> Int {
+  first.size + second.count(name => not first.has(name))
 }
 
-spec fn named_by_both(ours: [Int], theirs: [Int]) -> Int { ours.count(name => theirs.has(name)) }
+spec fn named_by_both(first: [Int], second: [Int]) -> Int { first.count(name => second.has(name)) }
 
 // Of the domains that either list names, the percentage that both name, rounded down.
 fn percent_shared(first: Set<Int>, second: Set<Int>) -> Int {
@@ -124,11 +115,11 @@ fn percent_shared(first: Set<Int>, second: Set<Int>) -> Int {
 
   both = first.count(name => second.has(name))
   either = first.size + second.size - both
-  spec ours = first.keys()
-  spec theirs = second.keys()
-  proof named_by_both_either_way(ours, theirs)
-  prove both == named_by_both(ours, theirs) and both <= theirs.size
-  prove either == named_by_either(ours, theirs)
+  spec first_names = first.keys()
+  spec second_names = second.keys()
+  proof named_by_both_either_way(first_names, second_names)
+  prove both == named_by_both(first_names, second_names) and both <= second_names.size
+  prove either == named_by_either(first_names, second_names)
   if either == 0 { 100 } else { 100 * both / either }
 }
 
@@ -152,17 +143,6 @@ pub fn Families.of(take lists: List<Blocklist>, threshold: Threshold) -> Familie
     similarities,
     lists_by_name,
   }
-}
-
-fn index_of(lists: [Blocklist]) -> Map<Domain, List<Size>> {
-  claim is_index(result, lists)
-
-  var index = Map<Domain, List<Size>>()
-  for at, list in lists {
-    for name, _ in list.blocks { index.get_or_insert(name, []).push(at) }
-  }
-
-  index
 }
 
 fn all_names(lists: [Blocklist]) -> Set<Domain> {
@@ -289,86 +269,6 @@ spec fn is_whole_family(lists: [Size], family_of: [Size]) -> Bool {
 
 spec fn family_in(lists: [Size], family_of: [Size]) -> Size {
   family_of.get(lists.first() else 0) else 0
-}
-
-spec fn blocks(list: Blocklist, server: Domain) -> Bool {
-  any block, _ in list.blocks { covers(block, server) }
-}
-
-// Returns the families that block `server`, by its own name or by one of its endings. Its size is
-// the block's independent support.
-pub fn Families.voices_against(self, server: Domain) -> Set<Size> {
-  claim every family: Size {
-    result.has(family) == any i, list in @lists { @family_of[i] == family and blocks(list, server) }
-  }
-
-  Set.of(@lists_naming(server.covering_blocks()).map(list => @family_of[list]))
-}
-
-// Whether a list blocks it by this very name.
-pub fn Families.is_listed(self, name: Domain) -> Bool {
-  claim result == any list in @lists { list.blocks.has(name) }
-
-  @lists_by_name.get(name) is some(found) and not found.is_empty()
-}
-
-// A list is there once for each of the names that it blocks.
-fn Families.lists_naming(self, names: [Domain]) -> List<Size> {
-  claim every at: Size {
-    result.has(at) == (at < @lists.size and any name in names { @lists[at].blocks.has(name) })
-  }
-
-  var lists = List<Size>()
-  for name in names {
-    if @lists_by_name.get(name) is some(found) { lists.extend(found) }
-  }
-
-  lists
-}
-
-spec fn suspends(list: Blocklist, server: Domain) -> Bool {
-  any block, listings in list.blocks {
-    covers(block, server) and any listing in listings { not listing.is_silence }
-  }
-}
-
-// Returns the families against `server` whose every row that covers it is a silence.
-pub fn Families.voices_only_silencing(self, server: Domain) -> Set<Size> {
-  claim every family: Size {
-    result.has(family)
-      == (@voices_against(server).has(family) and every i, list in @lists {
-        if @family_of[i] == family { not suspends(list, server) }
-      })
-  }
-
-  var voices = @voices_against(server)
-  spec against = voices
-  suspending = @lists_suspending(server.covering_blocks())
-  prove every i, list in @lists { suspending.has(i) == suspends(list, server) }
-  for done, at in suspending {
-    invariant every family: Size {
-      voices.has(family)
-        == (against.has(family) and every i in suspending[..done] { @family_of[i] != family })
-    }
-
-    voices.swap_remove(@family_of[at])
-  }
-
-  voices
-}
-
-fn Families.lists_suspending(self, names: [Domain]) -> List<Size> {
-  claim every at: Size {
-    result.has(at) == (at < @lists.size and any name in names { @lists[at].has_suspension(name) })
-  }
-
-  var lists = List<Size>()
-  for name in names {
-    found = @lists_by_name.get(name) else continue
-    lists.append(found.filter(at => @lists[at].has_suspension(name)))
-  }
-
-  lists
 }
 
 // One row of a list, which blocks a server by naming `block`.

@@ -80,15 +80,15 @@ pub proof fn original_list_stands_alone(families: Families, own: Size, other: Si
 
   claim families.family_of[own] != families.family_of[other]
 
-  ours = families.compared[own]
+  own_names = families.compared[own]
   first = families.blocked.find(families.lists[own].blocks.keys()[0]) else 0
-  prove ours.has(first)
-  prove every i, theirs in families.compared {
+  prove own_names.has(first)
+  prove every i, names in families.compared {
     i == own
-      or not (are_near(theirs, ours, families.threshold)
-        or are_near(ours, theirs, families.threshold))
+      or not (are_near(names, own_names, families.threshold)
+        or are_near(own_names, names, families.threshold))
   } by {
-    if i != own { strangers_are_not_near(ours, theirs, families.threshold) }
+    if i != own { strangers_are_not_near(own_names, names, families.threshold) }
   }
 
   apart: List<Size> = List.filled(families.lists.size, Size(0)).with_item_at(own, 1)
@@ -130,12 +130,12 @@ spec fn any_blocks(families: Families, members: [Size], server: Domain) -> Bool 
   any at, list in families.lists { members.has(at) and blocks(list, server) }
 }
 
-proof fn named_by_both_either_way(ours: [Int], theirs: [Int]) {
-  require ours.all_distinct(name => name), theirs.all_distinct(name => name)
-  claim named_by_both(ours, theirs) == named_by_both(theirs, ours)
+proof fn named_by_both_either_way(first: [Int], second: [Int]) {
+  require first.all_distinct(name => name), second.all_distinct(name => name)
+  claim named_by_both(first, second) == named_by_both(second, first)
 
-  last = ours.last() else return
-  rest = ours[..ours.size - 1]
-  named_by_both_either_way(rest, theirs)
-  prove every name in theirs { ours.has(name) == (rest.has(name) or name == last) }
+  last = first.last() else return
+  rest = first[..first.size - 1]
+  named_by_both_either_way(rest, second)
+  prove every name in second { first.has(name) == (rest.has(name) or name == last) }
 }

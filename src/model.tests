@@ -149,8 +149,8 @@ fn World.compared_names(self, list: Int) -> Set<Text> {
 }
 
 pub fn World.percent_shared(self, first: Int, second: Int) -> Int {
-  (ours, theirs) = (@compared_names(first), @compared_names(second))
-  100 * ours.intersection(theirs).size / ours.union(theirs).size
+  (one, other) = (@compared_names(first), @compared_names(second))
+  100 * one.intersection(other).size / one.union(other).size
 }
 
 fn World.are_copies(self, first: Int, second: Int) -> Bool {
