@@ -3,7 +3,7 @@ import extra/term_ui as ui
 import extra/tui { Run, Style }
 import ./catalog { Catalog, Entry }
 import ./domain { Domain }
-import ./families { Mention }
+import ./reasons { Mention, mentions_of }
 import ./shortlist { Shortlist }
 
 const done_already = Style { color: :green }
@@ -24,7 +24,7 @@ pub fn show(catalog: Catalog, shortlist: Shortlist, entry: Entry) {
 
     // It's named after the domain, so that each one starts at the top.
     ui.scroll("reasons for {name}", () => {
-      for family, mentions in catalog.families.mentions_of(entry.domain) {
+      for family, mentions in mentions_of(catalog.families, entry.domain) {
         if not mentions.is_empty() { family_reasons(catalog, family, mentions, entry.domain) }
       }
     })

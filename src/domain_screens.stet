@@ -5,6 +5,7 @@ import extra/tui { Style }
 import ./app { App }
 import ./catalog { Catalog, Entry, EntryId }
 import ./details
+import ./reasons
 import ./shortlist { Shortlist }
 
 const muted = Style { dim: true }
@@ -124,8 +125,7 @@ fn domain_cell(catalog: Catalog, shortlist: Shortlist, entry: Entry, column: Siz
     2 => number_cell(entry.support, Style { bold: true })
     3 => if entry.listed_inside > 0 { number_cell(entry.best_support_inside, Style {}) }
     4 => number_cell(entry.lost, Style { color: :yellow })
-    _ if entry.support > 0 =>
-      ui.label(catalog.families.reasons_for(entry.domain).map(each => each.reason.text).join("; "))
+    _ if entry.support > 0 => ui.label(reasons.as_shown(catalog.families, entry.domain))
     else => ui.label(unblocked_note(entry), style: muted)
   }
 }

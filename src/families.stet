@@ -4,8 +4,6 @@ part families_lemmas, families_voices
 import ./blocklist { Blocklist }
 import ./domain { Domain, covers }
 import ./hidden { HiddenName, only_fits, reading }
-import ./listing { Listing }
-import ./printable { Printable }
 
 // How alike two lists have to be, in percent, to be near-identical.
 pub type Threshold = Int where 1 <= it <= 100
@@ -15,6 +13,8 @@ pub type Families {
   pub readonly lists: List<Blocklist>,
   pub readonly threshold: Threshold,
   pub readonly family_of: List<Size>,
+  // For each list, where its family comes in `members`.
+  pub readonly place_of_family: List<Size>,
   // Every name that's blocked, and for each list the positions of those that it's compared by.
   blocked: ProofOnly<List<Domain>>,
   compared: ProofOnly<List<Set<Int>>>,
@@ -133,11 +133,13 @@ pub fn Families.of(take lists: List<Blocklist>, threshold: Threshold) -> Familie
     i => List.filled_by(i, j => percent_shared(compared[i], compared[j])),
   )
   family_of = group(similarities, threshold)
+  place_of_family = places_in_order(family_of)
   lists_by_name = index_of(lists)
   Families {
     lists,
     threshold,
     family_of,
+    place_of_family,
     blocked: proof_only(blocked.keys()),
     compared: proof_only(compared),
     similarities,
@@ -210,6 +212,12 @@ fn merged(family_of: [Size], from: Size, into: Size) -> List<Size> {
   family_of.map(family => if family == from { into } else { family })
 }
 
+// Families come in the order of their first lists.
+fn places_in_order(family_of: [Size]) -> List<Size> {
+  in_order = Set.of(family_of)
+  family_of.map(family => in_order.position(family) else panic("the set has every family"))
+}
+
 pub fn Families.similarity(self, first: Size, second: Size) -> Int {
   require first != second, first < @lists.size, second < @lists.size
 
@@ -269,45 +277,4 @@ spec fn is_whole_family(lists: [Size], family_of: [Size]) -> Bool {
 
 spec fn family_in(lists: [Size], family_of: [Size]) -> Size {
   family_of.get(lists.first() else 0) else 0
-}
-
-// One row of a list, which blocks a server by naming `block`.
-pub data Mention { list: Size, block: Domain, listing: Listing }
-
-// Returns the rows that block `server` in each family, in the same order as `members`.
-pub fn Families.mentions_of(self, server: Domain) -> List<List<Mention>> {
-  covering = server.covering_blocks()
-  @members().map(members => members.flat_map(list => @mentions_in(list, covering)))
-}
-
-fn Families.mentions_in(self, list: Size, covering: [Domain]) -> List<Mention> {
-  var mentions = List<Mention>()
-  for block in covering {
-    listings = @lists[list].blocks.get(block) else continue
-    for listing in listings { mentions.push(Mention { list, block, listing }) }
-  }
-
-  mentions
-}
-
-// Returns the first listing to give each different reason for blocking `server`, in the same order
-// as `mentions_of`. Reasons that show alike are the same.
-pub fn Families.reasons_for(self, server: Domain) -> List<read Listing> {
-  covering = server.covering_blocks()
-
-  // They go by family, and a family by its first list.
-  var lists = @lists_naming(covering)
-  lists.sort_by(list => (@family_of.find(@family_of[list]) else panic("it's there"), list))
-  lists.dedup()
-  var seen = Set<Printable>(), firsts = List<read Listing>()
-  for list in lists {
-    for block in covering {
-      listings = @lists[list].blocks.get(block) else continue
-      for listing in listings {
-        if not listing.reason.text.is_empty() and seen.add(listing.reason) { firsts.push(listing) }
-      }
-    }
-  }
-
-  firsts
 }

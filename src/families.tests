@@ -1,4 +1,6 @@
+import ./listing { Listing }
 import ./model { World }
+import ./printable { Printable }
 import ./samples { named }
 
 // A list of the servers that have these numbers.
@@ -52,6 +54,13 @@ test "a family is all that a chain of copies reaches" (lists: Lists, threshold: 
   }
 }
 
+test "a list's family is at its place among the members" (lists: Lists, threshold: Threshold) {
+  families = Families.of(lists.map(list => list_of(list.map(n => Int(n)))), threshold)
+  for at in 0..lists.size {
+    expect families.members()[families.place_of_family[at]].has(at)
+  }
+}
+
 fn plain_percent(first: [Server], second: [Server]) -> Int {
   var percent = 100
   while not share_enough(first, second, percent) { percent -= 1 }
@@ -99,20 +108,4 @@ test "a block supports its subdomains, and not its endings or a look-alike" {
   families = Families.of([span(0, 1)], 80)
   expect families.voices_against(named("eu.s0.example")).size == 1
   expect families.voices_against(named(each("example", "nots0.example"))).is_empty()
-}
-
-test "every row that covers a server is mentioned, by family" {
-  texts = [
-    "bad.example # spam\neu.bad.example # bots",
-    "*.example",
-    "ok.example",
-    "*.example # all",
-  ]
-  families = Families.of(texts.map(text => Blocklist.parse("list", text)), 80)
-  rows = families.mentions_of(named("eu.bad.example")).map(family => {
-    family.map(each => "{each.list} {each.block.name} {each.listing.reason.text}")
-  })
-
-  expect rows
-    == [["0 eu.bad.example bots", "0 bad.example spam"], ["1 example ", "3 example all"], []]
 }

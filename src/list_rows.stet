@@ -4,7 +4,7 @@ import unicode
 import ./hidden { HiddenName }
 import ./lines { Line, lines_of }
 import ./list_header { column_name, find_header }
-import ./listing { Listing }
+import ./listing { Listing, reason_separator }
 import ./note
 import ./verdict { Verdict, is_spelling_of, unmarked, verdict_on }
 
@@ -69,7 +69,7 @@ fn csv_row(reader: csv.Reader, lines_above: Size) -> Row {
 
   name = unicode.trim(reader.get("domain") else fail NoBlocks {})
   reasons = reason_columns.filter_map(column => reader.get(column).map(unicode.trim))
-  reason = reasons.filter(each => not each.is_empty()).join("; ")
+  reason = reasons.filter(each => not each.is_empty()).join(reason_separator)
   severity = (reader.get("severity") else "").trim().lower_ascii()
   listing = Listing.of(reason, is_silence: severity is "silence" | "limit")
   Row { line: lines_above + reader.line, name, listing, verdict: verdict_on(name, severity) }

@@ -2,6 +2,9 @@
 import unicode
 import ./printable { Printable }
 
+// This goes between reasons wherever several are given as one text.
+pub const reason_separator = "; "
+
 // A silence hides a server's posts without suspending it.
 pub data Listing {
   reason: Printable,

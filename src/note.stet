@@ -2,13 +2,14 @@
 // "2 of 3 families (1 only silences), 412 follows lost". Its counts are private, and no reason.
 import unicode
 import ./domain { Domain }
+import ./listing { reason_separator }
 
 // Returns the reason in a plain line's comment, which is all of it unless it begins with a note.
 pub fn reason_in(comment: Str) -> Text {
   reasons = after_note(unicode.trim(comment)) else return comment
 
   // Its reasons may in turn quote the comments of an earlier shortlist.
-  reasons.split_text("; ").filter_map(without_notes).join("; ")
+  reasons.split_text(reason_separator).filter_map(without_notes).join(reason_separator)
 }
 
 // Returns none if the reason has nothing but notes.

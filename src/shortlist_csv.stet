@@ -5,6 +5,7 @@ import ./catalog { Catalog }
 import ./domain { Domain }
 import ./families { Families }
 import ./printable { Printable, is_safe }
+import ./reasons
 import ./shortlist { Shortlist, names_of }
 
 const header: List<Text> = [
@@ -37,7 +38,7 @@ spec fn suspends_exactly(text: Str, names: [Domain]) -> Bool {
 }
 
 fn public_comment(families: Families, name: Domain) -> Printable {
-  Printable.as_written(families.reasons_for(name).map(each => each.wording().text).join("; "))
+  Printable.as_written(reasons.as_written(families, name))
 }
 
 fn table_text(names: [Domain], comments: [Printable]) -> Text {

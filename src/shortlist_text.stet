@@ -3,6 +3,7 @@ import parallel
 import ./catalog { Catalog, Entry }
 import ./domain { Domain }
 import ./printable { Printable }
+import ./reasons
 import ./shortlist { Shortlist, names_of }
 
 pub fn report(shortlist: Shortlist, catalog: Catalog) -> Text {
@@ -90,7 +91,7 @@ fn evidence(shortlist: Shortlist, catalog: Catalog, entry: Entry) -> Text {
     text.add(" (already covered by {wider.name})")
   }
 
-  reasons = catalog.families.reasons_for(name).map(each => each.reason.text)
-  if not reasons.is_empty() { text.add(": {reasons.join("; ")}") }
+  given = reasons.as_shown(catalog.families, name)
+  if not given.is_empty() { text.add(": {given}") }
   text
 }
