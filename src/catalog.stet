@@ -2,6 +2,7 @@
 import ./domain { Domain, covers }
 import ./families { Families }
 import ./follows { Follows, cut_by }
+import ./note { Support }
 import ./own_blocks { OwnBlocks }
 
 // A position in `Catalog.entries`.
@@ -203,12 +204,12 @@ pub fn Catalog.id_of(self, name: Domain) -> EntryId {
   @ids.get(name) else panic("the domain came from this catalog")
 }
 
-// Words the support for a block, as in "2 of 3 families (1 only silences)".
-pub fn Catalog.support_text(self, entry: Entry) -> Text {
-  count = "{entry.support} of {@family_count.with_noun("family", "families")}"
-  silencing = entry.support - entry.suspend
-  if silencing == 0 { return count }
-  "{count} ({silencing.with_noun("only silences", "only silence")})"
+pub fn Catalog.support_of(self, entry: Entry) -> Support {
+  Support {
+    voices: entry.support,
+    family_count: @family_count,
+    only_silencing: entry.support - entry.suspend,
+  }
 }
 
 // Returns the entries directly inside `parent`, or the last endings if that's none.

@@ -32,7 +32,7 @@ pub fn show(catalog: Catalog, shortlist: Shortlist, entry: Entry) {
 }
 
 fn summary(catalog: Catalog, entry: Entry) -> Text {
-  support = catalog.support_text(entry)
+  support = catalog.support_of(entry).in_words()
   follows = catalog.follows.total.with_noun("follow", "follows")
   "Blocked by {support}. A block would cut {entry.lost.with_commas()} of {follows}."
 }

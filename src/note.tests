@@ -1,3 +1,18 @@
+import ./samples { Labels, named, spelled }
+
+test "any note that's written is read past" (counts: (Size, Size, Size, Size), wider: Labels?) {
+  (voices, family_count, only_silencing, lost) = counts
+  note = Note {
+    support: Support { voices, family_count, only_silencing },
+    lost,
+    covered_by: wider.map(labels => named(spelled(labels))),
+  }
+
+  for reasons in ["", "spam", "3 raids; bots: lots"] {
+    expect reason_in(note.before(reasons)) == reasons
+  }
+}
+
 test "the reason is what follows a note of any form" {
   support = each("0 of 1 family", "2 of 3 families", "1200 of 2,000 families")
   silences = each("", " (1 only silences)", " (1,100 only silence)")

@@ -2,6 +2,7 @@
 import parallel
 import ./catalog { Catalog, Entry }
 import ./domain { Domain }
+import ./note { Note }
 import ./printable { Printable }
 import ./reasons
 import ./shortlist { Shortlist, names_of }
@@ -82,16 +83,12 @@ fn list_spelling(block: Domain) -> Text {
   if block.name.has('.') { block.name } else { "*.{block.name}" }
 }
 
-// The note before the reasons has private counts, so note.stet has to know each of its forms.
 fn evidence(shortlist: Shortlist, catalog: Catalog, entry: Entry) -> Text {
-  name = entry.domain
-  lost = entry.lost.with_noun("follow", "follows")
-  var text = "{catalog.support_text(entry)}, {lost} lost"
-  if shortlist.wider_bookmark(name) is some(wider) {
-    text.add(" (already covered by {wider.name})")
+  note = Note {
+    support: catalog.support_of(entry),
+    lost: entry.lost,
+    covered_by: shortlist.wider_bookmark(entry.domain),
   }
 
-  given = reasons.as_shown(catalog.families, name)
-  if not given.is_empty() { text.add(": {given}") }
-  text
+  note.before(reasons.as_shown(catalog.families, entry.domain))
 }
