@@ -1,10 +1,10 @@
 #!/usr/bin/env python3
 """Bookmarks in bulk from 60 lists of 20,000 domains, times the keys, and checks against Python."""
 import random
-import time
 from pathlib import Path
 
 from session import Session
+from timing import Step
 
 LISTS, LIST_SIZE, FOLLOWED = 60, 20_000, 50_000
 
@@ -51,16 +51,6 @@ bookmarks = sorted(
     key=lambda name: name.split(".")[::-1],
 )
 
-
-def timed(step, action, *arguments):
-    start = time.monotonic()
-    result = action(*arguments)
-    seconds = time.monotonic() - start
-    print(f"{step}: {seconds:.2f} s", flush=True)
-    assert seconds < MAX_SECONDS, step
-    return result
-
-
 session = Session(["--follows", "follows.csv", "--ours", "ours.csv", *files])
 session.press("", "endings")
 for step, keys, expected in [
@@ -76,8 +66,11 @@ for step, keys, expected in [
     ("remove it", " ", f" {bookmarks[-2]} (Tab"),
     ("go to the tree", "\r", "Inside"),
 ]:
-    timed(step, session.press, keys, expected)
+    with Step(step, MAX_SECONDS):
+        session.press(keys, expected)
 
-summary, *lines = timed("print", session.quit).splitlines()
+with Step("print", MAX_SECONDS):
+    printed = session.quit()
+summary, *lines = printed.splitlines()
 assert summary == f"# Shortlist: {len(bookmarks) - 1:,} domains, which would cut 0 of {FOLLOWED:,} follows."
 assert [line.split()[0] for line in lines] == bookmarks[:-1]

@@ -2,10 +2,10 @@
 """Prints large shortlists with --csv, checks them with Python's reader, and loads one again."""
 import csv
 import random
-import time
 from pathlib import Path
 
 from session import Session
+from timing import Step
 
 LISTS, LIST_SIZE, REASON_COUNT = 60, 20_000, 300_000
 
@@ -24,11 +24,8 @@ def export(files):
     session = Session(["--csv", "--follows", "follows.csv", *files])
     session.press("", "endings")
     session.press("5-a", "★")
-    start = time.monotonic()
-    printed = session.quit()
-    seconds = time.monotonic() - start
-    print(f"print: {seconds:.2f} s", flush=True)
-    assert seconds < MAX_SECONDS
+    with Step("print", MAX_SECONDS):
+        printed = session.quit()
     header, *rows = csv.reader(printed.splitlines(), strict=True)
     assert header[0] == "#domain"
     return printed, rows

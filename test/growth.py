@@ -1,9 +1,9 @@
 #!/usr/bin/env python3
 """Checks that the built program doesn't stall on a list that's large in just one way."""
-import time
 from pathlib import Path
 
 from session import Session
+from timing import Step
 
 # This many take a few seconds at most, but minutes if each is compared with all the others.
 COUNT = 300_000
@@ -34,14 +34,11 @@ SHAPES = {
 Path("follows.csv").write_text("bad.example,7\n")
 for shape, (text, spam_count) in SHAPES.items():
     Path("list").write_text(text)
-    start = time.monotonic()
-    session = Session(["--follows", "follows.csv", "list"])
-    session.press("", "endings")
-    session.press("\r ", "★")
-    session.press("4", "nothing")
-    printed = session.quit()
-    seconds = time.monotonic() - start
-    print(f"{shape}: {seconds:.1f} s", flush=True)
-    assert seconds < MAX_SECONDS, shape
+    with Step(shape, MAX_SECONDS):
+        session = Session(["--follows", "follows.csv", "list"])
+        session.press("", "endings")
+        session.press("\r ", "★")
+        session.press("4", "nothing")
+        printed = session.quit()
     assert "\nbad.example  # 1 of 1 family, 7 follows lost: " in printed, shape
     assert printed.count("spam") == spam_count, shape

@@ -1,10 +1,11 @@
 #!/usr/bin/env python3
 """Checks that large lists load nearly as fast with a quarter of their names hidden as without."""
+import math
 import random
-import time
 from pathlib import Path
 
 from session import Session
+from timing import Step
 
 FAMILIES, COPIES, LIST_SIZE = 5, 4, 20_000
 
@@ -24,7 +25,7 @@ def some_run():
     return range(start, start + rng.randint(1, 8))
 
 
-def seconds_to_load(places):
+def seconds_to_load(style, places, max_seconds=math.inf):
     """Each family has an original, and copies that hide a third of its names."""
     files = []
     for family in range(FAMILIES):
@@ -35,23 +36,19 @@ def seconds_to_load(places):
             files.append(f"list-{family}-{copy}.txt")
             Path(files[-1]).write_text("\n".join(names))
 
-    start = time.monotonic()
-    session = Session(["--follows", "follows.csv", "--similarity", "95", *files])
-    session.press("", "endings")
-    seconds = time.monotonic() - start
+    with Step(style, max_seconds) as loading:
+        session = Session(["--follows", "follows.csv", "--similarity", "95", *files])
+        session.press("", "endings")
     session.press("3", f"{FAMILIES * COPIES} lists in {FAMILIES} families")
     session.quit()
-    return seconds
+    return loading.seconds
 
 
 Path("follows.csv").write_text("bad.example,7\n")
-whole = seconds_to_load(lambda: [])
-print(f"nothing hidden: {whole:.1f} s")
+whole = seconds_to_load("nothing hidden", lambda: [])
 for style, places in {
     "the same middle": lambda: range(12, 19),
     "any run": some_run,
     "scattered": lambda: rng.sample(range(23), 6),
 }.items():
-    seconds = seconds_to_load(places)
-    print(f"{style}: {seconds:.1f} s", flush=True)
-    assert seconds < MAX_SLOWDOWN * whole + 2, style
+    seconds_to_load(style, places, MAX_SLOWDOWN * whole + 2)

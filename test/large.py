@@ -1,10 +1,10 @@
 #!/usr/bin/env python3
 """Runs the built program on 40 lists of 20,000 domains, and checks its answer against Python's."""
 import random
-import time
 from pathlib import Path
 
 from session import Session
+from timing import Step
 
 FAMILIES, COPIES, LIST_SIZE, FOLLOWED = 10, 4, 20_000, 50_000
 
@@ -37,9 +37,8 @@ for step, keys, expected in [
     ("families", "3", f"{FAMILIES * COPIES} lists in {FAMILIES} families"),
     ("last skipped row", "4\x1b[F", "hi**en99.com"),
 ]:
-    start = time.monotonic()
-    session.press(keys, expected)
-    print(f"{step}: {time.monotonic() - start:.3f} s")
+    with Step(step):
+        session.press(keys, expected)
 
 lost = sum(count for name, count in follows.items() if name.endswith(".com"))
 printed = session.quit()
