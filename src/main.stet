@@ -24,11 +24,14 @@ data Options {
   lists: ListFiles,  // blocklists, as CSV with a domain column or as a domain on each line
   follows: cli.File,  // local follows, as rows of domain,count
   ours: cli.File?,  // what this server blocks already, written as a list is
-  similarity: List<Threshold>,  // the share of domains that makes two lists copies (80 by default)
+  similarity: Similarities,  // the share of domains that makes two lists copies (80 by default)
   csv: Bool,  // print the shortlist as CSV that Mastodon imports, with every domain suspended
 }
 
 type ListFiles = List<cli.File> where it.size > 0
+
+// Only the last counts. It's a list because `main` refuses a repeat of any other option's value.
+type Similarities = List<Threshold>
 
 Options is cli.Cli {
   lists as "LIST",
@@ -65,7 +68,7 @@ fn load(options: Options) -> Catalog {
   local_follows = Follows.parse(counts) catch e { fail bad_file(options.follows, "{e}") }
   lists = options.lists.map(file => read_list(file, list_name(file, options.lists), counts))
   ours = if options.ours is some(file) {
-    OwnBlocks { list: read_list(file, own_blocks.list_name, counts) }
+    OwnBlocks { list: read_list(file, own_blocks.label, counts) }
   } else {
     OwnBlocks.empty()
   }

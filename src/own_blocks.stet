@@ -8,10 +8,11 @@ pub type Standing = unblocked | silenced(by_row: Domain) | suspended(by_row: Dom
 
 pub data OwnBlocks { list: Blocklist }
 
-pub const list_name = "(ours)"
+// Screen 4 shows this in place of the file's name.
+pub const label = "(ours)"
 
 pub fn OwnBlocks.empty() -> OwnBlocks {
-  OwnBlocks { list: Blocklist { name: Printable.of(list_name) } }
+  OwnBlocks { list: Blocklist { name: Printable.of(label) } }
 }
 
 pub fn OwnBlocks.standing(self, server: Domain) -> Standing {

@@ -42,7 +42,7 @@ const small_follows = "bad.example,5\neu.bad.example,2\nnotbad.example,40\nloud.
 // An empty text stands for no file.
 pub fn own_blocks_of(text: Str) -> OwnBlocks {
   if text.is_empty() { return OwnBlocks.empty() }
-  OwnBlocks { list: Blocklist.parse(own_blocks.list_name, text) }
+  OwnBlocks { list: Blocklist.parse(own_blocks.label, text) }
 }
 
 pub fn catalog_of(
