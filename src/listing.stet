@@ -21,4 +21,4 @@ pub fn Listing.of(text: Str, is_silence: Bool) -> Listing {
 }
 
 // The reason in its list's own words and spacing, for quoting.
-pub fn Listing.wording(self) -> Printable { @untidied else @reason }
+pub fn Listing.wording(self) -> read Printable { @untidied else @reason }

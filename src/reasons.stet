@@ -28,15 +28,15 @@ pub fn as_written(families: Families, server: Domain) -> Text {
 }
 
 // Of reasons that show alike, only the first is given.
-fn joined(families: Families, server: Domain, wording: fn(Listing) -> Text) -> Text {
-  var seen = Set<Printable>(), firsts = List<Text>()
+fn joined(families: Families, server: Domain, wording: fn(Listing) -> Str) -> Text {
+  var seen = Set<Printable>(), text = ""
   for_each_row(families, server, (_, _, listing) => {
-    if not listing.reason.text.is_empty() and seen.add(listing.reason) {
-      firsts.push(wording(listing))
-    }
+    if listing.reason.text.is_empty() or not seen.add(listing.reason) { return }
+    if not text.is_empty() { text.add(reason_separator) }
+    text.add(wording(listing))
   })
 
-  firsts.join(reason_separator)
+  text
 }
 
 // Visits the rows that block `server` by family, then by list, and then from the narrowest block.
