@@ -25,8 +25,8 @@ Three of the lists are copies, so the five make three families.
 
 1. Press `5` to see the candidates. These are the four domains that two or more families block and
    that you don't suspend yet. doxx.invalid isn't there, since demo/ours.csv suspends it.
-2. Press `a` to bookmark those that would cut no follows. coinblast.test and edgelord.invalid get a
-   ★.
+2. Press `a` to bookmark those that would cut no follows. They are coinblast.test and
+   edgelord.invalid, and each gets a ★.
 3. Press Down to select trollpit.example. The details below the table give each family's reasons,
    and say that a block would cut 4 of your 773 follows. Press Space to bookmark it too.
 4. Press `q` to quit.
@@ -82,8 +82,8 @@ either names. Their reasons and severities play no part in that.
 
 When lists are compared, **a partly hidden name** such as `al**a.example` is read as the one name
 that it fits, among all that the lists block. Each `*` stands for one character other than a dot.
-The row is still skipped: it gives no support or reason, and isn't counted under Domains on screen
-3.
+The row is still skipped: it gives no support or reason, and screen 3 doesn't count it under
+Domains.
 
 ### The numbers
 - **Support** includes silences, but the details and the plain shortlist say how many of those
