@@ -158,6 +158,10 @@ fn Catalog.add(edit self, name: Domain, parent: EntryId?) -> EntryId {
 
 fn Catalog.sum_up_subdomains(edit self) {
   for id in reverse 0..@entries.size {
+    invariant every each in @entries {
+      each.suspend == each.support - @families.voices_only_silencing(each.domain).size
+    }
+
     entry = @entries[id]
     parent_id = entry.parent else continue
     listed = entry.listed_inside + Int(entry.is_listed)
